@@ -1,0 +1,52 @@
+// What a chart says, apart from how it's drawn.
+//
+// Rooms, floors, groups and stays are known by their positions in the Hotel's lists. So are days,
+// and night n is the one between day n and day n + 1.
+import ./dates { Date }
+
+// A stay that began before the chart arrives on day -1, and one that outlasts the chart departs on
+// the day after its last.
+pub data Span { arrival: Int, departure: Int } where arrival < departure
+
+pub data Room { name: Text, floor: Size }
+pub data Group { name: Text, is_one_floor: Bool }
+pub data Stay { name: Text, room: Size, span: Span, group: Size?, is_checked_in: Bool }
+
+pub data Hotel {
+  dates: List<Date> = [],
+  floors: List<Text> = [],
+  rooms: List<Room> = [],
+  groups: List<Group> = [],
+  stays: List<Stay> = [],
+}
+
+// A new group asks for some rooms, all on the same dates.
+pub data Request { group: Group, room_count: Size, span: Span, today: Size }
+
+pub fn Span.nights(self) -> Int { @departure - @arrival }
+
+pub fn Span.covers(self, night: Int) -> Bool { @arrival <= night < @departure }
+
+pub fn Span.overlaps(self, other: Span) -> Bool {
+  // Only a shared night counts, and a shared day doesn't.
+  claim result == any night: Int { @covers(night) and other.covers(night) }
+
+  spec first = max(@arrival, other.arrival)
+  prove if @arrival < other.departure and other.arrival < @departure {
+    @covers(first) and other.covers(first)
+  }
+
+  @arrival < other.departure and other.arrival < @departure
+}
+
+// Whether a stay has to keep its room. One that outlasts the chart does, since the chart doesn't
+// show which other rooms are free for the rest of it.
+pub fn Hotel.is_held(self, stay: Stay, today: Size) -> Bool {
+  stay.is_checked_in or stay.span.arrival < today or stay.span.departure >= @dates.size
+}
+
+// The group that a stay has to share a floor with.
+pub fn Hotel.one_floor_group(self, stay: Stay) -> Size? {
+  group = try stay.group
+  if @groups[group].is_one_floor { group } else { none }
+}

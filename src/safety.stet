@@ -1,0 +1,67 @@
+// The rules that every chart obeys, and quick tests that are proved to decide them.
+import ./hotel { Hotel, Stay }
+
+pub spec fn no_night_shared(stays: [Stay]) -> Bool {
+  every i in 0..stays.size {
+    every j in 0..i {
+      not (stays[i].room == stays[j].room and stays[i].span.overlaps(stays[j].span))
+    }
+  }
+}
+
+pub spec fn floor_of(hotel: Hotel, stay: Stay) -> Size? { hotel.rooms.get(stay.room)?.floor }
+
+pub spec fn is_marked(hotel: Hotel, stay: Stay) -> Bool {
+  stay.group is some(group) and group < hotel.groups.size and hotel.groups[group].is_one_floor
+}
+
+pub spec fn groups_together(hotel: Hotel) -> Bool {
+  every a in hotel.stays {
+    every b in hotel.stays {
+      if is_marked(hotel, a) and a.group == b.group { floor_of(hotel, a) == floor_of(hotel, b) }
+    }
+  }
+}
+
+pub fn has_double_booking(stays: [Stay], room_count: Size) -> Bool {
+  require every stay in stays { stay.room < room_count }
+  claim result == not no_night_shared(stays)
+
+  var seen = List.filled(room_count, List<Size>())
+  for at, stay in stays {
+    invariant seen.size == room_count
+    invariant every j in 0..at { seen[stays[j].room].has(j) }
+    invariant every room in 0..room_count {
+      every j in seen[room] { j < at and stays[j].room == room }
+    }
+
+    invariant no_night_shared(stays[..at])
+
+    if seen[stay.room].any(j => stay.span.overlaps(stays[j].span)) { return true }
+    seen[stay.room].push(at)
+  }
+
+  false
+}
+
+// Finds a one-floor group that has rooms on two floors.
+pub fn find_split_group(hotel: Hotel) -> Size? {
+  claim (result is none) == groups_together(hotel)
+
+  var first_stays = Map<Size, Size>()
+  for at, stay in hotel.stays {
+    invariant every group, first in first_stays { first < at and hotel.stays[first].group == group }
+    invariant every earlier in hotel.stays[..at] {
+      if is_marked(hotel, earlier) and earlier.group is some(group) {
+        first_stays.get(group) is some(first)
+          and floor_of(hotel, hotel.stays[first]) == floor_of(hotel, earlier)
+      }
+    }
+
+    group = hotel.one_floor_group(stay) else continue
+    first = first_stays.get_or_insert(group, at)
+    if hotel.rooms[hotel.stays[first].room].floor != hotel.rooms[stay.room].floor { return group }
+  }
+
+  none
+}
