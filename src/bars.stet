@@ -1,0 +1,117 @@
+// One room's row of the chart, to the right of the `|` that follows the room's name.
+//
+// Each day is a cell and then a `|`. A cell's left half is the morning, and the rest is the
+// afternoon. A bar opens on the afternoon of its arrival, and closes on the morning of its
+// departure.
+import unicode
+import ./hotel { Span }
+import ./names
+
+pub data Grid { days: Size, cell_width: Size } where days >= 1, cell_width >= 2
+
+pub data Bar { name: Text, span: Span, is_braced: Bool, is_checked_in: Bool }
+
+pub table Flaw   | message: Str {
+  wrong_length   | "the row doesn't end with a | under the last | of the dates"
+  stray_mark     | "there's a mark outside any bar, or a | that's out of line"
+  not_closed     | "a bar isn't closed before the next one opens or the row ends"
+  mismatched     | "a bar has a brace at one end and a bracket at the other"
+  bad_arrival    | "a bar has to open in the right half of a cell, the afternoon"
+  bad_departure  | "a bar has to close in the left half of a cell, the morning"
+  bad_name       | "a bar's name has a =, # or | inside it"
+  nameless_group | "a bar in braces needs its group's name"
+}
+
+pub data BadRow { flaw: Flaw, day: Size? }
+
+type Place = morning | afternoon | divider
+
+// A character, and the column where it begins.
+data Mark { char: Char, column: Size }
+
+fn Grid.width(self) -> Size { @days * (@cell_width + 1) }
+
+fn Grid.day_at(self, column: Size) -> Size { column / (@cell_width + 1) }
+
+fn Grid.place_at(self, column: Size) -> Place {
+  offset = column % (@cell_width + 1)
+  if offset < @cell_width / 2 {
+    :morning
+  } else if offset < @cell_width {
+    :afternoon
+  } else {
+    :divider
+  }
+}
+
+fn Grid.flaw_at(self, mark: Mark, flaw: Flaw) -> BadRow {
+  BadRow { flaw, day: @day_at(mark.column) }
+}
+
+// Returns the row's bars from left to right.
+pub fn Grid.read_row(self, row: Str) -> List<Bar> {
+  if names.width(row) != @width() or not row.ends_with("|") {
+    fail BadRow { flaw: :wrong_length, day: none }
+  }
+
+  var bars = List<Bar>(), opener: Mark? = none, inside = "", column: Size = 0
+  for char in row.chars {
+    mark = Mark { char, column }
+    column += unicode.char_width(char)
+    if opener is some(start) {
+      match char {
+        '[' | '{' => fail @flaw_at(start, :not_closed)
+        ']' | '}' => {
+          bars.push(@read_bar(start, inside, mark))
+          opener = none
+          inside.clear()
+        }
+        else => inside.push_char(char)
+      }
+    } else if char is '[' | '{' {
+      opener = mark
+    } else if not @is_background(mark) {
+      fail @flaw_at(mark, :stray_mark)
+    }
+  }
+
+  if opener is some(start) { fail @flaw_at(start, :not_closed) }
+  bars
+}
+
+fn Grid.is_background(self, mark: Mark) -> Bool {
+  if mark.char == '|' { return @place_at(mark.column) is :divider }
+  mark.char.is_space() or unicode.is_default_ignorable(mark.char)
+}
+
+fn Grid.read_bar(self, opener: Mark, inside: Str, closer: Mark) -> Bar {
+  is_braced = opener.char == '{'
+  if is_braced != (closer.char == '}') { fail @flaw_at(opener, :mismatched) }
+
+  name = unicode.trim_where(inside, c => c.is_space() or c is '=' | '#' | '|')
+  if not names.can_be_drawn(name) { fail @flaw_at(opener, :bad_name) }
+  if is_braced and names.key(name).is_empty() { fail @flaw_at(opener, :nameless_group) }
+
+  span = Span { arrival: @arrival_at(opener), departure: @departure_at(closer) }
+  Bar { name, span, is_braced, is_checked_in: inside.has('#') }
+}
+
+// A bar that covers the first morning began before the chart.
+fn Grid.arrival_at(self, opener: Mark) -> Int {
+  day = @day_at(opener.column)
+  match @place_at(opener.column) {
+    :afternoon => day
+    :morning if day == 0 => -1
+    else => fail @flaw_at(opener, :bad_arrival)
+  }
+}
+
+// A bar that covers the last afternoon goes on after the chart.
+fn Grid.departure_at(self, closer: Mark) -> Int {
+  day = @day_at(closer.column)
+  match @place_at(closer.column) {
+    :morning => day
+    :afternoon if day == @days - 1 => @days
+    else => fail @flaw_at(closer, :bad_departure)
+  }
+}
