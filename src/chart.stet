@@ -1,0 +1,177 @@
+// A whole chart: its row of dates, its floors, its rooms and its list of one-floor groups.
+import unicode
+import ./bars { Bar, Grid }
+import ./dates { Date }
+import ./hotel { Group, Hotel, Room, Stay }
+import ./names
+import ./safety
+
+const floor_prefix = "floor "
+const marks_prefix = "one floor:"
+
+// A report's lines begin with this, and are skipped, so that one run's output is the next's input.
+pub const report_prefix = ">"
+
+// What's needed to draw a line again. Comments, rulers and floor headings are kept as they were.
+type Line = kept(Text) | dates(heading: Text) | room(Size) | marks
+
+pub type Chart { pub readonly hotel: Hotel, grid: Grid, lines: List<Line> }
+
+pub data BadChart { line_number: Int?, message: Text }
+
+data MarkedGroup { name: Text, line_number: Int }
+
+type Reader {
+  hotel: Hotel = Hotel {},
+  grid: Grid? = none,
+  lines: List<Line> = [],
+  line_number: Int = 0,
+  room_keys: Set<Text> = Set(),
+  floor_keys: Set<Text> = Set(),
+  groups_by_key: Map<Text, Size> = Map(),
+  marked: List<MarkedGroup> = [],
+}
+
+pub fn read(text: Str) -> Chart {
+  claim if succeeds { safety.groups_together(result.hotel) }
+
+  var reader = Reader {}
+  for line in text.trim_prefix("\u{feff}").lines() { reader.read_line(line.trim_end()) }
+  grid = reader.grid else fail BadChart { line_number: none, message: "there's no row of dates" }
+  reader.apply_marks()
+
+  if safety.find_split_group(reader.hotel) is some(group) {
+    name = reader.hotel.groups[group].name
+    fail BadChart {
+      line_number: none,
+      message: "{name} is marked for one floor, but is on several",
+    }
+  }
+
+  Chart { hotel: reader.hotel, grid, lines: reader.lines }
+}
+
+fn Reader.mistake(self, message: Str) -> BadChart {
+  BadChart { line_number: @line_number, message }
+}
+
+fn Reader.read_line(edit self, line: Str) {
+  @line_number += 1
+  content = unicode.trim(line)
+  if content.starts_with(report_prefix) { return }
+  if not line.char_list().all(c => names.is_printable(c)) {
+    fail @mistake("there's a tab or another control character")
+  }
+
+  if content.starts_with("#") or content.bytes.all(b => b is '-' | '+' | ' ') {
+    @lines.push(:kept(line))
+  } else if content.cut('|') is (heading, some(cells)) {
+    if @grid is some(grid) {
+      @read_room(unicode.trim(heading), cells, grid)
+    } else {
+      @read_dates(unicode.trim(heading), cells)
+    }
+  } else if content.lower_ascii().starts_with(floor_prefix) {
+    @start_floor(unicode.trim(content[floor_prefix.size..]))
+    @lines.push(:kept(line))
+  } else if content.lower_ascii().starts_with(marks_prefix) {
+    @read_marks(content[marks_prefix.size..])
+  } else {
+    fail @mistake("expected a row of cells, `floor NAME`, `one floor:` or a # comment")
+  }
+}
+
+fn Reader.read_dates(edit self, heading: Str, row: Str) {
+  inner = row.strip_suffix("|") else fail @mistake("the row of dates has to end with a |")
+  cells = inner.split('|').list()
+  cell_width = names.width(cells[0])
+  for cell in cells {
+    date = dates.parse(cell) else fail @mistake("`{cell}` isn't a date like `12 May`")
+    if names.width(cell) != cell_width {
+      fail @mistake("the cell of {date.label} isn't as wide as the first")
+    }
+
+    @add_date(date)
+  }
+
+  @grid = Grid { days: cells.size, cell_width }
+  @lines.push(:dates(heading))
+}
+
+fn Reader.add_date(edit self, take date: Date) {
+  if @hotel.dates.any(other => other.is_same_day(date)) {
+    fail @mistake("{date.label} is on the chart twice")
+  }
+
+  if @hotel.dates.last() is some(previous) and not date.can_follow(previous) {
+    fail @mistake("{date.label} isn't the day after {previous.label}")
+  }
+
+  @hotel.dates.push(date)
+}
+
+fn Reader.start_floor(edit self, name: Str) {
+  if not @floor_keys.add(names.key(name)) { fail @mistake("floor {name} is on the chart twice") }
+  @hotel.floors.push(name)
+}
+
+fn Reader.read_room(edit self, name: Str, row: Str, grid: Grid) {
+  if name.is_empty() { fail @mistake("the room has no name") }
+  if @hotel.floors.is_empty() {
+    fail @mistake("room {name} needs a line like `floor 1` above it")
+  }
+
+  if not @room_keys.add(names.key(name)) { fail @mistake("room {name} is on the chart twice") }
+
+  drawn = grid.read_row(row) catch e {
+    place = if e.day is some(day) { ", {@hotel.dates[day].label}" } else { "" }
+    fail @mistake("room {name}{place}: {e.flaw.message}")
+  }
+
+  room = @hotel.rooms.size
+  @hotel.rooms.push(Room { name, floor: @hotel.floors.size - 1 })
+  for bar in drawn { @add_stay(bar, room) }
+  @lines.push(:room(room))
+}
+
+fn Reader.add_stay(edit self, bar: Bar, room: Size) {
+  group: Size? = if bar.is_braced { @group_named(bar.name) } else { none }
+  @hotel.stays.push(Stay {
+    name: bar.name,
+    room,
+    span: bar.span,
+    group,
+    is_checked_in: bar.is_checked_in,
+  })
+}
+
+// Adds the group if it's new.
+fn Reader.group_named(edit self, name: Str) -> Size {
+  group = @groups_by_key.get_or_insert(names.key(name), @hotel.groups.size)
+  if group == @hotel.groups.size { @hotel.groups.push(Group { name, is_one_floor: false }) }
+  group
+}
+
+fn Reader.read_marks(edit self, list: Str) {
+  var rest = unicode.trim(list)
+  while not rest.is_empty() {
+    some((name, some(after))) = rest.strip_prefix(`{`).map(opened => opened.cut('}'))
+      else fail @mistake(`expected names in braces, like {Kano} {Java}`)
+    @marked.push(MarkedGroup { name, line_number: @line_number })
+    rest = unicode.trim(after)
+  }
+
+  if not @lines.has(:marks) { @lines.push(:marks) }
+}
+
+// A name that matches no group is refused, since a misspelling would leave a group unprotected.
+fn Reader.apply_marks(edit self) {
+  for mark in @marked {
+    group = @groups_by_key.get(names.key(mark.name)) else fail BadChart {
+      line_number: mark.line_number,
+      message: "no bar in braces is named {mark.name}",
+    }
+
+    @hotel.groups[group].is_one_floor = true
+  }
+}

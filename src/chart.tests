@@ -1,0 +1,55 @@
+const season: Str = embed "../examples/season.txt"
+
+// The line and the message with which the example is refused, after one replacement.
+fn refusal(before: Str, after: Str) -> (Int?, Text) {
+  _ = read(season.replace(before, after)) catch e { return (e.line_number, e.message) }
+  panic("the chart was accepted")
+}
+
+test "a chart gives its rooms, floors, stays and groups" {
+  found = read(season).hotel
+  expect found.dates.size == 8
+  expect found.rooms.map(room => room.floor) == [0, 0, 0, 1, 1, 1]
+  expect found.groups
+    == [Group { name: "Kano", is_one_floor: true }, Group { name: "Izmir", is_one_floor: false }]
+  expect found.stays.filter(stay => stay.group == 0).map(stay => stay.room) == [0, 1]
+  expect found.stays.filter(stay => stay.is_checked_in).map(stay => stay.name).join(" ")
+    == "Amin Fatima Izmir Izmir"
+}
+
+test "a byte-order mark, CR LF and an old report change nothing" {
+  expect read("\u{feff}" + season.replace("\n", "  \r\n") + "> 101 | old").hotel
+    == read(season).hotel
+}
+
+test "a group's name matches whatever its case or invisible marks" {
+  found = read(season.replace(`=]   |   {Kano`, "=]   |   \{KANO\u{200e}")).hotel
+  expect found.stays.any(stay => stay.name == "KANO\u{200e}" and stay.group == 0)
+}
+
+test "mistakes in the dates are refused" {
+  expect read("# empty") fails BadChart { message: "there's no row of dates", .. }
+  expect refusal("17 May|", "17 May") == (2, "the row of dates has to end with a |")
+  expect refusal("17 May", "Monday") == (2, "`Monday` isn't a date like `12 May`")
+  expect refusal("17 May", "17 May ") == (2, "the cell of 17 May isn't as wide as the first")
+  expect refusal("17 May", "18 May") == (2, "18 May isn't the day after 16 May")
+  expect refusal("17 May", "10 may") == (2, "10 may is on the chart twice")
+}
+
+test "mistakes in the rooms and floors are refused" {
+  expect refusal("floor 1", "") == (4, "room 101 needs a line like `floor 1` above it")
+  expect refusal("floor 2", "Floor 1") == (7, "floor 1 is on the chart twice")
+  expect refusal("floor 2", "flor 2").0 == 7
+  expect refusal("102", "101") == (5, "room 101 is on the chart twice")
+  expect refusal("102", "") == (5, "the room has no name")
+  expect refusal("102", "102\t") == (5, "there's a tab or another control character")
+  expect refusal(" [Idris", "[Idris=")
+    == (8, "room 201, 13 May: a bar has to open in the right half of a cell, the afternoon")
+}
+
+test "mistakes in the one-floor groups are refused" {
+  expect refusal(`{Kano}`, `{Kanu}`) == (11, "no bar in braces is named Kanu")
+  expect refusal(`{Kano}`, each("Kano", `{Kano`))
+    == (11, `expected names in braces, like {Kano} {Java}`)
+  expect refusal("102", "floor 3\n102") == (none, "Kano is marked for one floor, but is on several")
+}
