@@ -115,3 +115,50 @@ fn Grid.departure_at(self, closer: Mark) -> Int {
     else => fail @flaw_at(closer, :bad_departure)
   }
 }
+
+// The column where a day's afternoon begins, or the chart's edge for a day that's beyond it.
+fn Grid.noon(self, day: Int) -> Size {
+  if day < 0 { return 0 }
+  if day >= @days { return @width() - 1 }
+  day * (@cell_width + 1) + @cell_width / 2
+}
+
+// The columns that are left for = or # once a bar's ends and name are drawn.
+fn Grid.fill_width(self, bar: Bar) -> Int {
+  @noon(bar.span.departure) - @noon(bar.span.arrival) - 2 - names.width(bar.name)
+}
+
+// Without a # a checked-in guest would be read back as a future one.
+fn Grid.can_draw(self, bar: Bar) -> Bool { @fill_width(bar) >= Int(bar.is_checked_in) }
+
+// Names are never cut short, since they're what ties a group together.
+pub fn Grid.widen_for(edit self, bar: Bar) {
+  while not @can_draw(bar) { @cell_width += 1 }
+}
+
+// The bars have to be in order, and the grid wide enough for each.
+pub fn Grid.draw_row(self, bars: [Bar]) -> Text {
+  var row = "", column: Size = 0
+  for bar in bars {
+    row.add(@draw_gap(column, @noon(bar.span.arrival)))
+    row.add(@draw_bar(bar))
+    column = @noon(bar.span.departure)
+  }
+
+  row + @draw_gap(column, @width())
+}
+
+fn Grid.draw_gap(self, start: Size, end: Size) -> Text {
+  var gap = ""
+  for column in start..end {
+    gap.push(if @place_at(column) is :divider { '|' } else { ' ' })
+  }
+
+  gap
+}
+
+fn Grid.draw_bar(self, bar: Bar) -> Text {
+  fill = if bar.is_checked_in { "#" } else { "=" }
+  inside = bar.name + fill.repeat(@fill_width(bar))
+  if bar.is_braced { "\{{inside}}" } else { "[{inside}]" }
+}

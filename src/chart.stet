@@ -7,15 +7,20 @@ import ./names
 import ./safety
 
 const floor_prefix = "floor "
-const marks_prefix = "one floor:"
+pub const marks_prefix = "one floor:"
 
 // A report's lines begin with this, and are skipped, so that one run's output is the next's input.
 pub const report_prefix = ">"
 
-// What's needed to draw a line again. Comments, rulers and floor headings are kept as they were.
-type Line = kept(Text) | dates(heading: Text) | room(Size) | marks
+// What's needed to draw a line again. Comments, rulers and floor headings are kept as they were,
+// and so is a row's margin, the part before its first `|`.
+pub type Line = kept(Text) | dates(margin: Text) | room(margin: Text, room: Size) | marks
 
-pub type Chart { pub readonly hotel: Hotel, grid: Grid, lines: List<Line> }
+pub type Chart {
+  pub readonly hotel: Hotel,
+  pub readonly grid: Grid,
+  pub readonly lines: List<Line>,
+}
 
 pub data BadChart { line_number: Int?, message: Text }
 
@@ -65,12 +70,8 @@ fn Reader.read_line(edit self, line: Str) {
 
   if content.starts_with("#") or content.bytes.all(b => b is '-' | '+' | ' ') {
     @lines.push(:kept(line))
-  } else if content.cut('|') is (heading, some(cells)) {
-    if @grid is some(grid) {
-      @read_room(unicode.trim(heading), cells, grid)
-    } else {
-      @read_dates(unicode.trim(heading), cells)
-    }
+  } else if content.cut('|') is (margin, some(cells)) {
+    if @grid is some(grid) { @read_room(margin, cells, grid) } else { @read_dates(margin, cells) }
   } else if content.lower_ascii().starts_with(floor_prefix) {
     @start_floor(unicode.trim(content[floor_prefix.size..]))
     @lines.push(:kept(line))
@@ -81,7 +82,7 @@ fn Reader.read_line(edit self, line: Str) {
   }
 }
 
-fn Reader.read_dates(edit self, heading: Str, row: Str) {
+fn Reader.read_dates(edit self, margin: Str, row: Str) {
   inner = row.strip_suffix("|") else fail @mistake("the row of dates has to end with a |")
   cells = inner.split('|').list()
   cell_width = names.width(cells[0])
@@ -95,7 +96,7 @@ fn Reader.read_dates(edit self, heading: Str, row: Str) {
   }
 
   @grid = Grid { days: cells.size, cell_width }
-  @lines.push(:dates(heading))
+  @lines.push(:dates(margin))
 }
 
 fn Reader.add_date(edit self, take date: Date) {
@@ -115,7 +116,8 @@ fn Reader.start_floor(edit self, name: Str) {
   @hotel.floors.push(name)
 }
 
-fn Reader.read_room(edit self, name: Str, row: Str, grid: Grid) {
+fn Reader.read_room(edit self, margin: Str, row: Str, grid: Grid) {
+  name = unicode.trim(margin)
   if name.is_empty() { fail @mistake("the room has no name") }
   if @hotel.floors.is_empty() {
     fail @mistake("room {name} needs a line like `floor 1` above it")
@@ -131,7 +133,7 @@ fn Reader.read_room(edit self, name: Str, row: Str, grid: Grid) {
   room = @hotel.rooms.size
   @hotel.rooms.push(Room { name, floor: @hotel.floors.size - 1 })
   for bar in drawn { @add_stay(bar, room) }
-  @lines.push(:room(room))
+  @lines.push(:room(margin, room))
 }
 
 fn Reader.add_stay(edit self, bar: Bar, room: Size) {

@@ -1,0 +1,56 @@
+// Charts and requests that several modules' tests share.
+import random
+import ./chart { Chart }
+import ./hotel { Group, Hotel, Span, Stay }
+
+pub const season: Str = embed "../examples/season.txt"
+
+// A chart with no stays, and the given number of rooms on each floor.
+pub fn empty_chart(floor_sizes: [Size], days: Size) -> Chart {
+  var text = "room|"
+  for day in 0..days { text.add("{10 + day} May|") }
+  for floor, size in floor_sizes {
+    text.add("\nfloor {floor + 1}")
+    for room in 0..size {
+      text.add("\n{(floor + 1) * 100 + room + 1} |" + "      |".repeat(days))
+    }
+  }
+
+  chart.read(text)
+}
+
+// Books most of a hotel's nights, with every kind of stay.
+pub fn book_at_random(take hotel: Hotel, edit rng: random.Rng) -> Hotel {
+  days = hotel.dates.size
+  for room in 0..hotel.rooms.size {
+    var day = rng.below(3) - 1
+    while day < days - Int(rng.below(8) > 0) {
+      last = if day == days - 1 or rng.below(8) == 0 { days } else { days - 1 }
+      span = Span { arrival: day, departure: min(day + 1 + rng.below(3), last) }
+      group: Size? = match rng.below(6) {
+        0 => group_named(edit hotel, "Loose", false)
+        1 | 2 => group_named(edit hotel, "Tied {hotel.rooms[room].floor}.{day / 3}", true)
+        else => none
+      }
+
+      name = if group is some(at) {
+        hotel.groups[at].name
+      } else {
+        guest_names[rng.below(guest_names.size)]
+      }
+
+      hotel.stays.push(Stay { name, room, span, group, is_checked_in: rng.below(10) == 0 })
+      day = span.departure + rng.below(3)
+    }
+  }
+
+  hotel
+}
+
+const guest_names: List<Text> = ["", "Ali", "Abd al-Rahman", "عُمَر", "马丽"]
+
+fn group_named(edit hotel: Hotel, name: Str, is_one_floor: Bool) -> Size {
+  group = Group { name, is_one_floor }
+  hotel.groups.push_unique(group)
+  hotel.groups.find(group) else panic("it was just added")
+}
