@@ -1,7 +1,7 @@
 // Charts and requests that several modules' tests share.
 import random
 import ./chart { Chart }
-import ./hotel { Group, Hotel, Span, Stay }
+import ./hotel { Group, Hotel, Request, Span, Stay }
 
 pub const season: Str = embed "../examples/season.txt"
 
@@ -53,4 +53,19 @@ fn group_named(edit hotel: Hotel, name: Str, is_one_floor: Bool) -> Size {
   group = Group { name, is_one_floor }
   hotel.groups.push_unique(group)
   hotel.groups.find(group) else panic("it was just added")
+}
+
+pub fn request(
+  room_count: Size,
+  arrival: Int,
+  departure: Int,
+  is_one_floor: Bool = false,
+  today: Size = 0,
+) -> Request {
+  Request {
+    group: Group { name: "Java", is_one_floor },
+    room_count,
+    span: Span { arrival, departure },
+    today,
+  }
 }

@@ -1,0 +1,70 @@
+// The only way from a search's proposal to something that can be printed.
+import ./hotel { Hotel, Request, Stay }
+import ./safety
+
+// The hotel with the new group in it. Its old stays keep their positions, and the new ones follow.
+pub type Plan { pub readonly hotel: Hotel }
+  claim safety.no_night_shared(@hotel.stays)
+  claim safety.groups_together(@hotel)
+  claim every stay in @hotel.stays { stay.room < @hotel.rooms.size }
+
+// `rooms` has a room for each old stay and then for each new one. Returns none if that breaks a
+// rule.
+pub fn approve(before: Hotel, request: Request, rooms: [Size]) -> Plan? {
+  claim if result is some(plan) { keeps_bookings(before, plan.hotel) }
+  claim if result is some(plan) { leaves_guests_in_house(before, plan.hotel, request.today) }
+  claim if result is some(plan) { grants(request, before, plan.hotel) }
+
+  if rooms.size != before.stays.size + request.room_count { return none }
+  if rooms.any(room => room >= before.rooms.size) { return none }
+  for at, stay in before.stays {
+    if before.is_held(stay, request.today) and rooms[at] != stay.room { return none }
+  }
+
+  stays = List.filled_by(rooms.size, at => {
+    if at < before.stays.size {
+      Stay { ..before.stays[at], room: rooms[at] }
+    } else {
+      Stay {
+        name: request.group.name,
+        room: rooms[at],
+        span: request.span,
+        group: before.groups.size,
+        is_checked_in: false,
+      }
+    }
+  })
+
+  after = Hotel { ..before, groups: before.groups + [request.group], stays }
+  if safety.has_double_booking(after.stays, after.rooms.size) { return none }
+  if safety.find_split_group(after) is not none { return none }
+  Plan { hotel: after }
+}
+
+// Nothing that was on the chart changes, apart from the rooms of stays.
+spec fn keeps_bookings(before: Hotel, after: Hotel) -> Bool {
+  after.dates == before.dates
+    and after.rooms == before.rooms
+    and after.stays.size >= before.stays.size
+    and every at, stay in before.stays {
+      after.stays[at] == Stay { ..stay, room: after.stays[at].room }
+    }
+}
+
+spec fn leaves_guests_in_house(before: Hotel, after: Hotel, today: Int) -> Bool {
+  every at, stay in before.stays {
+    if stay.is_checked_in or stay.span.arrival < today or stay.span.departure >= before.dates.size {
+      after.stays.get(at)?.room == stay.room
+    }
+  }
+}
+
+spec fn grants(request: Request, before: Hotel, after: Hotel) -> Bool {
+  after.groups == before.groups + [request.group]
+    and after.stays.size == before.stays.size + request.room_count
+    and every stay in after.stays[before.stays.size..] {
+      stay.span == request.span
+        and stay.group == before.groups.size
+        and stay.name == request.group.name
+    }
+}

@@ -1,0 +1,36 @@
+import ./chart
+import ./samples
+
+// Whether the example may take a group in one room, 16 to 17 May, after these (stay, room) moves.
+// Its stays are Amin, Kano, Yusuf, Kano, Fatima, Izmir, Idris, Izmir, Zainab and Bilal.
+fn allows(moves: [(Size, Size)], new_room: Size, today: Size = 0) -> Bool {
+  before = chart.read(samples.season).hotel
+  var rooms = before.stays.map(stay => stay.room)
+  for (stay, room) in moves { rooms[stay] = room }
+  approve(before, samples.request(1, 6, 7, today: today), rooms + [new_room]) is not none
+}
+
+test "the new group needs a room that exists and is free" {
+  expect allows([], 2) and allows([], 3)
+  expect not allows([], 0) and not allows([], 6)
+}
+
+test "a proposal that leaves somebody out is refused" {
+  before = chart.read(samples.season).hotel
+  expect approve(before, samples.request(1, 6, 7), before.stays.map(stay => stay.room)) is none
+}
+
+test "a stay can move until its day of arrival has passed" {
+  expect allows([(2, 5), (9, 1)], 2, today: 1)
+  expect not allows([(2, 5), (9, 1)], 2, today: 2)
+}
+
+test "stays that have checked in or outlast the chart can't move" {
+  expect not allows([(5, 4), (7, 3)], 2)
+  expect not allows([(8, 5)], 2)
+}
+
+test "a one-floor group can't be split" {
+  expect allows([(1, 2)], 0)
+  expect not allows([(1, 5)], 0)
+}
