@@ -1,0 +1,215 @@
+// The chart as the search works on it: stays are pieces that can be put down, bumped and taken
+// back.
+//
+// A choice puts a piece in a room or a one-floor group on a floor, and fixes it there. Whatever was
+// in the way is bumped off the board, and waits for a choice of its own.
+import ./hotel { Hotel, Request }
+
+// It takes the nights `first..end`. A newcomer has no home, and only a one-floor group is a
+// `party`.
+pub data Piece {
+  first: Size,
+  end: Size,
+  home: Size?,
+  party: Size?,
+  room: Size? = none,
+  is_fixed: Bool = false,
+}
+
+pub data Party { members: List<Size> = [], floor: Size? = none, is_fixed: Bool = false }
+
+pub type Choice = room(piece: Size, room: Size) | floor(party: Size, floor: Size)
+
+type Change =
+  | room(piece: Size, previous: Size?)
+  | floor(party: Size, previous: Size?)
+  | fixed_piece(Size)
+  | fixed_party(Size)
+
+pub type Board {
+  pub readonly nights: Size,
+  pub readonly room_floors: List<Size>,
+  pub readonly floor_rooms: List<List<Size>>,
+  pub readonly pieces: List<Piece> = [],  // The hotel's stays, and then the newcomers.
+  pub readonly parties: List<Party>,      // The hotel's groups, and then the new one.
+  pub readonly waiting: List<Size> = [],
+  pub readonly moves: Int = 0,  // How many pieces are away from home, including those that wait.
+  occupants: List<Size?>,       // By room and night.
+  // By floor and night, the pieces that are fixed there or tied there by a party.
+  loads: List<Int>,
+  overload: Int = 0,  // By how much the loads exceed their floors' sizes, in all.
+  history: List<Change> = [],
+}
+
+pub fn Board.new(hotel: Hotel, request: Request) -> Board {
+  nights = hotel.dates.size
+  var floor_rooms = List.filled(hotel.floors.size, List<Size>())
+  for at, room in hotel.rooms { floor_rooms[room.floor].push(at) }
+  var board = Board {
+    nights,
+    room_floors: hotel.rooms.map(room => room.floor),
+    floor_rooms,
+    parties: List.filled(hotel.groups.size + 1, Party {}),
+    occupants: List.filled(hotel.rooms.size * nights, none),
+    loads: List.filled(hotel.floors.size * nights, 0),
+  }
+
+  for stay in hotel.stays {
+    party = hotel.one_floor_group(stay)
+    piece = Piece {
+      first: max(stay.span.arrival, 0),
+      end: stay.span.departure,
+      home: stay.room,
+      party,
+    }
+
+    board.add_at_home(piece, stay.room, hotel.is_held(stay, request.today))
+  }
+
+  new_party: Size? = if request.group.is_one_floor { hotel.groups.size } else { none }
+  for _ in 0..request.room_count {
+    _ = board.add(Piece {
+      first: request.span.arrival,
+      end: request.span.departure,
+      home: none,
+      party: new_party,
+    })
+  }
+
+  board
+}
+
+fn Board.add(edit self, piece: Piece) -> Size {
+  id = @pieces.size
+  @pieces.push(piece)
+  @waiting.push(id)
+  @moves += Int(piece.home is not none)
+  if piece.party is some(party) { @parties[party].members.push(id) }
+  id
+}
+
+fn Board.add_at_home(edit self, piece: Piece, home: Size, is_held: Bool) {
+  id = @add(piece)
+  @set_room(id, home)
+  if is_held { @set_fixed(id, true) }
+  if piece.party is some(party) {
+    @parties[party].floor = @room_floors[home]
+    if is_held { @parties[party].is_fixed = true }
+    @add_load(@room_floors[home], piece, 1)
+  }
+}
+
+pub fn Board.occupant(self, room: Size, night: Size) -> Size? { @occupants[room * @nights + night] }
+
+// How many more pieces could be tied to a floor. Below zero, some party has to leave it.
+pub fn Board.spare_rooms(self, floor: Size, night: Size) -> Int {
+  @floor_rooms[floor].size - @loads[floor * @nights + night]
+}
+
+// Returns the floor and the night.
+pub fn Board.find_overload(self) -> (Size, Size)? {
+  if @overload == 0 { return none }
+  for night in 0..@nights {
+    for floor in 0..@floor_rooms.size {
+      if @spare_rooms(floor, night) < 0 { return (floor, night) }
+    }
+  }
+
+  panic("the total overload is out of step with the loads")
+}
+
+// Nothing that the choice moves or bumps may be fixed.
+pub fn Board.choose(edit self, choice: Choice) {
+  match choice {
+    :room(piece, room) => @choose_room(piece, room)
+    :floor(party, floor) => @choose_floor(party, floor)
+  }
+}
+
+fn Board.choose_room(edit self, id: Size, room: Size) {
+  piece = @pieces[id]
+  for night in piece.first..piece.end {
+    if @occupant(room, night) is some(other) { @move_piece(other, none) }
+  }
+
+  @move_piece(id, room)
+  @set_fixed(id, true)
+  @history.push(:fixed_piece(id))
+}
+
+fn Board.choose_floor(edit self, party: Size, floor: Size) {
+  if @parties[party].floor != floor {
+    for member in copy @parties[party].members { @move_piece(member, none) }
+    @history.push(:floor(party, @parties[party].floor))
+    @set_floor(party, floor)
+  }
+
+  @parties[party].is_fixed = true
+  @history.push(:fixed_party(party))
+}
+
+fn Board.move_piece(edit self, id: Size, room: Size?) {
+  @history.push(:room(id, @pieces[id].room))
+  @set_room(id, room)
+}
+
+pub fn Board.checkpoint(self) -> Size { @history.size }
+
+pub fn Board.undo_to(edit self, checkpoint: Size) {
+  while @history.size > checkpoint and @history.pop() is some(change) {
+    match change {
+      :room(piece, previous) => @set_room(piece, previous)
+      :floor(party, previous) => @set_floor(party, previous)
+      :fixed_piece(piece) => @set_fixed(piece, false)
+      :fixed_party(party) => @parties[party].is_fixed = false
+    }
+  }
+}
+
+fn Board.set_room(edit self, id: Size, room: Size?) {
+  piece = @pieces[id]
+  if piece.room == room { return }
+
+  if piece.room is some(left) {
+    @paint(left, piece, none)
+  } else {
+    @waiting.retain(other => other != id)
+  }
+
+  if room is some(entered) { @paint(entered, piece, id) } else { @waiting.push(id) }
+  if piece.home is not none {
+    @moves += Int(piece.room == piece.home) - Int(room == piece.home)
+  }
+
+  @pieces[id].room = room
+}
+
+fn Board.paint(edit self, room: Size, piece: Piece, occupant: Size?) {
+  for night in piece.first..piece.end { @occupants[room * @nights + night] = occupant }
+}
+
+// A party's members always count toward its floor's load, so fixing one adds nothing.
+fn Board.set_fixed(edit self, id: Size, is_fixed: Bool) {
+  @pieces[id].is_fixed = is_fixed
+  piece = @pieces[id]
+  room = piece.room else panic("only a piece that has a room is fixed or freed")
+  if piece.party is none {
+    @add_load(@room_floors[room], piece, if is_fixed { 1 } else { -1 })
+  }
+}
+
+fn Board.set_floor(edit self, party: Size, floor: Size?) {
+  previous = replace(edit @parties[party].floor, floor)
+  for member in copy @parties[party].members {
+    if previous is some(left) { @add_load(left, @pieces[member], -1) }
+    if floor is some(entered) { @add_load(entered, @pieces[member], 1) }
+  }
+}
+
+fn Board.add_load(edit self, floor: Size, piece: Piece, amount: Int) {
+  for night in piece.first..piece.end {
+    @overload -= max(-@spare_rooms(floor, night), 0)
+    @loads[floor * @nights + night] += amount
+    @overload += max(-@spare_rooms(floor, night), 0)
+  }
+}
