@@ -16,6 +16,8 @@ pub data Piece {
   is_fixed: Bool = false,
 }
 
+pub fn Piece.is_at_home(self) -> Bool { @home is not none and @room == @home }
+
 pub data Party { members: List<Size> = [], floor: Size? = none, is_fixed: Bool = false }
 
 pub type Choice = room(piece: Size, room: Size) | floor(party: Size, floor: Size)

@@ -11,9 +11,7 @@ pub type Plan { pub readonly hotel: Hotel }
 // `rooms` has a room for each old stay and then for each new one. Returns none if that breaks a
 // rule.
 pub fn approve(before: Hotel, request: Request, rooms: [Size]) -> Plan? {
-  claim if result is some(plan) { keeps_bookings(before, plan.hotel) }
-  claim if result is some(plan) { leaves_guests_in_house(before, plan.hotel, request.today) }
-  claim if result is some(plan) { grants(request, before, plan.hotel) }
+  claim if result is some(plan) { is_faithful(before, request, plan.hotel) }
 
   if rooms.size != before.stays.size + request.room_count { return none }
   if rooms.any(room => room >= before.rooms.size) { return none }
@@ -39,6 +37,12 @@ pub fn approve(before: Hotel, request: Request, rooms: [Size]) -> Plan? {
   if safety.has_double_booking(after.stays, after.rooms.size) { return none }
   if safety.find_split_group(after) is not none { return none }
   Plan { hotel: after }
+}
+
+pub spec fn is_faithful(before: Hotel, request: Request, after: Hotel) -> Bool {
+  keeps_bookings(before, after)
+    and leaves_guests_in_house(before, after, request.today)
+    and grants(request, before, after)
 }
 
 // Nothing that was on the chart changes, apart from the rooms of stays.

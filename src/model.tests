@@ -1,0 +1,70 @@
+// A slow, plain answer from the spec's words: try every room for every stay.
+import ./hotel { Hotel, Request }
+
+data Booking { nights: List<Int>, home: Size?, may_move: Bool, floor_group: Int? }
+
+// None if the group can't fit.
+pub fn fewest_moves(hotel: Hotel, request: Request) -> Int? {
+  var bookings = List<Booking>()
+  for _ in 0..request.room_count {
+    floor_group: Int? = if request.group.is_one_floor { -1 } else { none }
+    nights = nights_between(request.span.arrival, request.span.departure)
+    bookings.push(Booking { nights, home: none, may_move: true, floor_group })
+  }
+
+  for stay in hotel.stays {
+    nights = nights_between(stay.span.arrival, stay.span.departure)
+    may_move =
+      not stay.is_checked_in and nights.all(night => request.today <= night < hotel.dates.size - 1)
+    floor_group: Int? = if stay.group is some(group) and hotel.groups[group].is_one_floor {
+      group
+    } else {
+      none
+    }
+
+    bookings.push(Booking { nights, home: stay.room, may_move, floor_group })
+  }
+
+  bookings.sort_by(booking => (booking.may_move, booking.nights[0]))
+  var rooms = List<Size>(), fewest: Int? = none
+  try_all(hotel, bookings, edit rooms, 0, edit fewest)
+  fewest
+}
+
+fn nights_between(arrival: Int, departure: Int) -> List<Int> {
+  List.filled_by(departure - arrival, at => arrival + at)
+}
+
+fn try_all(
+  hotel: Hotel,
+  bookings: [Booking],
+  edit rooms: List<Size>,
+  moves: Int,
+  edit fewest: Int?,
+) {
+  if fewest is some(best) and moves >= best { return }
+  booking = bookings.get(rooms.size) else {
+    fewest = moves
+    return
+  }
+
+  for room in 0..hotel.rooms.size {
+    is_move = booking.home is some(home) and home != room
+    if (is_move and not booking.may_move) or clashes(hotel, bookings, rooms, room) { continue }
+    rooms.push(room)
+    try_all(hotel, bookings, edit rooms, moves + Int(is_move), edit fewest)
+    _ = rooms.pop()
+  }
+}
+
+fn clashes(hotel: Hotel, bookings: [Booking], rooms: [Size], room: Size) -> Bool {
+  booking = bookings[rooms.size]
+  for at, other_room in rooms {
+    other = bookings[at]
+    if other_room == room and other.nights.any(night => booking.nights.has(night)) { return true }
+    is_tied = booking.floor_group is not none and booking.floor_group == other.floor_group
+    if is_tied and hotel.rooms[room].floor != hotel.rooms[other_room].floor { return true }
+  }
+
+  false
+}
