@@ -20,8 +20,10 @@ pub data Hotel {
   stays: List<Stay> = [],
 }
 
+pub type RoomCount = Int where it >= 1
+
 // A new group asks for some rooms, all on the same dates.
-pub data Request { group: Group, room_count: Size, span: Span, today: Size }
+pub data Request { group: Group, room_count: RoomCount, span: Span, today: Size }
 
 pub fn Span.nights(self) -> Int { @departure - @arrival }
 

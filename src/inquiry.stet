@@ -1,0 +1,54 @@
+// Checks what the desk typed against the chart.
+import unicode
+import ./dates
+import ./hotel { Group, Hotel, Request, RoomCount, Span }
+import ./names
+
+pub data Inquiry {
+  name: Text,
+  room_count: RoomCount,
+  arrival: Text,
+  departure: Text,
+  today: Text,
+  is_one_floor: Bool,
+}
+
+pub data BadInquiry { message: Text }
+
+pub fn Inquiry.to_request(self, hotel: Hotel) -> Request {
+  claim if succeeds {
+    result.today <= result.span.arrival and result.span.departure < hotel.dates.size
+  }
+
+  name = unicode.trim(@name)
+  key = names.key(name)
+  if key.is_empty() or not names.can_be_drawn(name) {
+    fail BadInquiry { message: `--group needs a name, without any of [ ] { } | = #` }
+  }
+
+  // The redrawn chart would tie the two groups together.
+  if hotel.groups.any(group => names.key(group.name) == key) {
+    fail BadInquiry { message: "the chart already has a group named {name}" }
+  }
+
+  today = find_day(hotel, "--today", @today)
+  arrival = find_day(hotel, "--arrive", @arrival)
+  departure = find_day(hotel, "--depart", @departure)
+  if arrival < today { fail BadInquiry { message: "--arrive is before --today" } }
+  if departure <= arrival {
+    fail BadInquiry { message: "--depart has to be after --arrive" }
+  }
+
+  group = Group { name, is_one_floor: @is_one_floor }
+  Request { group, room_count: @room_count, span: Span { arrival, departure }, today }
+}
+
+fn find_day(hotel: Hotel, option: Str, typed: Str) -> Size {
+  if dates.parse(typed) is some(wanted)
+      and hotel.dates.find_where(date => date.is_same_day(wanted)) is some(day) {
+    return day
+  }
+
+  range = "{hotel.dates[0].label} to {hotel.dates[hotel.dates.size - 1].label}"
+  fail BadInquiry { message: "{option} {typed} isn't a date on the chart, which runs from {range}" }
+}

@@ -1,0 +1,107 @@
+// Words an outcome for the front desk.
+import unicode
+import ./chart { Chart }
+import ./crowding
+import ./drawing
+import ./hotel { Hotel, Request, Span }
+import ./search { Outcome }
+
+pub fn render(original: Chart, request: Request, outcome: Outcome) -> Text {
+  hotel = original.hotel
+  name = request.group.name
+  match outcome {
+    :fits(plan, is_fewest) =>
+      drawing.redraw(original, plan.hotel) + quoted(success(hotel, plan.hotel, request, is_fewest))
+    :short(nights) => "{name} doesn't fit: too few rooms are free on these nights.\n"
+      + night_table(hotel, request, nights)
+    :blocked => "{name} doesn't fit: {why_blocked(hotel, request)}\n" + fullest(hotel, request)
+    :undecided =>
+      "{name} may still fit: the search found no way within its limit. Try a higher --effort.\n"
+        + fullest(hotel, request)
+  }
+}
+
+fn quoted(text: Str) -> Text {
+  text.lines().map(line => "{chart.report_prefix} {line}\n").join("")
+}
+
+fn success(before: Hotel, after: Hotel, request: Request, is_fewest: Bool) -> Text {
+  rooms = after.stays[before.stays.size..].map(stay => stay.room).sorted()
+  room_names = rooms.map(room => after.rooms[room].name).join(", ")
+  noun = if rooms.size == 1 { "room" } else { "rooms" }
+  headline = "{request.group.name} fits, {dates_of(after, request.span)}, in {noun} {room_names}.\n"
+
+  moved = moved_stays(before, after).sorted_by(at => before.stays[at].span.arrival)
+  if moved.is_empty() { return headline + "Nobody has to move.\n" }
+
+  quality = if is_fewest { "the fewest possible" } else { "the fewest that the search found" }
+  rows = moved.map(at => move_row(before, at, after.stays[at].room))
+  headline + "{moved.size.with_noun("move", "moves")}, {quality}:\n" + indented_table(rows, [])
+}
+
+fn moved_stays(before: Hotel, after: Hotel) -> List<Size> {
+  require before.stays.size <= after.stays.size
+  claim every at: Size {
+    result.has(at) == (at < before.stays.size and after.stays[at].room != before.stays[at].room)
+  }
+
+  var moved = List<Size>()
+  for at, stay in before.stays {
+    if after.stays[at].room != stay.room { moved.push(at) }
+  }
+
+  moved
+}
+
+fn move_row(hotel: Hotel, at: Size, new_room: Size) -> List<Text> {
+  stay = hotel.stays[at]
+  name = if stay.group is not none {
+    "\{{stay.name}}"
+  } else if stay.name.is_empty() {
+    "(no name)"
+  } else {
+    stay.name
+  }
+
+  [
+    "{hotel.rooms[stay.room].name} -> {hotel.rooms[new_room].name}",
+    dates_of(hotel, stay.span),
+    name,
+  ]
+}
+
+fn why_blocked(hotel: Hotel, request: Request) -> Text {
+  has_large_floor =
+    hotel.rooms.chunks_by(room => room.floor).any(floor => floor.size >= request.room_count)
+  if request.group.is_one_floor and not has_large_floor {
+    return "no floor has {request.room_count} rooms."
+  }
+
+  "each night has enough free rooms, but stays that can't move\nor groups that keep to one floor leave no way to join them up."
+}
+
+fn fullest(hotel: Hotel, request: Request) -> Text {
+  "These nights are the most crowded.\n"
+    + night_table(hotel, request, crowding.fullest_nights(hotel, request))
+}
+
+fn night_table(hotel: Hotel, request: Request, nights: [Int]) -> Text {
+  var rows: List<List<Text>> = [["night of", "free", "wanted"]]
+  for night in nights {
+    rows.push([
+      hotel.dates[night].label,
+      "{crowding.free_rooms(hotel, night)}",
+      "{request.room_count}",
+    ])
+  }
+
+  indented_table(rows, [:left, :right, :right])
+}
+
+fn dates_of(hotel: Hotel, span: Span) -> Text {
+  "{hotel.dates[span.arrival].label} to {hotel.dates[span.departure].label}"
+}
+
+fn indented_table(rows: [List<Text>], alignments: [unicode.Align]) -> Text {
+  unicode.format_table(rows, alignments).lines().map(line => "  {line}\n").join("")
+}
