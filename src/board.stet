@@ -16,6 +16,8 @@ pub data Piece {
   is_fixed: Bool = false,
 }
 
+pub fn Piece.nights(self) -> Size { @end - @first }
+
 pub fn Piece.is_at_home(self) -> Bool { @home is not none and @room == @home }
 
 pub data Party { members: List<Size> = [], floor: Size? = none, is_fixed: Bool = false }
@@ -103,6 +105,8 @@ fn Board.add_at_home(edit self, piece: Piece, home: Size, is_held: Bool) {
 
 pub fn Board.occupant(self, room: Size, night: Size) -> Size? { @occupants[room * @nights + night] }
 
+pub fn Board.required_floor(self, piece: Piece) -> Size? { @parties[try piece.party].floor }
+
 // How many more pieces could be tied to a floor. Below zero, some party has to leave it.
 pub fn Board.spare_rooms(self, floor: Size, night: Size) -> Int {
   @floor_rooms[floor].size - @loads[floor * @nights + night]
@@ -166,6 +170,30 @@ pub fn Board.undo_to(edit self, checkpoint: Size) {
       :fixed_party(party) => @parties[party].is_fixed = false
     }
   }
+}
+
+// Keeps the choices made so far as a new starting point, from which they can be changed again.
+pub fn Board.settle(edit self) {
+  for change in replace(edit @history, []) {
+    match change {
+      :fixed_piece(piece) => @set_fixed(piece, false)
+      :fixed_party(party) => @parties[party].is_fixed = false
+      :room(_, _) | :floor(_, _) => {}
+    }
+  }
+}
+
+// The board counts as finished without these pieces, until each is recalled.
+pub fn Board.postpone_waiting(edit self) -> List<Size> {
+  require @history.is_empty()
+
+  replace(edit @waiting, [])
+}
+
+pub fn Board.recall(edit self, id: Size) {
+  require @pieces[id].room is none
+
+  @waiting.push(id)
 }
 
 fn Board.set_room(edit self, id: Size, room: Size?) {

@@ -3,10 +3,12 @@
 // The choices that are offered leave out no plan: every way to finish the board agrees with one of
 // them. The scores only decide what's tried first.
 import ./board { Board, Choice, Piece }
+import ./estimates { Estimates }
 
 // Lower is better, and the earlier fields count first.
 pub data Score {
   overload: Int,  // The room-nights that other parties would have to give up.
+  breaks_sweep: Bool = false,
   trouble: Int,   // A guess at the moves that the choice leads to.
   distance: Int,  // How far it is from where the piece or the party would like to be.
 }
@@ -16,26 +18,35 @@ pub Score is Ordered
 // `moves` is what the board's count would be after the choice.
 pub data Offer { choice: Choice, moves: Int, score: Score }
 
+pub type Goal = no_overload | nobody_waiting
+
+// A sweep prefers rooms that are free on a piece's first night, so it only bumps later arrivals.
+// If no night is short, it can't get stuck, unless a party or a held future stay is in the way.
+pub data Guide { goal: Goal, estimates: read Estimates, is_sweep: Bool }
+
 // The steps that a search has left. A step is about the work of looking at one room on one night.
 pub data Budget { steps: Int }
 
 const steps_per_room = 8
 
-fn Budget.spend(edit self, rooms: Size, nights: Int) { @steps -= rooms * (nights + steps_per_room) }
+pub fn Budget.spend(edit self, rooms: Size, nights: Int) {
+  @steps -= rooms * (nights + steps_per_room)
+}
 
-// The answers to the board's most pressing question, or none if the board is finished.
-pub fn next(board: Board, edit budget: Budget) -> List<Offer>? {
+// The answers to the board's most pressing question, or none if it has reached the goal.
+pub fn next(board: Board, guide: Guide, edit budget: Budget) -> List<Offer>? {
   if board.find_overload() is some((floor, night)) {
     return relief(board, floor, night, edit budget)
   }
 
+  if guide.goal is :no_overload { return none }
   budget.spend(board.waiting.size, 0)
   id = try board.waiting.min_by(id => (board.pieces[id].first, -board.pieces[id].end, id))
   if board.pieces[id].party is some(party) and not board.parties[party].is_fixed {
     return floors_for(board, party, edit budget)
   }
 
-  rooms_for(board, id, edit budget)
+  rooms_for(board, guide, id, edit budget)
 }
 
 // The ways to send a party away from a floor that's overloaded on some night.
@@ -64,9 +75,9 @@ pub fn floors_for(board: Board, id: Size, edit budget: Budget) -> List<Offer> {
     for night in piece.first..piece.end { needs[night] += 1 }
   }
 
-  longest = members.max_by(piece => piece.end - piece.first) else panic("a party has members")
+  longest = members.max_by(piece => piece.nights()) else panic("a party has members")
   budget.spend(board.floor_rooms.size, board.nights)
-  budget.spend(board.room_floors.size + members.size, longest.end - longest.first)
+  budget.spend(board.room_floors.size + members.size, longest.nights())
 
   List.filled_by(board.floor_rooms.size, floor => {
     choice = Choice.floor(id, floor)
@@ -101,18 +112,22 @@ fn added_overload(board: Board, needs: [Int], left: Size?, entered: Size) -> Int
 
 // The pieces in the way of `count` pieces like this one, in the floor's emptiest rooms.
 fn fewest_bumps(board: Board, floor: Size, piece: Piece, count: Size) -> Int {
-  bumps =
-    board.floor_rooms[floor].map(room => obstacles(board, piece, room)?.count else board.nights)
+  bumps = board.floor_rooms[floor].map(room => {
+    var found = 0
+    is_open = each_obstacle(board, piece, room, _ => { found += 1 })
+    if is_open { found } else { board.nights }
+  })
+
   bumps.sorted().first_items(count).sum()
 }
 
-fn rooms_for(board: Board, id: Size, edit budget: Budget) -> List<Offer> {
+fn rooms_for(board: Board, guide: Guide, id: Size, edit budget: Budget) -> List<Offer> {
   piece = board.pieces[id]
   wished = wished_room(board, id)
   var offers = List<Offer>()
   for floor, rooms in board.floor_rooms {
-    if piece.party is some(party) and board.parties[party].floor != floor { continue }
-    budget.spend(rooms.size, piece.end - piece.first)
+    if board.required_floor(piece) is some(required) and floor != required { continue }
+    budget.spend(rooms.size, piece.nights())
 
     var overload = 0
     if piece.party is none {
@@ -120,14 +135,32 @@ fn rooms_for(board: Board, id: Size, edit budget: Budget) -> List<Offer> {
     }
 
     for room in rooms {
-      found = obstacles(board, piece, room) else continue
-      moves = board.moves + found.at_home - Int(piece.home == room)
-      score = Score { overload, trouble: found.count, distance: distance(board, wished, room) }
+      var moves = board.moves - Int(piece.home == room), trouble = 0
+      is_open = each_obstacle(board, piece, room, bumped => {
+        moves += Int(bumped.is_at_home())
+        trouble += trouble_of_bumping(piece, bumped, guide.estimates.moves_for(board, bumped))
+      })
+
+      if not is_open { continue }
+
+      breaks_sweep = guide.is_sweep and board.occupant(room, piece.first) is not none
+      score = Score { overload, breaks_sweep, trouble, distance: distance(board, wished, room) }
       offers.push(Offer { choice: :room(id, room), moves, score })
     }
   }
 
   offers
+}
+
+// In tenths of a move, with weights that were tuned on generated charts. A chain of bumps ends
+// soonest if each bumped piece is free to change floors, and lies within the nights of the last.
+fn trouble_of_bumping(piece: Piece, bumped: Piece, further_moves: Int) -> Int {
+  overhang = max(bumped.end - piece.end, 0) + max(piece.first - bumped.first, 0)
+  gains_nothing = bumped.first <= piece.first and piece.end <= bumped.end
+  10 * (1 + further_moves + Int(bumped.party is not none))
+    + bumped.nights()
+    + 5 * overhang
+    + 50 * Int(gains_nothing)
 }
 
 // A guest would like to be near the room that was booked, and a newcomer near the one before.
@@ -144,22 +177,18 @@ fn distance(board: Board, wished: Size?, room: Size) -> Int {
   (other - room).abs() + if is_same_floor { 0 } else { board.room_floors.size }
 }
 
-data Obstacles { count: Int = 0, at_home: Int = 0 }
-
-// What a piece would bump out of a room, or none if something fixed is in the way.
-fn obstacles(board: Board, piece: Piece, room: Size) -> Obstacles? {
-  var found = Obstacles {}, night = piece.first
+// Visits what a piece would bump out of a room. Returns false if something fixed is in the way.
+fn each_obstacle(board: Board, piece: Piece, room: Size, visit: fn(Piece)) -> Bool {
+  var night = piece.first
   while night < piece.end {
     if board.occupant(room, night) is some(id) {
-      other = board.pieces[id]
-      if other.is_fixed { return none }
-      found.count += 1
-      found.at_home += Int(other.is_at_home())
-      night = other.end
+      if board.pieces[id].is_fixed { return false }
+      visit(board.pieces[id])
+      night = board.pieces[id].end
     } else {
       night += 1
     }
   }
 
-  found
+  true
 }

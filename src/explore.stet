@@ -3,7 +3,17 @@
 // It's a limited discrepancy search. The first pass takes the best-looking choice every time, and
 // each later pass may stray further, until one passes over nothing or the steps run out.
 import ./board { Board, Choice }
-import ./choices { Budget, Offer }
+import ./choices { Budget, Goal, Guide, Offer }
+import ./estimates { Estimates }
+
+pub const no_bound = Int.max_value()
+
+// Any plan matters more than a better one, so until there is one, an allowance is multiplied by
+// this.
+const patience = 16
+
+// Asks for a way to the goal with fewer than `bound` moves, in about `allowance` steps.
+pub data Brief { goal: Goal, bound: Int, allowance: Int }
 
 // If the search was complete, nothing beats `best`, or beats the bound if `best` is none.
 pub data Findings { best: List<Choice>? = none, bound: Int, is_complete: Bool = false }
@@ -18,36 +28,70 @@ type Pass {
   has_skipped: Bool = false,
 }
 
-// Looks for a finish with fewer than `bound` moves, and leaves the board as it was.
-pub fn explore(edit board: Board, bound: Int, edit budget: Budget) -> Findings {
-  var findings = Findings { bound }, leeway: Size = 0
-  start = board.checkpoint()
-  while not findings.is_complete and budget.steps > 0 {
-    var pass = Pass {}
-    pass.descend(board, leeway, edit findings, edit budget)
-    while not pass.path.is_empty() and budget.steps > 0 {
-      if pass.advance(edit board, findings.bound) is some(left) {
-        pass.descend(board, left, edit findings, edit budget)
-      }
-    }
+// Looks for the best way to the goal, and leaves the board as it was.
+pub fn explore(
+  edit board: Board,
+  brief: Brief,
+  estimates: Estimates,
+  edit budget: Budget,
+) -> Findings {
+  var findings = Findings { bound: brief.bound }, leeway: Size = 0
 
-    findings.is_complete = pass.path.is_empty() and not pass.has_skipped
-    board.undo_to(start)
+  // The sweep is a single path, and the likeliest to reach the goal, so no allowance cuts it short.
+  sweep = Guide { goal: brief.goal, estimates, is_sweep: true }
+  run_pass(edit board, sweep, leeway, budget.steps, edit findings, edit budget)
+
+  steps_at_start = budget.steps
+  while not findings.is_complete {
+    allowance = brief.allowance * if findings.bound == no_bound { patience } else { 1 }
+    steps = min(allowance - (steps_at_start - budget.steps), budget.steps)
+    if steps <= 0 { break }
+    run_pass(
+      edit board,
+      Guide { ..sweep, is_sweep: false },
+      leeway,
+      steps,
+      edit findings,
+      edit budget,
+    )
     leeway += 1 + leeway / 2
   }
 
   findings
 }
 
-// Records the path if it has finished the board, and otherwise adds the next question to it.
+fn run_pass(
+  edit board: Board,
+  guide: Guide,
+  leeway: Size,
+  steps: Int,
+  edit findings: Findings,
+  edit budget: Budget,
+) {
+  stop = budget.steps - steps
+  start = board.checkpoint()
+  var pass = Pass {}
+  pass.descend(board, guide, leeway, edit findings, edit budget)
+  while not pass.path.is_empty() and budget.steps > stop {
+    if pass.advance(edit board, findings.bound) is some(left) {
+      pass.descend(board, guide, left, edit findings, edit budget)
+    }
+  }
+
+  findings.is_complete = pass.path.is_empty() and not pass.has_skipped
+  board.undo_to(start)
+}
+
+// Records the path if it has reached the goal, and otherwise adds the next question to it.
 fn Pass.descend(
   edit self,
   board: Board,
+  guide: Guide,
   leeway: Size,
   edit findings: Findings,
   edit budget: Budget,
 ) {
-  var offers = choices.next(board, edit budget) else {
+  var offers = choices.next(board, guide, edit budget) else {
     findings.best = @path.map(frame => frame.offers[frame.tried - 1].choice)
     findings.bound = board.moves
     return

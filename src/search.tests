@@ -1,4 +1,5 @@
 import random
+import ./hotel { Span, Stay }
 import ./model
 import ./samples
 
@@ -48,10 +49,41 @@ test "small hotels get the same answers as from trying everything" {
   expect answers.has(0) and answers.has(7) and answers.has(none)
 }
 
-test "a search that's cut short claims no more than it knows" (seed: u32, steps: u16) {
-  (hotel, request) = puzzle(seed)
-  expected = model.fewest_moves(hotel, request)
-  outcome = fit(hotel, request, steps)
-  if outcome is :blocked { expect expected is none }
-  if outcome is :fits(found, true) { expect expected == moves_in(hotel, found) }
+test "a search that's cut short claims no more than it knows" {
+  set_time_limit(120s)
+  var undecided = 0
+  for seed in 0..300 {
+    (hotel, request) = puzzle(seed)
+    expected = model.fewest_moves(hotel, request)
+    for power in 0..18 {
+      match fit(hotel, request, 1 << power) {
+        :fits(found, is_fewest) => if is_fewest { expect expected == moves_in(hotel, found) }
+        :blocked | :short(_) => { expect expected is none }
+        :undecided => undecided += 1
+      }
+    }
+  }
+
+  expect undecided > 0
+}
+
+// 120 rooms with no groups or held stays, where the only free nights are single ones.
+fn fragmented_hotel(seed: Int) -> Hotel {
+  var rng = random.new(seed), hotel = samples.empty_chart([40, 40, 40], 22).hotel
+  for room in 0..hotel.rooms.size {
+    var day = 0
+    while day < 21 {
+      span = Span { arrival: day, departure: min(day + 2 + rng.below(6), 21) }
+      hotel.stays.push(Stay { name: "", room, span, group: none, is_checked_in: false })
+      day = span.departure + Int(rng.below(3) == 0)
+    }
+  }
+
+  hotel
+}
+
+test "with only past arrivals in the way, a group can take the very last free room" {
+  hotel = fragmented_hotel(each(0..10))
+  free = List.filled_by(10, at => crowding.free_rooms(hotel, 5 + at)).min() else panic("no nights")
+  expect fit(hotel, samples.request(free, 5, 15, today: 5), 5_000_000) is :fits(_, _)
 }

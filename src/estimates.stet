@@ -1,0 +1,57 @@
+// Guesses at how many others have to move to rehouse a bumped piece, from a snapshot of the board.
+//
+// A piece is supposed to take a room that's free on its first night, and to bump the later stays
+// there, which do the same in turn. This ignores that they compete for the same gaps.
+import ./board { Board, Piece }
+
+// The guess for a piece that has no such room, or only a very costly one.
+const hopeless = 60
+
+// `moves` is by floor, first night and length. One more floor, `any_floor`, has the best of them
+// all.
+pub type Estimates { nights: Size, longest: Size, any_floor: Size, moves: List<u8> }
+
+pub fn Estimates.new(board: Board) -> Estimates {
+  var longest: Size = 0
+  for piece in board.pieces {
+    if not piece.is_fixed { longest = max(longest, piece.nights()) }
+  }
+
+  any_floor = board.floor_rooms.size
+  moves = List.filled((any_floor + 1) * board.nights * longest, u8(hopeless))
+  var estimates = Estimates { nights: board.nights, longest, any_floor, moves }
+
+  // Each guess depends only on those for later nights.
+  for first in reverse 0..board.nights {
+    for room in 0..board.room_floors.size {
+      if board.occupant(room, first) is none { estimates.note_gap(board, room, first) }
+    }
+  }
+
+  estimates
+}
+
+fn Estimates.note_gap(edit self, board: Board, room: Size, first: Size) {
+  var total = 0
+  for night in first..min(first + @longest, @nights) {
+    if board.occupant(room, night) is some(id) and board.pieces[id].first == night {
+      if board.pieces[id].is_fixed { return }
+      total += 1 + @moves_for(board, board.pieces[id])
+    }
+
+    if total >= hopeless { return }
+    for floor in [board.room_floors[room], @any_floor] {
+      at = @position(floor, first, night + 1)
+      @moves[at] = min(@moves[at], u8(total))
+    }
+  }
+}
+
+// The piece mustn't have been fixed when the snapshot was taken.
+pub fn Estimates.moves_for(self, board: Board, piece: Piece) -> Int {
+  @moves[@position(board.required_floor(piece) else @any_floor, piece.first, piece.end)]
+}
+
+fn Estimates.position(self, floor: Size, first: Size, end: Size) -> Size {
+  (floor * @nights + first) * @longest + end - first - 1
+}

@@ -1,0 +1,103 @@
+// Shares out the search's steps.
+//
+// Searching for all of a group's rooms at once is the only way to know that a plan is the best, or
+// that there's none, but in a large hotel it gets lost. Opening one room at a time finds good plans
+// there. So each round does both, with more steps than the round before.
+import ./board { Board, Choice }
+import ./choices { Budget, Goal }
+import ./estimates { Estimates }
+import ./explore { Brief }
+
+// These were tuned on generated charts of 40 to 10,000 rooms.
+const first_allowance_per_room = 200
+const allowance_growth = 4
+const floors_to_compare = 4
+
+// A room for each piece. It's final if more steps couldn't have found anything better.
+pub data Proposal {
+  rooms: List<Size>? = none,
+  moves: Int = explore.no_bound,
+  is_final: Bool = false,
+}
+
+// `allowance` is the steps that each small search gets in this round.
+type Planner { budget: Budget, allowance: Int, best: Proposal = Proposal {} }
+
+pub fn propose(board: Board, steps: Int) -> Proposal {
+  var planner = Planner {
+    budget: Budget { steps },
+    allowance: board.room_floors.size * first_allowance_per_room,
+  }
+
+  openings = planner.openings(board)
+  while planner.budget.steps > 0 and not planner.best.is_final {
+    for rank, opening in openings {
+      if planner.budget.steps <= 0
+          or (rank >= floors_to_compare and planner.best.rooms is not none) {
+        break
+      }
+
+      planner.one_at_a_time(board, opening)
+    }
+
+    planner.all_at_once(board)
+    planner.allowance = min(planner.allowance * allowance_growth, steps)
+  }
+
+  planner.best
+}
+
+// A one-floor group starts by choosing a floor, and the likeliest come first.
+fn Planner.openings(edit self, board: Board) -> List<Choice?> {
+  party = board.pieces[board.pieces.size - 1].party else return [none]
+  offers = choices.floors_for(board, party, edit @budget)
+  offers.sorted_by(offer => offer.score).map(offer => some(offer.choice))
+}
+
+fn Planner.one_at_a_time(edit self, take board: Board, opening: Choice?) {
+  if opening is some(choice) { board.choose(choice) }
+  if not @reach(edit board, :no_overload) { return }
+
+  postponed = board.postpone_waiting()
+  for piece in postponed.sorted_by(id => -board.pieces[id].nights()) {
+    board.recall(piece)
+    if not @reach(edit board, :nobody_waiting) { return }
+  }
+
+  @record(board)
+}
+
+// Takes the board to the goal, if that can be done in fewer moves than the best plan so far.
+fn Planner.reach(edit self, edit board: Board, goal: Goal) -> Bool {
+  estimates = @estimate(board)
+  findings = explore.explore(edit board, @brief(goal), estimates, edit @budget)
+  best = findings.best else return false
+  for choice in best { board.choose(choice) }
+  board.settle()
+  true
+}
+
+fn Planner.all_at_once(edit self, take board: Board) {
+  estimates = @estimate(board)
+  findings = explore.explore(edit board, @brief(:nobody_waiting), estimates, edit @budget)
+  if findings.best is some(best) {
+    for choice in best { board.choose(choice) }
+    @record(board)
+  }
+
+  @best.is_final = findings.is_complete or @best.moves == 0
+}
+
+fn Planner.brief(self, goal: Goal) -> Brief {
+  Brief { goal, bound: @best.moves, allowance: @allowance }
+}
+
+fn Planner.estimate(edit self, board: Board) -> Estimates {
+  @budget.spend(board.room_floors.size, 2 * board.nights)
+  Estimates(board)
+}
+
+fn Planner.record(edit self, board: Board) {
+  rooms = board.pieces.map(piece => piece.room else panic("nobody waits on a finished board"))
+  @best = Proposal { rooms, moves: board.moves }
+}
