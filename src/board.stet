@@ -154,6 +154,9 @@ fn Board.choose_floor(edit self, party: Size, floor: Size) {
   @history.push(:fixed_party(party))
 }
 
+// Makes a piece wait for a room again.
+pub fn Board.lift(edit self, id: Size) { @move_piece(id, none) }
+
 fn Board.move_piece(edit self, id: Size, room: Size?) {
   @history.push(:room(id, @pieces[id].room))
   @set_room(id, room)

@@ -82,8 +82,28 @@ fn fragmented_hotel(seed: Int) -> Hotel {
   hotel
 }
 
+fn largest_request(hotel: Hotel) -> Request {
+  free = List.filled_by(10, at => crowding.free_rooms(hotel, 5 + at)).min() else panic("no nights")
+  samples.request(free, 5, 15, today: 5)
+}
+
 test "with only past arrivals in the way, a group can take the very last free room" {
   hotel = fragmented_hotel(each(0..10))
-  free = List.filled_by(10, at => crowding.free_rooms(hotel, 5 + at)).min() else panic("no nights")
-  expect fit(hotel, samples.request(free, 5, 15, today: 5), 5_000_000) is :fits(_, _)
+  expect fit(hotel, largest_request(hotel), 5_000_000) is :fits(_, _)
+}
+
+test "nobody is moved out of a room that ends up free for them" {
+  hotel = fragmented_hotel(each(0..10))
+  :fits(found, _) = fit(hotel, largest_request(hotel), 5_000_000) else panic("it should fit")
+  for at, stay in hotel.stays {
+    if found.hotel.stays[at].room == stay.room { continue }
+    expect found.hotel.stays.any(
+      other => other.room == stay.room and other.span.overlaps(stay.span)
+    )
+  }
+}
+
+test "a large group that needs no moves is placed in few steps" {
+  hotel = samples.empty_chart([90, 90, 90], 22).hotel
+  expect fit(hotel, samples.request(270, 1, 3), 1_000_000) is :fits(_, true)
 }

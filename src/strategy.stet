@@ -24,11 +24,10 @@ pub data Proposal {
 type Planner { budget: Budget, allowance: Int, best: Proposal = Proposal {} }
 
 pub fn propose(board: Board, steps: Int) -> Proposal {
-  var planner = Planner {
-    budget: Budget { steps },
-    allowance: board.room_floors.size * first_allowance_per_room,
-  }
-
+  // The first round has to leave steps for the last newcomer too.
+  fair_share = steps / (8 * board.waiting.size)
+  allowance = max(min(board.room_floors.size * first_allowance_per_room, fair_share), 1)
+  var planner = Planner { budget: Budget { steps }, allowance }
   openings = planner.openings(board)
   while planner.budget.steps > 0 and not planner.best.is_final {
     for rank, opening in openings {
@@ -56,22 +55,47 @@ fn Planner.openings(edit self, board: Board) -> List<Choice?> {
 
 fn Planner.one_at_a_time(edit self, take board: Board, opening: Choice?) {
   if opening is some(choice) { board.choose(choice) }
-  if not @reach(edit board, :no_overload) { return }
+  var estimates = @estimate(board)
+  if not @reach(edit board, @brief(:no_overload), estimates) { return }
 
   postponed = board.postpone_waiting()
   for piece in postponed.sorted_by(id => -board.pieces[id].nights()) {
     board.recall(piece)
-    if not @reach(edit board, :nobody_waiting) { return }
+
+    // New estimates are costly, and a piece that has a free room to go to doesn't need them.
+    at_no_cost = Brief {
+      goal: :nobody_waiting,
+      bound: min(board.moves + 1, @best.moves),
+      allowance: 0,
+    }
+
+    if @reach(edit board, at_no_cost, estimates) { continue }
+
+    estimates = @estimate(board)
+    if not @reach(edit board, @brief(:nobody_waiting), estimates) { return }
   }
 
+  @send_home(edit board)
   @record(board)
 }
 
-// Takes the board to the goal, if that can be done in fewer moves than the best plan so far.
-fn Planner.reach(edit self, edit board: Board, goal: Goal) -> Bool {
+// Takes back the moves that later ones have made needless.
+fn Planner.send_home(edit self, edit board: Board) {
   estimates = @estimate(board)
-  findings = explore.explore(edit board, @brief(goal), estimates, edit @budget)
-  best = findings.best else return false
+  for id in 0..board.pieces.size {
+    if board.pieces[id].home is none or board.pieces[id].is_at_home() { continue }
+    if @budget.steps <= 0 { return }
+
+    start = board.checkpoint()
+    board.lift(id)
+    fewer_moves = Brief { goal: :nobody_waiting, bound: board.moves, allowance: @allowance / 8 }
+    if not @reach(edit board, fewer_moves, estimates) { board.undo_to(start) }
+  }
+}
+
+// Takes the board to the brief's goal, or returns false and leaves it as it was.
+fn Planner.reach(edit self, edit board: Board, brief: Brief, estimates: Estimates) -> Bool {
+  best = explore.explore(edit board, brief, estimates, edit @budget).best else return false
   for choice in best { board.choose(choice) }
   board.settle()
   true
