@@ -21,18 +21,18 @@ expect_text() {
 cat > chart <<'END'
 room |29 Qad|30 Qad|1 Hijj|
 floor 1
-101  |   [Ali==]   |      |
+101  |   [Ali##]   |      |
 102  |      |   [Omar=]   |
 END
 cat > expected <<'END'
 room |29 Qad|30 Qad|1 Hijj|
 floor 1
-101  |   {Java========}   |
-102  |   [Ali==][Omar=]   |
+101  |   [Ali##][Omar=]   |
+102  |   {Java========}   |
 one floor: {Java}
-> Java fits, 29 Qad to 1 Hijj, in room 101.
+> Java fits, 29 Qad to 1 Hijj, in room 102.
 > 1 move, the fewest possible:
->   101 -> 102  29 Qad to 30 Qad  Ali
+>   102 -> 101  30 Qad to 1 Hijj  Omar
 END
 set -- --today 29Qad --group Java --arrive 29Qad --depart 1Hijj
 
