@@ -135,6 +135,8 @@ fn rooms_for(board: Board, guide: Guide, id: Size, edit budget: Budget) -> List<
     }
 
     for room in rooms {
+      if has_moved_twin(board, piece, room) { continue }
+
       var moves = board.moves - Int(piece.home == room), trouble = 0
       is_open = each_obstacle(board, piece, room, bumped => {
         moves += Int(bumped.is_at_home())
@@ -150,6 +152,18 @@ fn rooms_for(board: Board, guide: Guide, id: Size, edit budget: Budget) -> List<
   }
 
   offers
+}
+
+// Bumping an identical piece that's also a stranger to the room would only ask the same question
+// again. No plan is lost: when all rooms are searched at once, such a piece is fixed anyway.
+fn has_moved_twin(board: Board, piece: Piece, room: Size) -> Bool {
+  id = board.occupant(room, piece.first) else return false
+  other = board.pieces[id]
+  other.first == piece.first
+    and other.end == piece.end
+    and other.party == piece.party
+    and other.home != room
+    and piece.home != room
 }
 
 // In tenths of a move, with weights that were tuned on generated charts. A chain of bumps ends
