@@ -29,9 +29,7 @@ pub data Budget { steps: Int }
 
 const steps_per_room = 8
 
-pub fn Budget.spend(edit self, rooms: Size, nights: Int) {
-  @steps -= rooms * (nights + steps_per_room)
-}
+fn Budget.spend(edit self, rooms: Size, nights: Int) { @steps -= rooms * (nights + steps_per_room) }
 
 // The answers to the board's most pressing question, or none if it has reached the goal.
 pub fn next(board: Board, guide: Guide, edit budget: Budget) -> List<Offer>? {

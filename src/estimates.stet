@@ -9,7 +9,13 @@ const hopeless = 60
 
 // `moves` is by floor, first night and length. One more floor, `any_floor`, has the best of them
 // all.
-pub type Estimates { nights: Size, longest: Size, any_floor: Size, moves: List<u8> }
+pub type Estimates {
+  nights: Size,
+  longest: Size,
+  any_floor: Size,
+  moves: List<u8>,
+  pub readonly steps_taken: Int,
+}
 
 pub fn Estimates.new(board: Board) -> Estimates {
   var longest: Size = 0
@@ -19,7 +25,8 @@ pub fn Estimates.new(board: Board) -> Estimates {
 
   any_floor = board.floor_rooms.size
   moves = List.filled((any_floor + 1) * board.nights * longest, u8(hopeless))
-  var estimates = Estimates { nights: board.nights, longest, any_floor, moves }
+  steps_taken = moves.size / 8 + board.room_floors.size * board.nights
+  var estimates = Estimates { nights: board.nights, longest, any_floor, moves, steps_taken }
 
   // Each guess depends only on those for later nights.
   for first in reverse 0..board.nights {
@@ -34,6 +41,7 @@ pub fn Estimates.new(board: Board) -> Estimates {
 fn Estimates.note_gap(edit self, board: Board, room: Size, first: Size) {
   var total = 0
   for night in first..min(first + @longest, @nights) {
+    @steps_taken += 1
     if board.occupant(room, night) is some(id) and board.pieces[id].first == night {
       if board.pieces[id].is_fixed { return }
       total += 1 + @moves_for(board, board.pieces[id])

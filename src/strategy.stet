@@ -117,8 +117,9 @@ fn Planner.brief(self, goal: Goal) -> Brief {
 }
 
 fn Planner.estimate(edit self, board: Board) -> Estimates {
-  @budget.spend(board.room_floors.size, 2 * board.nights)
-  Estimates(board)
+  estimates = Estimates(board)
+  @budget.steps -= estimates.steps_taken
+  estimates
 }
 
 fn Planner.record(edit self, board: Board) {
