@@ -43,6 +43,10 @@ pub fn read(text: Str) -> Chart {
   var reader = Reader {}
   for line in text.trim_prefix("\u{feff}").lines() { reader.read_line(line.trim_end()) }
   grid = reader.grid else fail BadChart { line_number: none, message: "there's no row of dates" }
+  if reader.hotel.rooms.is_empty() {
+    fail BadChart { line_number: none, message: "there are no rooms" }
+  }
+
   reader.apply_marks()
 
   if safety.find_split_group(reader.hotel) is some(group) {
@@ -63,7 +67,9 @@ fn Reader.mistake(self, message: Str) -> BadChart {
 fn Reader.read_line(edit self, line: Str) {
   @line_number += 1
   content = unicode.trim(line)
-  if content.starts_with(report_prefix) { return }
+
+  // No report has a `|`, so a line with one is a room that somebody has pointed at.
+  if content.starts_with(report_prefix) and not content.has('|') { return }
   if not line.char_list().all(c => names.is_printable(c)) {
     fail @mistake("there's a tab or another control character")
   }

@@ -18,7 +18,7 @@ test "a chart gives its rooms, floors, stays and groups" {
 }
 
 test "a byte-order mark, CR LF and an old report change nothing" {
-  expect read("\u{feff}" + season.replace("\n", "  \r\n") + "> 101 | old").hotel
+  expect read("\u{feff}" + season.replace("\n", "  \r\n") + "> 101 -> 102").hotel
     == read(season).hotel
 }
 
@@ -36,7 +36,16 @@ test "mistakes in the dates are refused" {
   expect refusal("17 May", "10 may") == (2, "10 may is on the chart twice")
 }
 
+test "a room's row isn't dropped for beginning like a report" {
+  expect read(season.replace("103 ", ">103")).hotel.stays == read(season).hotel.stays
+}
+
 test "mistakes in the rooms and floors are refused" {
+  expect read("room|1 May|\nfloor 1\n#101|     |") fails BadChart {
+    message: "there are no rooms",
+    ..,
+  }
+
   expect refusal("floor 1", "") == (4, "room 101 needs a line like `floor 1` above it")
   expect refusal("floor 2", "Floor 1") == (7, "floor 1 is on the chart twice")
   expect refusal("floor 2", "flor 2").0 == 7
