@@ -7,10 +7,10 @@ import ./estimates { Estimates }
 
 // Lower is better, and the earlier fields count first.
 pub data Score {
-  overload: Int,  // The room-nights that other parties would have to give up.
-  breaks_sweep: Bool = false,
-  trouble: Int,   // A guess at the moves that the choice leads to.
-  distance: Int,  // How far it is from where the piece or the party would like to be.
+  overload: Int,               // The room-nights that other parties would have to give up.
+  breaks_sweep: Bool = false,  // See Guide.
+  trouble: Int,                // A guess at the moves that the choice leads to.
+  distance: Int,               // How far it is from where the piece or the party would like to be.
 }
 
 pub Score is Ordered

@@ -7,40 +7,38 @@ import ./board { Board, Piece }
 // The guess for a piece that has no such room, or only a very costly one.
 const hopeless = 60
 
-// `moves` is by floor, first night and length. One more floor, `any_floor`, has the best of them
-// all.
-pub type Estimates {
-  nights: Size,
-  longest: Size,
-  any_floor: Size,
-  moves: List<u8>,
-  pub readonly steps_taken: Int,
-}
+// `moves` is by first night, length and floor, with lengths up to the longest piece that starts on
+// that night. One more floor, `any_floor`, has the best of them all.
+pub type Estimates { moves: List<List<u8>>, any_floor: Size, pub readonly steps_taken: Int }
 
 pub fn Estimates.new(board: Board) -> Estimates {
-  var longest: Size = 0
+  var longest: List<Size> = List.filled(board.nights, 0)
   for piece in board.pieces {
-    if not piece.is_fixed { longest = max(longest, piece.nights()) }
+    if not piece.is_fixed {
+      longest[piece.first] = max(longest[piece.first], piece.nights())
+    }
   }
 
   any_floor = board.floor_rooms.size
-  moves = List.filled((any_floor + 1) * board.nights * longest, u8(hopeless))
-  steps_taken = moves.size / 8 + board.room_floors.size * board.nights
-  var estimates = Estimates { nights: board.nights, longest, any_floor, moves, steps_taken }
+  moves = longest.map(nights => List.filled(nights * (any_floor + 1), u8(hopeless)))
+  steps_taken = moves.sum(row => row.size) / 8 + board.room_floors.size * board.nights
+  var estimates = Estimates { moves, any_floor, steps_taken }
 
   // Each guess depends only on those for later nights.
   for first in reverse 0..board.nights {
     for room in 0..board.room_floors.size {
-      if board.occupant(room, first) is none { estimates.note_gap(board, room, first) }
+      if board.occupant(room, first) is none {
+        estimates.note_gap(board, room, first, longest[first])
+      }
     }
   }
 
   estimates
 }
 
-fn Estimates.note_gap(edit self, board: Board, room: Size, first: Size) {
+fn Estimates.note_gap(edit self, board: Board, room: Size, first: Size, longest: Size) {
   var total = 0
-  for night in first..min(first + @longest, @nights) {
+  for night in first..first + longest {
     @steps_taken += 1
     if board.occupant(room, night) is some(id) and board.pieces[id].first == night {
       if board.pieces[id].is_fixed { return }
@@ -49,17 +47,17 @@ fn Estimates.note_gap(edit self, board: Board, room: Size, first: Size) {
 
     if total >= hopeless { return }
     for floor in [board.room_floors[room], @any_floor] {
-      at = @position(floor, first, night + 1)
-      @moves[at] = min(@moves[at], u8(total))
+      at = @position(night + 1 - first, floor)
+      @moves[first][at] = min(@moves[first][at], u8(total))
     }
   }
 }
 
 // The piece mustn't have been fixed when the snapshot was taken.
 pub fn Estimates.moves_for(self, board: Board, piece: Piece) -> Int {
-  @moves[@position(board.required_floor(piece) else @any_floor, piece.first, piece.end)]
+  @moves[piece.first][@position(piece.nights(), board.required_floor(piece) else @any_floor)]
 }
 
-fn Estimates.position(self, floor: Size, first: Size, end: Size) -> Size {
-  (floor * @nights + first) * @longest + end - first - 1
+fn Estimates.position(self, nights: Size, floor: Size) -> Size {
+  (nights - 1) * (@any_floor + 1) + floor
 }

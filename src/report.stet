@@ -77,7 +77,8 @@ fn why_blocked(hotel: Hotel, request: Request) -> Text {
     return "no floor has {request.room_count} rooms."
   }
 
-  "each night has enough free rooms, but stays that can't move\nor groups that keep to one floor leave no way to join them up."
+  "each night has enough free rooms, but stays that can't move\n"
+    + "or groups that keep to one floor leave no way to join them up."
 }
 
 fn fullest(hotel: Hotel, request: Request) -> Text {
