@@ -17,3 +17,16 @@
 5. The new group gets every room that it asked for, on the dates that it asked for, or nothing moves.
 6. A group is told that it can't fit only if it can't. A search that ran out of steps says so.
 7. The redrawn chart and the list of moves both show exactly the plan that was made.
+
+## Other rules
+- A stay that arrives today may still move, unless it's drawn with `#`.
+- `#` also pins a future stay, or blocks a room that's closed. A bar in brackets needs no name.
+- The new group's dates have to be on the chart, and its name can't be another group's.
+- Names match whatever their case, spacing or invisible marks. A bar in brackets is never part of a
+  group, even if it has the group's name.
+- A group that isn't marked may be spread over floors. Nearby rooms only break ties.
+- A chart is refused if a marked group is already on two floors, or a mark names no group.
+- Each stay that changes rooms is one move. The moves are made together, so their order means nothing.
+- If the new group's name doesn't fit its bar, every cell is widened.
+- A report's lines, which begin with `>`, are dropped when its chart is read again.
+- The same chart and options always give the same answer.
