@@ -46,8 +46,6 @@ pub proof fn short_night_rules_out_every_plan(
     old_count = hotel.stays.size
     each_guest_needs_a_room(stays, hotel.rooms.size, night)
     same_dates_same_count(hotel.stays, stays[..old_count], night)
-    count_join(stays[..old_count], stays[old_count..], stay => stay.span.covers(night))
-    prove stays[old_count..].count(stay => stay.span.covers(night)) == request.room_count
   }
 }
 

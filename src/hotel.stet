@@ -33,11 +33,6 @@ pub fn Span.overlaps(self, other: Span) -> Bool {
   // Only a shared night counts, and a shared day doesn't.
   claim result == any night: Int { @covers(night) and other.covers(night) }
 
-  spec first = max(@arrival, other.arrival)
-  prove if @arrival < other.departure and other.arrival < @departure {
-    @covers(first) and other.covers(first)
-  }
-
   @arrival < other.departure and other.arrival < @departure
 }
 

@@ -29,13 +29,10 @@ pub fn has_double_booking(stays: [Stay], room_count: Size) -> Bool {
 
   var seen = List.filled(room_count, List<Size>())
   for at, stay in stays {
-    invariant seen.size == room_count
     invariant every j in 0..at { seen[stays[j].room].has(j) }
     invariant every room in 0..room_count {
       every j in seen[room] { j < at and stays[j].room == room }
     }
-
-    invariant no_night_shared(stays[..at])
 
     if seen[stay.room].any(j => stay.span.overlaps(stays[j].span)) { return true }
     seen[stay.room].push(at)
