@@ -1,6 +1,9 @@
 import random
+import unicode
 import ./hotel { Span, Stay }
+import ./report
 import ./samples
+import ./search
 
 test "an unchanged chart is drawn as it was written" {
   original = chart.read(samples.season)
@@ -36,5 +39,109 @@ test "a chart with any one character changed is refused, or else survives redraw
     }
 
     expect chart.read(redraw(damaged, damaged.hotel)).hotel == damaged.hotel
+  }
+}
+
+// Every space that a chart may have. The last is two columns wide.
+const spaces = " \u{a0}\u{1680}\u{2000}\u{2001}\u{2002}\u{2003}\u{2004}\u{2005}\u{2006}"
+  + "\u{2007}\u{2008}\u{2009}\u{200a}\u{202f}\u{205f}\u{3000}"
+
+// The character that a terminal shows in each column of a line.
+fn columns_of(line: Str) -> List<Char> {
+  line.char_list().flat_map(c => List.filled(unicode.char_width(c), c))
+}
+
+fn pad_at_random(label: Str, width: Size, edit rng: random.Rng) -> Text {
+  var padded: Text = label
+  while columns_of(padded).size < width {
+    space = rng.choice(spaces.char_list()) else panic("there are spaces")
+    wider = if rng.below(2) == 0 { "{space}{padded}" } else { "{padded}{space}" }
+    if columns_of(wider).size <= width { padded = wider }
+  }
+
+  padded
+}
+
+// An empty chart whose rows line up under its dates, with any spaces around its labels.
+fn lined_up_chart(days: Size, edit rng: random.Rng) -> Text {
+  margin_width = 4 + rng.below(6)
+  cell_width = 6 + rng.below(20)
+  corner = if rng.below(2) == 0 { "" } else { "room" }
+  var text = pad_at_random(corner, margin_width, edit rng) + "|"
+  for day in 0..days {
+    text.add(pad_at_random("{8 + day} May", cell_width, edit rng) + "|")
+  }
+
+  text.add(pad_at_random("", rng.below(3), edit rng) + "\nfloor 1\n")
+  for room in ["7", "901", "1001", ">12", "١٠٢", "东3"] {
+    text.add(pad_at_random(room, margin_width, edit rng) + "|")
+    text.add((" ".repeat(cell_width) + "|").repeat(days))
+    text.add(pad_at_random("", rng.below(3), edit rng) + "\n")
+  }
+
+  text
+}
+
+fn rows_of(text: Str) -> List<Str> { text.lines().filter(line => line.has('|')) }
+
+fn margins_of(text: Str) -> List<Text> { rows_of(text).map(row => copy row.cut('|').0) }
+
+fn columns_with(row: Str, marks: Str) -> List<Size> {
+  var found = List<Size>()
+  for column, c in columns_of(row) {
+    if marks.chars.has(c) { found.push(column) }
+  }
+
+  found
+}
+
+// What's written in the cell that's straight above a column.
+fn date_above(header: Str, column: Size) -> Text {
+  cell = columns_with(header, "|").count(divider => divider < column)
+  unicode.trim(header.split('|').list()[cell])
+}
+
+// Looks at a chart as the desk does, straight up from each bar. `chart.read` can't stand in for
+// this, since it counts a row's columns from that row's own first `|`.
+fn expect_lined_up(drawn: Str, hotel: Hotel) {
+  rows = rows_of(drawn)
+  header = rows[0]
+  for room in 0..hotel.rooms.size {
+    row = rows[room + 1]
+    expect columns_of(row).size == columns_of(header).size
+    expect Set.of(columns_with(header, "|")).has_all(Set.of(columns_with(row, "|")))
+
+    // A stay that runs off the chart is drawn as far as its edge.
+    stays = hotel.stays.filter(stay => stay.room == room)
+    days = (stays.map(stay => stay.span.arrival) + stays.map(stay => stay.span.departure)).sorted()
+    expect columns_with(row, `[]{}`).map(column => date_above(header, column))
+      == days.map(day => hotel.dates[day.clamp(0, hotel.dates.size - 1)].label)
+  }
+}
+
+test "run after run, margins are as written and each bar is under its own dates" (seed: u32) {
+  var rng = random.new(seed)
+  days = 2 + rng.below(5)
+  written = lined_up_chart(days, edit rng)
+  empty = chart.read(written)
+
+  // Two rooms are left free, so that both groups fit.
+  rooms = empty.hotel.rooms
+  bookable = Hotel { ..empty.hotel, rooms: rooms[..rooms.size - 2] }
+  booked = Hotel { ..samples.book_at_random(bookable, edit rng), rooms }
+  var drawn = redraw(empty, booked)
+  expect_lined_up(drawn, booked)
+
+  for name in ["Fez", "Pilgrims from Surabaya and Malang"] {
+    original = chart.read(drawn)
+    arrival = rng.below(days - 1)
+    var request = samples.request(1, arrival, arrival + 1, is_one_floor: true)
+    request.group.name = name
+    outcome = search.fit(original.hotel, request, 1_000_000)
+    :fits(plan, _) = outcome else panic("a room is free")
+
+    drawn = report.render(original, request, outcome)
+    expect_lined_up(drawn, plan.hotel)
+    expect margins_of(drawn) == margins_of(written)
   }
 }
