@@ -76,7 +76,9 @@ fn Reader.read_line(edit self, line: Str) {
 
   if content.starts_with("#") or content.bytes.all(b => b is '-' | '+' | ' ') {
     @lines.push(:kept(line))
-  } else if content.cut('|') is (margin, some(cells)) {
+  } else if content.cut('|') is (_, some(cells)) {
+    // The spaces that begin a margin are what keeps its row in line with the others.
+    (margin, _) = line.cut('|')
     if @grid is some(grid) { @read_room(margin, cells, grid) } else { @read_dates(margin, cells) }
   } else if content.lower_ascii().starts_with(floor_prefix) {
     @start_floor(unicode.trim(content[floor_prefix.size..]))
