@@ -1,13 +1,7 @@
 # Notes
 
 ## Open questions
-- **What does the hotel's chart look like, exactly?** SPEC.md has no sample, so README.md defines
-  one. A brace down the margin couldn't tie rooms that aren't neighbours, so each of a group's bars
-  is drawn in braces, with the group's name.
-- **Are all rooms alike?** SPEC.md mentions no beds, views or prices, so any stay may go to any room.
-- **Which calendar?** A date is a day and a month's name, so Hijri and Gregorian charts both work.
-  The command therefore has to be told today's date, and can't tell that a month's last day is missing.
-- **May a one-floor group change floors?** Yes, if all of it moves.
+None.
 
 ## Rules that must always hold
 1. Nobody loses a booking, has their dates changed or has to change rooms partway through a stay.
@@ -17,8 +11,13 @@
 5. The new group gets every room that it asked for, on the dates that it asked for, or nothing moves.
 6. A group is told that it can't fit only if it can't. A search that ran out of steps says so.
 7. The redrawn chart and the list of moves both show exactly the plan that was made.
+8. If a chart's rows line up under its dates, so do the redrawn chart's, and each bar stands under
+   its stay's own dates.
 
 ## Other rules
+- All rooms are alike, so any stay may go to any room.
+- A one-floor group may change floors, if all of it moves.
+- A month of any name may end on its 28th day or later, so a missing last day isn't noticed.
 - A stay that arrives today may still move, unless it's drawn with `#`.
 - `#` also pins a future stay, or blocks a room that's closed. A bar in brackets needs no name.
 - The new group's dates have to be on the chart, and its name can't be another group's.
@@ -28,5 +27,7 @@
 - A chart is refused if a marked group is already on two floors, or a mark names no group.
 - Each stay that changes rooms is one move. The moves are made together, so their order means nothing.
 - If the new group's name doesn't fit its bar, every cell is widened.
+- The report and error messages name a room without the spaces around it.
+- The `one floor:` line and the report begin at the left edge, even in an indented chart.
 - A report's lines, which begin with `>`, are dropped when its chart is read again.
 - The same chart and options always give the same answer.

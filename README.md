@@ -66,6 +66,8 @@ The exit code is 0 if the group fits, 1 if it can't, 2 for a mistake in the char
 - A stay keeps its room if it's drawn with `#`, arrived before `--today`, or runs off the chart.
   Before the season starts, give the chart's first date as `--today`.
 - Blank lines, rulers of `-` and `+`, and comments that begin with `#` are kept.
+- In the row of dates and each room's row, everything before the first `|` comes back exactly as
+  written, with any spaces that begin it. So the corner may be blank, and rows may be indented.
 
 ## The search
 
@@ -90,6 +92,8 @@ proposed one, the command would crash and print no chart.
 
 **Only tested.**
 - Reading the chart and the options, drawing the chart, and wording the report.
+- That rows which line up under the dates still do when they're redrawn, with each bar under its
+  stay's own dates. It's checked column by column on generated charts.
 - That the search misses nothing when it says "the fewest possible", or refuses a group although
   each night has enough rooms. It's compared with trying every arrangement on 1,500 small hotels.
 - That it finds short plans in a large hotel. test/large.py audits its output for 1,000 rooms.
