@@ -18,6 +18,7 @@ pub table Flaw   | message: Str {
   mismatched     | "a bar has a brace at one end and a bracket at the other"
   bad_arrival    | "a bar has to open in the right half of a cell, the afternoon"
   bad_departure  | "a bar has to close in the left half of a cell, the morning"
+  shared_night   | "two bars run off the same edge of the chart, so they share a night"
   bad_name       | "a bar's name has a =, # or | inside it"
   nameless_group | "a bar in braces needs its group's name"
 }
@@ -62,7 +63,12 @@ pub fn Grid.read_row(self, row: Str) -> List<Bar> {
       match char {
         '[' | '{' => fail @flaw_at(start, :not_closed)
         ']' | '}' => {
-          bars.push(@read_bar(start, inside, mark))
+          bar = @read_bar(start, inside, mark)
+          if bars.last() is some(previous) and bar.span.arrival < previous.span.departure {
+            fail @flaw_at(start, :shared_night)
+          }
+
+          bars.push(bar)
           opener = none
           inside.clear()
         }

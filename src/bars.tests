@@ -43,3 +43,10 @@ test "a badly drawn row is refused, with the day of the flaw" {
   expect spans("   [A=B==]   |      |") fails BadRow { flaw: :bad_name, day: 0 }
   expect spans(`   {=====}   |      |`) fails BadRow { flaw: :nameless_group, day: 0 }
 }
+
+test "two bars can't run off the same edge" {
+  wide = Grid { days: 2, cell_width: 12 }
+  expect wide.read_row("[A][B=============]      |") fails BadRow { flaw: :shared_night, day: 0 }
+  expect wide.read_row("            |      [A][B]|") fails BadRow { flaw: :shared_night, day: 1 }
+  expect wide.read_row("[A]   [B==========][C===]|").size == 3
+}

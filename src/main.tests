@@ -275,3 +275,15 @@ test "a room is the same room however it's indented" with scenarios {
     expect ask_about(text, java) == refusal("line 4: room 101 is on the chart twice")
   })
 }
+
+test "a chart that gives a room to two stays on one night is refused" with scenarios {
+  heading = "room|   10 May   |   11 May   |\nfloor 1\n"
+  options = "--group Java --arrive 10May --depart 11May"
+  flaw = "two bars run off the same edge of the chart, so they share a night"
+  with_tool(() => {
+    expect ask_about(heading + "101 |[A][B]      |            |", options)
+      == refusal("line 3: room 101, 10 May: {flaw}")
+    expect ask_about(heading + "101 |            |      [A][B]|", options)
+      == refusal("line 3: room 101, 11 May: {flaw}")
+  })
+}
