@@ -1,7 +1,9 @@
 # Notes
 
 ## Open questions
-None.
+- Is a row of cells that begins with `#` a comment, or a room with a name like `#101`? If it has
+  bars, the chart is now refused, since its stays would be lost. If it's empty, it's still a comment,
+  so that nobody is put in a room that was crossed out. So a free room named `#101` isn't counted.
 
 ## Rules that must always hold
 1. Nobody loses a booking, has their dates changed or has to change rooms partway through a stay.
@@ -25,6 +27,9 @@ None.
   group, even if it has the group's name.
 - A group that isn't marked may be spread over floors. Nearby rooms only break ties.
 - A chart is refused if a marked group is already on two floors, or a mark names no group.
+- A chart is refused if two bars in a row run off the same edge, since they share a night.
+- A chart is refused if a `floor` line, a `one floor:` line or a ruler has cells like a room's.
+- Below the dates, a comment is refused if it ends with `|` and has a `[` or `{` after its first `|`.
 - Each stay that changes rooms is one move. The moves are made together, so their order means nothing.
 - If the new group's name doesn't fit its bar, every cell is widened.
 - The report and error messages name a room without the spaces around it.

@@ -74,7 +74,12 @@ fn Reader.read_line(edit self, line: Str) {
     fail @mistake("there's a tab or another control character")
   }
 
-  if content.starts_with("#") or content.bytes.all(b => b is '-' | '+' | ' ') {
+  if content.starts_with("#") or is_ruler(content) {
+    // This may be a room named like #101, whose stays would be lost if it passed for a comment.
+    if @grid is not none and has_booked_cells(content) {
+      fail @mistake("a row with bars can't begin with #, which makes it a comment")
+    }
+
     @lines.push(:kept(line))
   } else if content.cut('|') is (_, some(cells)) {
     // The spaces that begin a margin are what keeps its row in line with the others.
@@ -88,6 +93,14 @@ fn Reader.read_line(edit self, line: Str) {
   } else {
     fail @mistake("expected a row of cells, `floor NAME`, `one floor:` or a # comment")
   }
+}
+
+fn is_ruler(content: Str) -> Bool { content.bytes.all(b => b is '-' | '+' | ' ') }
+
+fn has_booked_cells(content: Str) -> Bool {
+  content.cut('|') is (_, some(cells))
+    and cells.ends_with("|")
+    and (cells.has('[') or cells.has('{'))
 }
 
 fn Reader.read_dates(edit self, margin: Str, row: Str) {
@@ -126,12 +139,17 @@ fn Reader.start_floor(edit self, name: Str) {
 
 fn Reader.read_room(edit self, margin: Str, row: Str, grid: Grid) {
   name = unicode.trim(margin)
-  if name.is_empty() { fail @mistake("the room has no name") }
+  key = names.key(name)
+  if key.is_empty() { fail @mistake("the room has no name") }
+  if is_ruler(key) or key.starts_with(floor_prefix) or key.starts_with(marks_prefix) {
+    fail @mistake("`{name}` isn't a room, so its line can't have cells")
+  }
+
   if @hotel.floors.is_empty() {
     fail @mistake("room {name} needs a line like `floor 1` above it")
   }
 
-  if not @room_keys.add(names.key(name)) { fail @mistake("room {name} is on the chart twice") }
+  if not @room_keys.add(key) { fail @mistake("room {name} is on the chart twice") }
 
   drawn = grid.read_row(row) catch e {
     place = if e.day is some(day) { ", {@hotel.dates[day].label}" } else { "" }

@@ -40,6 +40,26 @@ test "a room's row isn't dropped for beginning like a report" {
   expect read(season.replace("103 ", ">103")).hotel.stays == read(season).hotel.stays
 }
 
+test "a row with bars isn't taken for a comment" {
+  expect refusal(each("103 ", "201 "), each("#103", " # 3")).1
+    == "a row with bars can't begin with #, which makes it a comment"
+}
+
+test "a comment may have bars or cells, but not both" {
+  comment =
+    each(`# [Ali] | see {Kano}`, "# [closed] | until June |", "#104 |" + "      |".repeat(8))
+  expect read("# key |   [Name===]   |\n" + season + comment).hotel == read(season).hotel
+}
+
+test "a heading or a ruler that has cells isn't taken for a room" {
+  cells = "|" + "      |".repeat(8)
+  label = each("floor 2", "FLOOR\u{a0}2", "\u{200f}floor 2", `one floor: {Izmir}`, "-----", "+ -")
+  expect refusal("floor 2", label + cells)
+    == (7, "`{label}` isn't a room, so its line can't have cells")
+  expect refusal("floor 2", "\u{200f}" + cells) == (7, "the room has no name")
+  expect read(season + each("Floor", "Floors", "-1") + cells).hotel.rooms.size == 7
+}
+
 test "mistakes in the rooms and floors are refused" {
   expect read("room|1 May|\nfloor 1\n#101|     |") fails BadChart {
     message: "there are no rooms",
