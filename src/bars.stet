@@ -6,6 +6,7 @@
 import unicode
 import ./hotel { Span }
 import ./names
+import ./notation
 
 pub data Grid { days: Size, cell_width: Size } where days >= 1, cell_width >= 2
 
@@ -49,14 +50,38 @@ fn Grid.flaw_at(self, mark: Mark, flaw: Flaw) -> BadRow {
   BadRow { flaw, day: @day_at(mark.column) }
 }
 
+pub spec fn are_in_order(bars: [Bar]) -> Bool {
+  every i in 0..bars.size {
+    every j in 0..i { bars[j].span.departure <= bars[i].span.arrival }
+  }
+}
+
 // Returns the row's bars from left to right.
 pub fn Grid.read_row(self, row: Str) -> List<Bar> {
+  claim if succeeds { notation.are_bars_of(self, result, row.char_list()) }
+  claim if succeeds { are_in_order(result) }
+
   if names.width(row) != @width() or not row.ends_with("|") {
     fail BadRow { flaw: :wrong_length, day: none }
   }
 
+  chars = row.char_list()
   var bars = List<Bar>(), opener: Mark? = none, inside = "", column: Size = 0
-  for char in row.chars {
+  spec var opened_at = 0
+  for at, char in chars {
+    invariant column == notation.column_of(chars, at) and are_in_order(bars)
+    invariant bars.size + Int(opener is not none) == notation.bar_count(chars[..at])
+    invariant every i in 0..(if opener is none { at } else { opened_at }) {
+      notation.agrees_at(self, bars, chars, i)
+    }
+
+    invariant every rank, bar in bars {
+      if bar.is_checked_in { notation.has_hash(chars, rank) }
+    }
+
+    invariant if inside.has('#') { opener is not none and notation.has_hash(chars, bars.size) }
+    invariant if opener is some(start) { is_open(chars, opened_at, at, start, bars.size, inside) }
+
     mark = Mark { char, column }
     column += unicode.char_width(char)
     if opener is some(start) {
@@ -76,6 +101,7 @@ pub fn Grid.read_row(self, row: Str) -> List<Bar> {
       }
     } else if char is '[' | '{' {
       opener = mark
+      spec opened_at = at
     } else if not @is_background(mark) {
       fail @flaw_at(mark, :stray_mark)
     }
@@ -85,12 +111,33 @@ pub fn Grid.read_row(self, row: Str) -> List<Bar> {
   bars
 }
 
+// The bar of this rank opens at `first`, and is still open at `end`.
+spec fn is_open(chars: [Char], first: Int, end: Int, opener: Mark, rank: Int, inside: Str) -> Bool {
+  0 <= first < end <= chars.size
+    and opener.char == chars[first]
+    and opener.char is '[' | '{'
+    and opener.column == notation.column_of(chars, first)
+    and notation.bar_count(chars[..first]) == rank
+    and every at in first + 1..end {
+      chars[at] is not '[' | '{' | ']' | '}'
+        and notation.bar_count(chars[..at]) == rank + 1
+        and (chars[at] != '#' or inside.has('#'))
+    }
+}
+
 fn Grid.is_background(self, mark: Mark) -> Bool {
   if mark.char == '|' { return @place_at(mark.column) is :divider }
   mark.char.is_space() or unicode.is_default_ignorable(mark.char)
 }
 
 fn Grid.read_bar(self, opener: Mark, inside: Str, closer: Mark) -> Bar {
+  claim if succeeds {
+    result.is_braced == (opener.char == '{')
+      and result.is_checked_in == inside.has('#')
+      and notation.is_arrival(self, opener.column, result.span.arrival)
+      and notation.is_departure(self, closer.column, result.span.departure)
+  }
+
   is_braced = opener.char == '{'
   if is_braced != (closer.char == '}') { fail @flaw_at(opener, :mismatched) }
 

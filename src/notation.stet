@@ -1,0 +1,58 @@
+// What a chart's characters mean. The reader is proved against this, so it shares no code with it.
+import unicode
+import ./bars { Bar, Grid }
+
+// How many bars open among these characters.
+pub spec fn bar_count(chars: [Char]) -> Int { chars.count(c => c is '[' | '{') }
+
+pub spec fn column_of(chars: [Char], at: Int) -> Int {
+  require 0 <= at <= chars.size
+
+  chars[..at].sum(c => unicode.char_width(c))
+}
+
+// There's a bar for each [ or {, and it agrees with the characters that draw it.
+pub spec fn are_bars_of(grid: Grid, bars: [Bar], chars: [Char]) -> Bool {
+  bars.size == bar_count(chars)
+    and (every at in 0..chars.size { agrees_at(grid, bars, chars, at) })
+    and every rank, bar in bars {
+      if bar.is_checked_in { has_hash(chars, rank) }
+    }
+}
+
+pub spec fn agrees_at(grid: Grid, bars: [Bar], chars: [Char], at: Int) -> Bool {
+  require 0 <= at < chars.size
+
+  column = column_of(chars, at)
+  opened = bar_count(chars[..at])
+  match chars[at] {
+    '[' | '{' => bars.get(opened) is some(bar)
+      and bar.is_braced == (chars[at] == '{')
+      and is_arrival(grid, column, bar.span.arrival)
+    ']' | '}' =>
+      bars.get(opened - 1) is some(bar) and is_departure(grid, column, bar.span.departure)
+    '#' => bars.get(opened - 1) is some(bar) and bar.is_checked_in
+    else => true
+  }
+}
+
+// Whether a row's bar has a # in it. The first bar's rank is 0.
+pub spec fn has_hash(chars: [Char], rank: Int) -> Bool {
+  any at in 0..chars.size { chars[at] == '#' and bar_count(chars[..at]) == rank + 1 }
+}
+
+pub spec fn is_arrival(grid: Grid, column: Int, day: Int) -> Bool {
+  if day == -1 { is_morning(grid, column, 0) } else { is_afternoon(grid, column, day) }
+}
+
+pub spec fn is_departure(grid: Grid, column: Int, day: Int) -> Bool {
+  is_morning(grid, column, day) or (day == grid.days and is_afternoon(grid, column, day - 1))
+}
+
+spec fn is_morning(grid: Grid, column: Int, day: Int) -> Bool {
+  0 <= column - day * (grid.cell_width + 1) < grid.cell_width / 2
+}
+
+spec fn is_afternoon(grid: Grid, column: Int, day: Int) -> Bool {
+  grid.cell_width / 2 <= column - day * (grid.cell_width + 1) < grid.cell_width
+}
