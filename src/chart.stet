@@ -1,9 +1,12 @@
 // A whole chart: its row of dates, its floors, its rooms and its list of one-floor groups.
+part proofs/chart
+
 import unicode
 import ./bars { Bar, Grid }
 import ./dates { Date }
 import ./hotel { Group, Hotel, Room, Stay }
 import ./names
+import ./notation
 import ./safety
 
 const floor_prefix = "floor "
@@ -38,10 +41,24 @@ type Reader {
 }
 
 pub fn read(text: Str) -> Chart {
+  claim if succeeds {
+    notation.is_hotel_of(result.grid, result.hotel, text.trim_prefix("\u{feff}").lines())
+  }
+
+  claim if succeeds { safety.no_night_shared(result.hotel.stays) }
   claim if succeeds { safety.groups_together(result.hotel) }
 
+  lines = text.trim_prefix("\u{feff}").lines()
   var reader = Reader {}
-  for line in text.trim_prefix("\u{feff}").lines() { reader.read_line(line.trim_end()) }
+  for at, line in lines {
+    invariant has_read(reader.grid, reader.hotel, lines[..at])
+    invariant safety.no_night_shared(reader.hotel.stays)
+
+    spec before = reader
+    reader.read_line(line)
+    proof one_more_line(before, lines, at, reader)
+  }
+
   grid = reader.grid else fail BadChart { line_number: none, message: "there's no row of dates" }
   if reader.hotel.rooms.is_empty() {
     fail BadChart { line_number: none, message: "there are no rooms" }
@@ -64,9 +81,12 @@ fn Reader.mistake(self, message: Str) -> BadChart {
   BadChart { line_number: @line_number, message }
 }
 
-fn Reader.read_line(edit self, line: Str) {
+fn Reader.read_line(edit self, written: Str) {
+  claim if succeeds { is_step(old self, written, self) }
+
   @line_number += 1
-  content = unicode.trim(line)
+  line = written.trim_end()
+  content = unicode.trim(written)
 
   // No report has a `|`, so a line with one is a room that somebody has pointed at.
   if content.starts_with(report_prefix) and not content.has('|') { return }
@@ -83,7 +103,7 @@ fn Reader.read_line(edit self, line: Str) {
     @lines.push(:kept(line))
   } else if content.cut('|') is (_, some(cells)) {
     // The spaces that begin a margin are what keeps its row in line with the others.
-    (margin, _) = line.cut('|')
+    (margin, _) = written.cut('|')
     if @grid is some(grid) { @read_room(margin, cells, grid) } else { @read_dates(margin, cells) }
   } else if content.lower_ascii().starts_with(floor_prefix) {
     @start_floor(unicode.trim(content[floor_prefix.size..]))
@@ -138,6 +158,12 @@ fn Reader.start_floor(edit self, name: Str) {
 }
 
 fn Reader.read_room(edit self, margin: Str, row: Str, grid: Grid) {
+  claim if succeeds {
+    adds_room(old @hotel, @hotel)
+      and @hotel.rooms[@hotel.rooms.size - 1].name == unicode.trim(margin)
+      and notation.are_bars_of(grid, added_bars(old @hotel, @hotel), row.char_list())
+  }
+
   name = unicode.trim(margin)
   key = names.key(name)
   if key.is_empty() { fail @mistake("the room has no name") }
@@ -158,7 +184,14 @@ fn Reader.read_room(edit self, margin: Str, row: Str, grid: Grid) {
 
   room = @hotel.rooms.size
   @hotel.rooms.push(Room { name, floor: @hotel.floors.size - 1 })
-  for bar in drawn { @add_stay(bar, room) }
+  for at, bar in drawn {
+    invariant (old @hotel).stays.is_prefix_of(@hotel.stays)
+    invariant added_bars(old @hotel, @hotel) == drawn[..at]
+    invariant every i in (old @hotel).stays.size..@hotel.stays.size { @hotel.stays[i].room == room }
+
+    @add_stay(bar, room)
+  }
+
   @lines.push(:room(margin, room))
 }
 

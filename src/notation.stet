@@ -1,6 +1,57 @@
 // What a chart's characters mean. The reader is proved against this, so it shares no code with it.
 import unicode
 import ./bars { Bar, Grid }
+import ./hotel { Hotel, Stay }
+
+// A line with a | is a row of cells, unless it's a comment. The first row has the dates.
+pub spec fn is_row(line: Str) -> Bool {
+  content = unicode.trim(line)
+  content.has('|') and not content.starts_with("#")
+}
+
+pub spec fn is_floor_line(line: Str) -> Bool {
+  content = unicode.trim(line)
+  not content.has('|') and content.lower_ascii().starts_with("floor ")
+}
+
+pub spec fn row_count(lines: [Str]) -> Int { lines.count(line => is_row(line)) }
+
+pub spec fn floor_count(lines: [Str]) -> Int { lines.count(line => is_floor_line(line)) }
+
+// The rooms are the rows under the dates, in order, and the stays are those rows' bars.
+pub spec fn is_hotel_of(grid: Grid, hotel: Hotel, lines: [Str]) -> Bool {
+  hotel.rooms.size == row_count(lines) - 1
+    and (every stay in hotel.stays { stay.room < hotel.rooms.size })
+    and every at, line in lines {
+      room = row_count(lines[..at]) - 1
+      if is_row(line) and room >= 0 {
+        room < hotel.rooms.size
+          and hotel.rooms[room].floor == floor_count(lines[..at]) - 1
+          and is_row_of(grid, hotel.rooms[room].name, bars_in(hotel.stays, room), line)
+      }
+    }
+}
+
+pub spec fn is_row_of(grid: Grid, name: Str, bars: [Bar], line: Str) -> Bool {
+  opaque
+
+  name == unicode.trim(line.cut('|').0)
+    and unicode.trim(line).cut('|') is (_, some(cells))
+    and are_bars_of(grid, bars, cells.char_list())
+}
+
+pub spec fn bars_in(stays: [Stay], room: Int) -> [Bar] {
+  stays.filter(stay => stay.room == room).map(stay => bar_of(stay))
+}
+
+pub spec fn bar_of(stay: Stay) -> Bar {
+  Bar {
+    name: stay.name,
+    span: stay.span,
+    is_braced: stay.group is not none,
+    is_checked_in: stay.is_checked_in,
+  }
+}
 
 // How many bars open among these characters.
 pub spec fn bar_count(chars: [Char]) -> Int { chars.count(c => c is '[' | '{') }
