@@ -4,14 +4,16 @@ import ./chart { Chart }
 import ./crowding
 import ./drawing
 import ./hotel { Hotel, Request, Span }
+import ./readback
 import ./search { Outcome }
 
 pub fn render(original: Chart, request: Request, outcome: Outcome) -> Text {
+  claim if outcome is :fits(plan, _) { readback.reads_as(result, plan.hotel) }
+
   hotel = original.hotel
   name = request.group.name
   match outcome {
-    :fits(plan, is_fewest) =>
-      drawing.redraw(original, plan.hotel) + quoted(success(hotel, plan.hotel, request, is_fewest))
+    :fits(plan, is_fewest) => show_plan(original, request, plan.hotel, is_fewest)
     :short(nights) => "{name} doesn't fit: too few rooms are free on these nights.\n"
       + night_table(hotel, request, nights)
     :blocked => "{name} doesn't fit: {why_blocked(hotel, request)}\n" + fullest(hotel, request)
@@ -19,6 +21,16 @@ pub fn render(original: Chart, request: Request, outcome: Outcome) -> Text {
       "{name} may still fit: the search found no way within its limit. Try a higher --effort.\n"
         + fullest(hotel, request)
   }
+}
+
+fn show_plan(original: Chart, request: Request, planned: Hotel, is_fewest: Bool) -> Text {
+  summary = success(original.hotel, planned, request, is_fewest)
+  text = drawing.redraw(original, planned) + quoted(summary)
+  if not readback.shows_hotel(text, original, planned) {
+    panic("the redrawn chart doesn't show the plan")
+  }
+
+  text
 }
 
 fn quoted(text: Str) -> Text {
