@@ -1,11 +1,10 @@
 // Reads the output back before it's printed, since the desk acts on the text and not on the plan.
 import ./chart { Chart }
-import ./hotel { Hotel, Span, Stay }
+import ./hotel { Hotel, Request, Span, Stay }
 import ./names
 import ./safety
 
-// All that a chart shows of a stay. Groups are numbered as they're met, so their numbers may
-// differ.
+// All that a chart shows of a stay. A group's number depends on the order of its bars.
 data Booking {
   room: Size,
   span: Span,
@@ -80,4 +79,95 @@ fn margin_widths(drawn: Chart) -> List<Size> {
     :dates(margin) | :room(margin, _) => names.width(margin)
     :kept(_) | :marks => none
   })
+}
+
+// Whether the report gives the new group's rooms, and lists each move once and nothing else. A name
+// may have an arrow or a date in it, so lines are compared by their words and not taken apart.
+pub fn shows_moves(printed: Str, before: Hotel, request: Request, planned: Hotel) -> Bool {
+  require before.stays.size <= planned.stays.size
+  claim if result { lists_moves(printed, before, planned) }
+
+  lines = report_lines(printed)
+  if lines.size < 2 or lines[0] != headline(before, request, planned) { return false }
+
+  moves = move_lines(before, planned)
+  count = if moves.is_empty() {
+    "nobody has to move."
+  } else {
+    "{moves.size.with_noun("move", "moves")},"
+  }
+
+  lines[1].starts_with(count) and are_same_lines(lines[2..], moves)
+}
+
+fn are_same_lines(a: [Text], b: [Text]) -> Bool {
+  claim if result {
+    a.size == b.size and every line in b { a.has(line) }
+  }
+
+  a.sorted() == b.sorted()
+}
+
+// After its first two lines, the report has a line for each stay that changes rooms, and no others.
+pub spec fn lists_moves(printed: Str, before: Hotel, planned: Hotel) -> Bool {
+  lines = report_lines(printed)
+  before.stays.size <= planned.stays.size
+    and lines.size == 2 + move_count(before, planned, before.stays.size)
+    and has_each_move(lines[2..], before, planned, before.stays.size)
+}
+
+spec fn move_count(before: Hotel, planned: Hotel, end: Int) -> Int {
+  require 0 <= end <= before.stays.size <= planned.stays.size
+
+  range_list(0, end).count(at => planned.stays[at].room != before.stays[at].room)
+}
+
+spec fn has_each_move(lines: [Text], before: Hotel, planned: Hotel, end: Int) -> Bool {
+  require 0 <= end <= before.stays.size <= planned.stays.size
+
+  every at in 0..end {
+    if planned.stays[at].room != before.stays[at].room {
+      lines.has(move_line(before, before.stays[at], planned.stays[at].room))
+    }
+  }
+}
+
+fn report_lines(printed: Str) -> List<Text> {
+  printed.lines()
+    .filter(line => not line.has('|'))
+    .filter_map(line => line.strip_prefix(chart.report_prefix).map(words => names.key(words)))
+}
+
+fn headline(before: Hotel, request: Request, planned: Hotel) -> Text {
+  taken = planned.stays.filter(stay => stay.group == before.groups.size).map(stay => stay.room)
+  rooms = taken.sorted().map(room => before.rooms[room].name).join(", ")
+  noun = if request.room_count == 1 { "room" } else { "rooms" }
+  arrival = before.dates[request.span.arrival].label
+  departure = before.dates[request.span.departure].label
+  names.key("{request.group.name} fits, {arrival} to {departure}, in {noun} {rooms}.")
+}
+
+fn move_lines(before: Hotel, planned: Hotel) -> List<Text> {
+  require before.stays.size <= planned.stays.size
+  claim result.size == move_count(before, planned, before.stays.size)
+  claim has_each_move(result, before, planned, before.stays.size)
+
+  var lines = List<Text>()
+  for at, stay in before.stays {
+    invariant lines.size == move_count(before, planned, at)
+    invariant has_each_move(lines, before, planned, at)
+
+    new_room = planned.stays[at].room
+    if new_room != stay.room { lines.push(move_line(before, stay, new_room)) }
+  }
+
+  lines
+}
+
+// This and `headline` check the wording in report.stet, so they mustn't share its code.
+fn move_line(before: Hotel, stay: Stay, new_room: Size) -> Text {
+  rooms = "{before.rooms[stay.room].name} -> {before.rooms[new_room].name}"
+  days = "{before.dates[stay.span.arrival].label} to {before.dates[stay.span.departure].label}"
+  name = if stay.name.is_empty() { "(no name)" } else { stay.name }
+  names.key(if stay.group is none { "{rooms} {days} {name}" } else { "{rooms} {days} \{{name}}" })
 }

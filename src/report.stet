@@ -8,7 +8,10 @@ import ./readback
 import ./search { Outcome }
 
 pub fn render(original: Chart, request: Request, outcome: Outcome) -> Text {
-  claim if outcome is :fits(plan, _) { readback.reads_as(result, plan.hotel) }
+  claim if outcome is :fits(plan, _) {
+    readback.reads_as(result, plan.hotel)
+      and readback.lists_moves(result, original.hotel, plan.hotel)
+  }
 
   hotel = original.hotel
   name = request.group.name
@@ -28,6 +31,10 @@ fn show_plan(original: Chart, request: Request, planned: Hotel, is_fewest: Bool)
   text = drawing.redraw(original, planned) + quoted(summary)
   if not readback.shows_hotel(text, original, planned) {
     panic("the redrawn chart doesn't show the plan")
+  }
+
+  if not readback.shows_moves(text, original.hotel, request, planned) {
+    panic("the list of moves doesn't show the plan")
   }
 
   text

@@ -1,0 +1,76 @@
+// `render` panics if it can't read its own output back, so these tests look for false alarms.
+import random
+import ./inquiry { Inquiry }
+import ./samples
+
+// Parts of names that could be mistaken for a report's own words, or be changed on the way.
+const awkward = "a|Z|7| |  |->|>|,|.| to |11 May|(no name)|floor |-|İ|Σ|马|عُ|🕋|"
+  + "\u{a0}|\u{3000}|\u{200e}|\u{61c}|\u{200d}|\u{feff}|\u{301}"
+
+fn awkward_name(edit rng: random.Rng) -> Text {
+  parts = awkward.split('|').list()
+  var name = ""
+  for _ in 0..1 + rng.below(4) { name.add(parts[rng.below(parts.size)]) }
+  name
+}
+
+fn with_awkward_names(edit rng: random.Rng) -> Text {
+  original = chart.read(samples.season)
+  var hotel = copy original.hotel
+  for edit stay in hotel.stays {
+    if stay.group is none { stay.name = awkward_name(edit rng) }
+  }
+
+  drawing.redraw(original, hotel)
+    .replace("102  |", "{awkward_name(edit rng)}1|")
+    .replace("201  |", "2{awkward_name(edit rng)}|")
+}
+
+// The README's request, which moves two stays.
+fn answer(original: Chart, name: Str) -> Text {
+  request = Inquiry {
+    name,
+    room_count: 2,
+    arrival: "13May",
+    departure: "17May",
+    today: "11May",
+    is_one_floor: true,
+  }.to_request(original.hotel)
+
+  render(original, request, search.fit(original.hotel, request, 1_000_000))
+}
+
+test "a plan is printed whatever the guests, the rooms and the group are called" (seed: u32) {
+  var rng = random.new(seed)
+  text = with_awkward_names(edit rng)
+  original = chart.read(text) catch e {
+    expect e.message.ends_with("isn't a room, so its line can't have cells")
+    return
+  }
+
+  printed = answer(original, awkward_name(edit rng) + "x" + awkward_name(edit rng))
+  expect printed.contains("\n> 2 moves, the fewest possible:\n")
+}
+
+test "a chart with any one character changed is refused, or else answered" {
+  replacement = each("", " ", "[", `{`, "|", "#", "x", "\n", ">", "\u{200e}", "\u{feff}")
+  var plans = 0
+  for at in 0..samples.season.size {
+    text = samples.season[..at] + replacement + samples.season[at + 1..]
+    printed = answer(chart.read(text), "Java") catch _ { continue }
+    plans += Int(printed.contains("> Java fits"))
+  }
+
+  expect plans > 0
+}
+
+test "a move of a bar with no name says so, and a plan that may not be the best says so" {
+  original = chart.read(samples.season.replace("Idris", "====="))
+  request = samples.request(2, 3, 7, is_one_floor: true)
+  :fits(plan, _) = search.fit(original.hotel, request, 1_000_000) else panic("it fits")
+  expect render(original, request, :fits(plan, false)).lines().last_items(3) == [
+    "> 2 moves, the fewest that the search found:",
+    ">   201 -> 102  13 May to 16 May  (no name)",
+    `>   102 -> 103  14 May to 17 May  {Kano}`,
+  ]
+}
