@@ -57,6 +57,18 @@ fn complain(code: u8, message: Str) -> u8 {
 }
 
 fn main() -> u8 {
+  // The whole output is the checked report on the chart that was read, so nothing bypasses a check.
+  claim search.fit never called or result == lost_output or any chart.read(_) returned given {
+    any search.fit(searched, asked, _) returned found {
+      searched == given.hotel
+        and result == exit_code(found)
+        and io.printed() == report.render(given, asked, found).bytes
+    }
+  }
+
+  claim before io.with_stdout(_) { search.fit called }
+  claim never uses Stdout except [io.with_stdout, cli.read, cli.report]
+
   options = cli.read<Options>("untangle") catch e { return cli.report(e) }
   bytes = io.reader_or_stdin(options.chart.path()).read_all() catch e {
     return complain(bad_input, "{e}")

@@ -44,3 +44,8 @@ expect_text out 'too few rooms are free'
 
 expect_exit 2 "$PROGRAM" missing "$@" --rooms 1
 expect_text err 'no such file or folder'
+
+if [ -w /dev/full ]; then
+  expect_exit 4 sh -c 'exec "$@" > /dev/full' sh "$PROGRAM" chart "$@" --rooms 1
+  expect_text err 'the output is incomplete'
+fi
