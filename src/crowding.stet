@@ -1,5 +1,5 @@
 // How full the hotel is on the nights that a group asks for.
-import ./hotel { Hotel, Request, Stay }
+import ./hotel { Hotel, Request, Room, Stay }
 import ./plan
 import ./safety
 
@@ -31,21 +31,75 @@ pub fn fullest_nights(hotel: Hotel, request: Request) -> List<Int> {
   nights.filter(night => free_rooms(hotel, night) == fewest)
 }
 
+// Whether the group has to keep to one floor, and no floor has enough rooms even when it's empty.
+pub fn outgrows_every_floor(hotel: Hotel, request: Request) -> Bool {
+  claim result
+    == (request.group.is_one_floor and every room in hotel.rooms {
+      hotel.rooms.count(other => other.floor == room.floor) < request.room_count
+    })
+
+  var sizes = Map<Size, Int>()
+  for at, room in hotel.rooms {
+    invariant every floor: Size {
+      (sizes.get(floor) else 0) == hotel.rooms[..at].count(other => other.floor == floor)
+    }
+
+    invariant every floor, _ in sizes {
+      any other in hotel.rooms { other.floor == floor }
+    }
+
+    sizes.increment(room.floor)
+  }
+
+  request.group.is_one_floor and sizes.all((_, size) => size < request.room_count)
+}
+
 // Nobody is turned away for a crowded night if some room changes would have let them in.
 pub proof fn short_night_rules_out_every_plan(
   hotel: Hotel,
   request: Request,
   night: Int,
-  rooms: [Size],
+  after: Hotel,
 ) {
   require short_nights(hotel, request).has(night)
-  claim plan.approve(hotel, request, rooms) is none
+  claim not plan.is_solution(hotel, request, after)
 
-  if plan.approve(hotel, request, rooms) is some(approved) {
-    stays = approved.hotel.stays
-    old_count = hotel.stays.size
-    each_guest_needs_a_room(stays, hotel.rooms.size, night)
-    same_dates_same_count(hotel.stays, stays[..old_count], night)
+  if plan.is_solution(hotel, request, after) {
+    each_guest_needs_a_room(after.stays, hotel.rooms.size, night)
+    same_dates_same_count(hotel.stays, after.stays[..hotel.stays.size], night)
+  }
+}
+
+// Nor is anybody told that no floor is large enough, if the group could have fitted on one.
+pub proof fn small_floors_rule_out_every_plan(hotel: Hotel, request: Request, after: Hotel) {
+  require outgrows_every_floor(hotel, request)
+  claim not plan.is_solution(hotel, request, after)
+
+  if plan.is_solution(hotel, request, after) {
+    taken = after.stays[hotel.stays.size..].map(stay => stay.room)
+    floor = hotel.rooms[taken[0]].floor
+    prove every at in 0..taken.size { hotel.rooms[taken[at]].floor == floor }
+    rooms_of_one_floor(hotel.rooms, floor, taken)
+  }
+}
+
+proof fn rooms_of_one_floor(rooms: [Room], floor: Int, taken: [Size]) {
+  require every room in taken { room < rooms.size and rooms[room].floor == floor }
+  require every i in 0..taken.size {
+    every j in 0..i { taken[i] != taken[j] }
+  }
+
+  claim taken.size <= rooms.count(room => room.floor == floor)
+
+  if rooms.size > 0 {
+    last = rooms.size - 1
+    rest = if taken.find_where(room => room == last) is some(at) {
+      taken.without(at)
+    } else {
+      taken
+    }
+
+    rooms_of_one_floor(rooms[..last], floor, rest)
   }
 }
 

@@ -20,6 +20,15 @@ pub fn Inquiry.to_request(self, hotel: Hotel) -> Request {
     result.today <= result.span.arrival and result.span.departure < hotel.dates.size
   }
 
+  // The request is the one that was typed.
+  claim if succeeds {
+    result.room_count == @room_count
+      and result.group == Group { name: unicode.trim(@name), is_one_floor: @is_one_floor }
+      and is_day(hotel, result.today, @today)
+      and is_day(hotel, result.span.arrival, @arrival)
+      and is_day(hotel, result.span.departure, @departure)
+  }
+
   name = unicode.trim(@name)
   key = names.key(name)
   if key.is_empty() or not names.can_be_drawn(name) {
@@ -41,6 +50,12 @@ pub fn Inquiry.to_request(self, hotel: Hotel) -> Request {
 
   group = Group { name, is_one_floor: @is_one_floor }
   Request { group, room_count: @room_count, span: Span { arrival, departure }, today }
+}
+
+spec fn is_day(hotel: Hotel, day: Int, typed: Str) -> Bool {
+  dates.parse(typed) is some(wanted)
+    and hotel.dates.get(day) is some(date)
+    and date.is_same_day(wanted)
 }
 
 fn find_day(hotel: Hotel, option: Str, typed: Str) -> Size {

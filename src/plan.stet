@@ -39,6 +39,14 @@ pub fn approve(before: Hotel, request: Request, rooms: [Size]) -> Plan? {
   Plan { hotel: after }
 }
 
+// Rules 1 to 5, for any hotel at all, and not only one that `approve` has built.
+pub spec fn is_solution(before: Hotel, request: Request, after: Hotel) -> Bool {
+  is_faithful(before, request, after)
+    and safety.no_night_shared(after.stays)
+    and safety.groups_together(after)
+    and every stay in after.stays { stay.room < after.rooms.size }
+}
+
 pub spec fn is_faithful(before: Hotel, request: Request, after: Hotel) -> Bool {
   keeps_bookings(before, after)
     and leaves_guests_in_house(before, after, request.today)
@@ -48,6 +56,7 @@ pub spec fn is_faithful(before: Hotel, request: Request, after: Hotel) -> Bool {
 // Nothing that was on the chart changes, apart from the rooms of stays.
 spec fn keeps_bookings(before: Hotel, after: Hotel) -> Bool {
   after.dates == before.dates
+    and after.floors == before.floors
     and after.rooms == before.rooms
     and after.stays.size >= before.stays.size
     and every at, stay in before.stays {
@@ -70,5 +79,6 @@ spec fn grants(request: Request, before: Hotel, after: Hotel) -> Bool {
       stay.span == request.span
         and stay.group == before.groups.size
         and stay.name == request.group.name
+        and not stay.is_checked_in
     }
 }

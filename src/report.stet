@@ -90,9 +90,7 @@ fn move_row(hotel: Hotel, at: Size, new_room: Size) -> List<Text> {
 }
 
 fn why_blocked(hotel: Hotel, request: Request) -> Text {
-  has_large_floor =
-    hotel.rooms.chunks_by(room => room.floor).any(floor => floor.size >= request.room_count)
-  if request.group.is_one_floor and not has_large_floor {
+  if crowding.outgrows_every_floor(hotel, request) {
     return "no floor has {request.room_count} rooms."
   }
 

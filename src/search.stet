@@ -13,9 +13,11 @@ pub type Outcome =
 
 pub fn fit(hotel: Hotel, request: Request, steps: Int) -> Outcome {
   require request.today <= request.span.arrival, request.span.departure < hotel.dates.size
-  claim if result is :fits(found, _) { plan.is_faithful(hotel, request, found.hotel) }
+  claim if result is :fits(found, _) { plan.is_solution(hotel, request, found.hotel) }
   claim if result is :short(nights) {
     not nights.is_empty() and nights == crowding.short_nights(hotel, request)
+  } else {
+    crowding.short_nights(hotel, request).is_empty()
   }
 
   nights = crowding.short_nights(hotel, request)
