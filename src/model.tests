@@ -1,10 +1,17 @@
 // A slow, plain answer from the spec's words: try every room for every stay.
 import ./hotel { Hotel, Request }
 
-data Booking { nights: List<Int>, home: Size?, may_move: Bool, floor_group: Int? }
+pub data Booking { nights: List<Int>, home: Size?, may_move: Bool, floor_group: Int? }
 
 // None if the group can't fit.
 pub fn fewest_moves(hotel: Hotel, request: Request) -> Int? {
+  var rooms = List<Size>(), fewest: Int? = none
+  try_all(hotel, bookings_of(hotel, request), edit rooms, 0, edit fewest)
+  fewest
+}
+
+// Those that can't move come first, and the rest are in order of arrival.
+pub fn bookings_of(hotel: Hotel, request: Request) -> List<Booking> {
   var bookings = List<Booking>()
   for _ in 0..request.room_count {
     floor_group: Int? = if request.group.is_one_floor { -1 } else { none }
@@ -26,9 +33,7 @@ pub fn fewest_moves(hotel: Hotel, request: Request) -> Int? {
   }
 
   bookings.sort_by(booking => (booking.may_move, booking.nights[0]))
-  var rooms = List<Size>(), fewest: Int? = none
-  try_all(hotel, bookings, edit rooms, 0, edit fewest)
-  fewest
+  bookings
 }
 
 fn nights_between(arrival: Int, departure: Int) -> List<Int> {

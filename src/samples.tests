@@ -69,3 +69,31 @@ pub fn request(
     today,
   }
 }
+
+// Leaves only single nights free, about one in six. Hotels differ in how many of their stays are
+// pinned or in one-floor groups, and a group's rooms may have different dates.
+pub fn book_tightly(take hotel: Hotel, edit rng: random.Rng) -> Hotel {
+  last_day = hotel.dates.size - 1
+  tied_one_in = 1 + rng.below(4)
+  pinned_one_in = 2 + rng.below(8)
+  for room in 0..hotel.rooms.size {
+    var day = rng.below(2)
+    while day < last_day {
+      span = Span { arrival: day, departure: min(day + 1 + rng.below(4), last_day) }
+      is_tied = rng.below(tied_one_in) == 0
+      name = if is_tied { "Tied {hotel.rooms[room].floor}.{day / 2}.{rng.below(2)}" } else { "" }
+      group: Size? = if is_tied { group_named(edit hotel, name, true) } else { none }
+      hotel.stays.push(Stay {
+        name,
+        room,
+        span,
+        group,
+        is_checked_in: rng.below(pinned_one_in) == 0,
+      })
+
+      day = span.departure + Int(rng.below(2) == 0)
+    }
+  }
+
+  hotel
+}

@@ -1,6 +1,7 @@
 import random
 import ./hotel { Span, Stay }
 import ./model
+import ./quick_model
 import ./samples
 
 const plenty = 100_000_000
@@ -40,6 +41,13 @@ test "small hotels get the same answers as from trying everything" {
       expect outcome is :fits(found, true) and moves_in(hotel, found) == moves
     } else {
       expect outcome is :blocked
+    }
+
+    // The models for larger hotels are held to the same answers.
+    expect quick_model.can_fit(hotel, request) == (expected is not none)
+    if expected is some(moves) {
+      expect quick_model.can_fit_within(hotel, request, moves)
+      expect not quick_model.can_fit_within(hotel, request, moves - 1)
     }
 
     _ = answers.add(expected)
@@ -106,4 +114,45 @@ test "nobody is moved out of a room that ends up free for them" {
 test "a large group that needs no moves is placed in few steps" {
   hotel = samples.empty_chart([90, 90, 90], 22).hotel
   expect fit(hotel, samples.request(270, 1, 3), 1_000_000) is :fits(_, true)
+}
+
+// A crowded hotel of 7 to 24 rooms on 2 to 6 floors, and a request that no night is too full for.
+fn larger_puzzle(seed: Int) -> (Hotel, Request) {
+  var rng = random.new(seed)
+  loop {
+    floor_sizes: List<Size> = List.filled_by(2 + rng.below(5), _ => 1 + rng.below(6))
+    if not (7 <= floor_sizes.sum() <= 24) { continue }
+    hotel = samples.book_tightly(samples.empty_chart(floor_sizes, 8).hotel, edit rng)
+    arrival = 1 + rng.below(3)
+    request = samples.request(
+      1 + rng.below(3),
+      arrival,
+      arrival + 2 + rng.below(3),
+      rng.below(2) == 0,
+      rng.below(2),
+    )
+    if crowding.short_nights(hotel, request).is_empty() { return (hotel, request) }
+  }
+}
+
+test "in larger hotels too, a refusal is right and no plan beats the fewest possible" {
+  set_time_limit(120s)
+  var refusals = 0, most_moves = 0
+  for seed in 0..2000 {
+    (hotel, request) = larger_puzzle(seed)
+    match fit(hotel, request, 200_000) {
+      :fits(found, is_fewest) => if is_fewest {
+        moves = moves_in(hotel, found)
+        expect not quick_model.can_fit_within(hotel, request, moves - 1)
+        most_moves = max(most_moves, moves)
+      }
+      :blocked | :short(_) => {
+        expect not quick_model.can_fit(hotel, request)
+        refusals += 1
+      }
+      :undecided => {}
+    }
+  }
+
+  expect refusals >= 50 and most_moves >= 8
 }
