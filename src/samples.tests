@@ -97,3 +97,16 @@ pub fn book_tightly(take hotel: Hotel, edit rng: random.Rng) -> Hotel {
 
   hotel
 }
+
+// Fills a room's nights `first..end` with short stays, some of them pinned or in one-floor groups.
+pub fn book_nights(edit hotel: Hotel, room: Size, first: Int, end: Int, edit rng: random.Rng) {
+  var day = first
+  while day < end {
+    span = Span { arrival: day, departure: min(day + 1 + rng.below(4), end) }
+    is_tied = rng.below(3) == 0
+    name = if is_tied { "Tied {hotel.rooms[room].floor}.{day}" } else { "" }
+    group: Size? = if is_tied { group_named(edit hotel, name, true) } else { none }
+    hotel.stays.push(Stay { name, room, span, group, is_checked_in: rng.below(6) == 0 })
+    day = span.departure
+  }
+}

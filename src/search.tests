@@ -156,3 +156,103 @@ test "in larger hotels too, a refusal is right and no plan beats the fewest poss
 
   expect refusals >= 50 and most_moves >= 8
 }
+
+// Scatters a hotel's floors among 25, and its rooms among 40 on each. The new rooms are closed, so
+// the answer is the same.
+fn among_closed_rooms(small: Hotel, edit rng: random.Rng) -> Hotel {
+  var large = Hotel {
+    ..samples.empty_chart(List.filled(25, 40), small.dates.size).hotel,
+    groups: small.groups,
+  }
+
+  var floors = List.filled_by(25, at => at), doors = List.filled_by(40, at => at)
+  rng.shuffle(edit floors)
+  rng.shuffle(edit doors)
+  open =
+    List.filled_by(small.rooms.size, at => Size(floors[small.rooms[at].floor] * 40 + doors[at]))
+
+  large.stays = small.stays.map(stay => Stay { ..stay, room: open[stay.room] })
+  span = Span { arrival: -1, departure: small.dates.size }
+  for room in 0..large.rooms.size {
+    if not open.has(room) {
+      large.stays.push(Stay { name: "", room, span, group: none, is_checked_in: true })
+    }
+  }
+
+  large
+}
+
+test "a small puzzle has the same answer when it's scattered over 1,000 rooms" {
+  set_time_limit(120s)
+  for seed in 0..200 {
+    var rng = random.new(seed)
+    (small, request) = puzzle(seed)
+    hotel = among_closed_rooms(small, edit rng)
+    outcome = fit(hotel, request, plenty)
+    if model.fewest_moves(small, request) is some(moves) {
+      expect outcome is :fits(found, true) and moves_in(hotel, found) == moves
+    } else {
+      expect outcome is :blocked
+    }
+  }
+}
+
+// Fills every night of every room, apart from the request's nights in the first rooms of a floor.
+fn full_but_for(request: Request, floor: Size, edit rng: random.Rng) -> Hotel {
+  var hotel = samples.empty_chart(List.filled(10, 12), 10).hotel
+  for room in 0..hotel.rooms.size {
+    if floor * 12 <= room < floor * 12 + request.room_count {
+      samples.book_nights(edit hotel, room, 0, request.span.arrival, edit rng)
+      samples.book_nights(edit hotel, room, request.span.departure, 9, edit rng)
+    } else {
+      samples.book_nights(edit hotel, room, 0, 9, edit rng)
+    }
+  }
+
+  hotel
+}
+
+// Moves some stay into one of these rooms without breaking a rule, and returns the room that it
+// left.
+fn move_one_at_random(edit hotel: Hotel, gaps: [Size], edit rng: random.Rng) -> Size? {
+  room = try rng.choice(gaps)
+  taken = hotel.stays.filter(stay => stay.room == room).map(stay => stay.span)
+  movable = List.filled_by(hotel.stays.size, at => at).filter(at => {
+    stay = hotel.stays[at]
+    not stay.is_checked_in
+      and (stay.group is none or hotel.rooms[stay.room].floor == hotel.rooms[room].floor)
+      and not taken.any(span => span.overlaps(stay.span))
+  })
+
+  replace(edit hotel.stays[try rng.choice(movable)].room, room)
+}
+
+test "in a full hotel of 120 rooms, a plan that was hidden is never ruled out" {
+  set_time_limit(120s)
+  var final_answers = 0, hard_answers = 0
+  for seed in 0..200 {
+    var rng = random.new(seed)
+    request = samples.request(1 + rng.below(3), 2, 5 + rng.below(3), rng.below(2) == 0)
+    floor = Size(rng.below(10))
+    var hotel = full_but_for(request, floor, edit rng)
+
+    // Taking these moves back would let the group in.
+    var gaps = List.filled_by(request.room_count, at => Size(floor * 12 + at)), hidden_moves = 0
+    for _ in 0..1 + rng.below(5) {
+      gaps.push(move_one_at_random(edit hotel, gaps, edit rng) else continue)
+      hidden_moves += 1
+    }
+
+    match fit(hotel, request, 3_000_000) {
+      :fits(found, is_fewest) => if is_fewest {
+        expect moves_in(hotel, found) <= hidden_moves
+        final_answers += 1
+        hard_answers += Int(moves_in(hotel, found) == hidden_moves and hidden_moves >= 3)
+      }
+      :blocked | :short(_) => panic("the group was refused, with seed {seed}")
+      :undecided => {}
+    }
+  }
+
+  expect final_answers >= 100 and hard_answers >= 5
+}
