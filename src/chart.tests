@@ -27,6 +27,18 @@ test "a group's name matches whatever its case or invisible marks" {
   expect found.stays.any(stay => stay.name == "KANO\u{200e}" and stay.group == 0)
 }
 
+test "a mark counts wherever it stands, however it's spelled, and on any of several lines" {
+  mark = each(`one floor: {Izmir}`, `  One Floor:{ IZMIR }{kano}`, "one floor: \{Iz\u{200f}mir}")
+  found = read(each("{mark}\n{season}", "{season}{mark}\none floor:")).hotel
+  expect found.groups.map(group => group.is_one_floor) == [true, true]
+}
+
+test "bars are one group only if they're in braces and have the same name" {
+  found = read(season.replace("Idris", "Kano=").replace(`=]   |   {Kano=`, `=]   |   {Kano2`)).hotel
+  expect found.stays.filter(stay => stay.name.starts_with("Kano")).map(stay => stay.group)
+    == [0, 1, none]
+}
+
 test "mistakes in the dates are refused" {
   expect read("# empty") fails BadChart { message: "there's no row of dates", .. }
   expect refusal("17 May|", "17 May") == (2, "the row of dates has to end with a |")
