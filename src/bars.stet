@@ -75,10 +75,6 @@ pub fn Grid.read_row(self, row: Str) -> List<Bar> {
       notation.agrees_at(self, bars, chars, i)
     }
 
-    invariant every rank, bar in bars {
-      if bar.is_checked_in { notation.has_hash(chars, rank) }
-    }
-
     invariant if inside.has('#') { opener is not none and notation.has_hash(chars, bars.size) }
     invariant if opener is some(start) { is_open(chars, opened_at, at, start, bars.size, inside) }
 

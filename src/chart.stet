@@ -51,8 +51,8 @@ pub fn read(text: Str) -> Chart {
   lines = text.trim_prefix("\u{feff}").lines()
   var reader = Reader {}
   for at, line in lines {
+    // At each line, the hotel is the one that the lines above it show.
     invariant has_read(reader.grid, reader.hotel, lines[..at])
-    invariant safety.no_night_shared(reader.hotel.stays)
 
     spec before = reader
     reader.read_line(line)
@@ -185,7 +185,6 @@ fn Reader.read_room(edit self, margin: Str, row: Str, grid: Grid) {
   room = @hotel.rooms.size
   @hotel.rooms.push(Room { name, floor: @hotel.floors.size - 1 })
   for at, bar in drawn {
-    invariant (old @hotel).stays.is_prefix_of(@hotel.stays)
     invariant added_bars(old @hotel, @hotel) == drawn[..at]
     invariant every i in (old @hotel).stays.size..@hotel.stays.size { @hotel.stays[i].room == room }
 

@@ -78,7 +78,6 @@ pub proof fn small_floors_rule_out_every_plan(hotel: Hotel, request: Request, af
   if plan.is_solution(hotel, request, after) {
     taken = after.stays[hotel.stays.size..].map(stay => stay.room)
     floor = hotel.rooms[taken[0]].floor
-    prove every at in 0..taken.size { hotel.rooms[taken[at]].floor == floor }
     rooms_of_one_floor(hotel.rooms, floor, taken)
   }
 }

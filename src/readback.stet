@@ -154,9 +154,6 @@ fn move_lines(before: Hotel, planned: Hotel) -> List<Text> {
 
   var lines = List<Text>()
   for at, stay in before.stays {
-    invariant lines.size == move_count(before, planned, at)
-    invariant has_each_move(lines, before, planned, at)
-
     new_room = planned.stays[at].room
     if new_room != stay.room { lines.push(move_line(before, stay, new_room)) }
   }

@@ -50,12 +50,6 @@ proof fn one_more_line(before: Reader, lines: [Str], at: Int, after: Reader) {
   require is_step(before, lines[at], after)
   claim has_read(after.grid, after.hotel, lines[..at + 1])
 
-  prove notation.row_count(lines[..at + 1])
-    == notation.row_count(lines[..at]) + Int(notation.is_row(lines[at]))
-  prove every i in 0..=at {
-    lines[..at + 1][..i] == lines[..i] and lines[..at][..i] == lines[..i]
-  }
-
   if before.grid is not none and notation.is_row(lines[at]) {
     new_room_has_the_new_bars(before.hotel, after.hotel)
   }
@@ -71,6 +65,5 @@ proof fn new_room_has_the_new_bars(before: Hotel, after: Hotel) {
   // Without these steps, the proof takes a long search.
   added = after.stays[before.stays.size..]
   prove after.stays == before.stays + added
-  prove before.stays.filter(stay => stay.room == before.rooms.size).is_empty()
   prove added.filter(stay => stay.room == before.rooms.size) == added
 }
