@@ -65,7 +65,8 @@ The exit code is 0 if the group fits, 1 if it can't, 2 for a mistake in the char
   one group's rooms, and `one floor:` lists the groups that keep to one floor.
 - A stay keeps its room if it's drawn with `#`, arrived before `--today`, or runs off the chart.
   Before the season starts, give the chart's first date as `--today`.
-- Blank lines, rulers of `-` and `+`, and comments that begin with `#` are kept.
+- Blank lines, rulers of `-` and `+`, and comments that begin with `#` are kept. A row that has
+  bars can't be made a comment, since its stays would be lost.
 - In the row of dates and each room's row, everything before the first `|` comes back exactly as
   written, with any spaces that begin it. So the corner may be blank, and rows may be indented.
 
@@ -78,22 +79,49 @@ minute. A large hotel that's almost full of one-floor groups may stay undecided 
 
 ## What's proved and what's tested
 
-**Checked on every run,** by a check that's proved to let no other plan through. If the search ever
-proposed one, the command would crash and print no chart.
+**Proved, of any chart that's accepted.**
+- Under the dates, each line that has a `|` and isn't a comment is a room, on the floor whose heading
+  is above it. Nothing else is a room.
+- Each bar in a room's row is one stay in that room, and there are no other stays. Its dates are the
+  half cells where it opens and closes, counted from the row's first `|`. It has checked in exactly
+  if it has a `#`, and is in a group exactly if it has braces.
+- No two stays share a room for a night, and no group that was read as marked is on two floors.
+
+**Proved, of the answer.**
+- The search is asked for the name, the rooms and the days that were typed, once those are parsed.
+- The nights that are found to have too few rooms are exactly the requested ones on which the stays
+  and the group outnumber the rooms. If there's such a night, no plan at all could keep the rules.
+- Nor could one if the answer is that no floor has enough rooms.
+- Unless the output can't be written, it's exactly the report on the chart that was read and on what
+  the search found. So no plan is printed without passing the checks below.
+
+**The plan is checked on every run,** by a check that's proved to let no other plan through. If this
+check or the next ever failed, the command would crash and print no chart.
 - Every stay is still there, with its own dates, in a single room.
 - A stay that has checked in, arrived before today or runs off the chart has the same room.
 - No two stays share a room for a night, and each one-floor group is on one floor.
 - The new group has exactly the number of rooms and the dates that it asked for.
 
-**Proved.**
-- The nights that are found to have too few rooms are exactly the requested ones on which the stays
-  and the group outnumber the rooms. If there's such a night, no plan could pass the check.
-- The stays that are picked for the list of moves are exactly those whose rooms change.
+**The text is checked on every run,** before a plan is printed.
+- The redrawn chart is read again, by the same reader. It has to have the same dates, floors and
+  rooms, and exactly the plan's stays, with their rooms, dates, names, braces, `#`s and marks.
+- The report has to have one line for each stay that changes rooms, and no other moves. Each is
+  compared with a second wording of that move, ignoring case, spacing and invisible marks.
+- The report's first lines have to give the new group's rooms and dates, and the number of moves.
+  Each row's margin has to be as wide as it was, so rows that lined up under the dates still do.
+
+The first two of those checks are proved to let no other text through. The third is only tested.
 
 **Only tested.**
-- Reading the chart and the options, drawing the chart, and wording the report.
-- That rows which line up under the dates still do when they're redrawn, with each bar under its
-  stay's own dates. It's checked column by column on generated charts.
+- Parsing the options, the dates and the cells' width. Reading the names in bars, which bars are one
+  group, and the `one floor:` lines. A slip here could pass the check of the text too.
+- That a sound chart is accepted, that a heading with cells or a comment with bars is refused, and
+  that the checks raise no false alarm.
+- That comments and margins come back as written, and the wording of a refusal.
 - That the search misses nothing when it says "the fewest possible", or refuses a group although
-  each night has enough rooms. It's compared with trying every arrangement on 1,500 small hotels.
+  each night and some floor have enough rooms. No proof or check on a run covers this.
+  - It's compared with trying every arrangement on 1,500 hotels of up to six rooms, and on 200 of
+    those scattered among 1,000 rooms that are otherwise closed.
+  - Its final answers on 2,000 crowded hotels of 7 to 24 rooms are judged by two exact models.
+  - In 200 full hotels of 120 rooms, it mustn't rule out a plan of up to five moves that was hidden.
 - That it finds short plans in a large hotel. test/large.py audits its output for 1,000 rooms.
