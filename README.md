@@ -88,10 +88,10 @@ minute. A large hotel that's almost full of one-floor groups may stay undecided 
 - No two stays share a room for a night, and no group that was read as marked is on two floors.
 
 **Proved, of the answer.**
-- The search is asked for the name, the rooms and the days that were typed, once those are parsed.
+- The request that's made from the parsed options has their name, number of rooms and days.
 - The nights that are found to have too few rooms are exactly the requested ones on which the stays
   and the group outnumber the rooms. If there's such a night, no plan at all could keep the rules.
-- Nor could one if the answer is that no floor has enough rooms.
+- Nor could one if a one-floor group is found to want more rooms than any floor has.
 - Unless the output can't be written, it's exactly the report on the chart that was read and on what
   the search found. So no plan is printed without passing the checks below.
 
