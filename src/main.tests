@@ -287,3 +287,22 @@ test "a chart that gives a room to two stays on one night is refused" with scena
       == refusal("line 3: room 101, 11 May: {flaw}")
   })
 }
+
+test "a line that somebody has pointed at with > isn't dropped as an old report" with scenarios {
+  text = """
+    room |10 May|11 May|12 May|
+    floor 1
+    101  |   \{Fez==}   |      |
+    102  |   \{Fez=========}   |
+    floor 2
+    201  |      |   [Ali##]   |
+    one floor: \{Fez}
+
+    """
+  flaw = "only a report's lines begin with >, so remove it, or make the line a # comment"
+  with_tool(() => {
+    expect ask_about(text.replace("floor 2", "> floor 2"), java) == refusal("line 5: {flaw}")
+    expect ask_about(text.replace("one floor", "> one floor"), java) == refusal("line 7: {flaw}")
+    expect ask_about(text + "> 101 has no hot water", java) == refusal("line 8: {flaw}")
+  })
+}
