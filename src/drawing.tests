@@ -145,3 +145,33 @@ test "run after run, margins are as written and each bar is under its own dates"
     expect margins_of(drawn) == margins_of(written)
   }
 }
+
+// What a chart says of each stay, apart from names.
+fn bookings_in(hotel: Hotel) -> List<(Size, Size, Span, Bool, Bool)> {
+  hotel.stays.map(stay => {
+    is_tied = hotel.one_floor_group(stay) is not none
+    (stay.room, hotel.rooms[stay.room].floor, stay.span, stay.is_checked_in, is_tied)
+  })
+}
+
+test "whatever is put in front of a line, the chart is refused or else loses nothing" {
+  lines = samples.season.lines() + ["101 has no hot water", "Ali fits, if he comes"]
+  line = lines[each(0..lines.size)]
+  for code in 33..127 {
+    sign = Char(u8(code))
+    for scribble in ["{sign}", "{sign} ", "  {sign}{sign} "] {
+      text = if samples.season.contains(line) {
+        samples.season.replace(line, scribble + line)
+      } else {
+        "{samples.season}{scribble}{line}\n"
+      }
+
+      scribbled = chart.read(text) catch _ { continue }
+      expect redraw(scribbled, scribbled.hotel) == text
+
+      // A heading can be made a comment on purpose.
+      if sign == '#' and not line.has('|') { continue }
+      expect bookings_in(scribbled.hotel) == bookings_in(chart.read(samples.season).hotel)
+    }
+  }
+}
