@@ -34,5 +34,6 @@
 - If the new group's name doesn't fit its bar, every cell is widened.
 - The report and error messages name a room without the spaces around it.
 - The `one floor:` line and the report begin at the left edge, even in an indented chart.
-- A report's lines, which begin with `>`, are dropped when its chart is read again.
+- A report's lines, which begin with `>`, are dropped when its chart is read again. They're known by
+  their wording, and any `A -> B` passes for a move. Other `>` lines are refused, unless they're rows.
 - The same chart and options always give the same answer.

@@ -89,7 +89,11 @@ fn Reader.read_line(edit self, written: Str) {
   content = unicode.trim(written)
 
   // No report has a `|`, so a line with one is a room that somebody has pointed at.
-  if content.starts_with(report_prefix) and not content.has('|') { return }
+  if content.starts_with(report_prefix) and not content.has('|') {
+    if is_from_report(content[report_prefix.size..]) { return }
+    fail @mistake("only a report's lines begin with >, so remove it, or make the line a # comment")
+  }
+
   if not line.char_list().all(c => names.is_printable(c)) {
     fail @mistake("there's a tab or another control character")
   }
@@ -113,6 +117,20 @@ fn Reader.read_line(edit self, written: Str) {
   } else {
     fail @mistake("expected a row of cells, `floor NAME`, `one floor:` or a # comment")
   }
+}
+
+// These are the only lines that are dropped. A report whose wording this missed would fail its own
+// check in readback.stet.
+fn is_from_report(line: Str) -> Bool {
+  words = names.key(line)
+  is_headline = words.contains(" fits, ") and words.contains(", in room")
+  is_count = words.starts_with("nobody has to move") or words.contains(", the fewest ")
+  is_move = words.cut_text(" -> ") is (room, some(_)) and not is_heading(room)
+  is_headline or is_count or is_move
+}
+
+fn is_heading(key: Str) -> Bool {
+  key.starts_with(floor_prefix) or key.starts_with(marks_prefix)
 }
 
 fn is_ruler(content: Str) -> Bool { content.bytes.all(b => b is '-' | '+' | ' ') }
@@ -167,7 +185,7 @@ fn Reader.read_room(edit self, margin: Str, row: Str, grid: Grid) {
   name = unicode.trim(margin)
   key = names.key(name)
   if key.is_empty() { fail @mistake("the room has no name") }
-  if is_ruler(key) or key.starts_with(floor_prefix) or key.starts_with(marks_prefix) {
+  if is_ruler(key) or is_heading(key) {
     fail @mistake("`{name}` isn't a room, so its line can't have cells")
   }
 

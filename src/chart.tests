@@ -52,6 +52,19 @@ test "a room's row isn't dropped for beginning like a report" {
   expect read(season.replace("103 ", ">103")).hotel.stays == read(season).hotel.stays
 }
 
+test "a line that begins with > is dropped only if it's worded like a report's" {
+  from_report = each(
+    "> floor 9 fits, 10 May to 12 May, in rooms 101, 102.",
+    ">Nobody has to move.",
+    "> 2,400 moves, the fewest that the search found:",
+    ">   Floor -> 101  11 May to 12 May  Omar  (done)",
+  )
+  expect read(season + from_report).lines == read(season).lines
+  expect read(
+    season + each(">", "> floor 3 -> by the lift", `> one floor: {A -> B}`)
+  ) fails BadChart { line_number: some(12), .. }
+}
+
 test "a row with bars isn't taken for a comment" {
   expect refusal(each("103 ", "201 "), each("#103", " # 3")).1
     == "a row with bars can't begin with #, which makes it a comment"
