@@ -306,3 +306,17 @@ test "a line that somebody has pointed at with > isn't dropped as an old report"
     expect ask_about(text + "> 101 has no hot water", java) == refusal("line 8: {flaw}")
   })
 }
+
+test "a row with bars isn't taken for a comment because it has a note after it" with scenarios {
+  text = """
+    room |10 May|11 May|12 May|
+    floor 1
+    101  |      |      |      |
+    #102 |   [Omar========]   | leak
+
+    """
+  with_tool(() => {
+    expect ask_about(text, java)
+      == refusal("line 4: a row with bars can't begin with #, which makes it a comment")
+  })
+}
