@@ -175,3 +175,13 @@ test "whatever is put in front of a line, the chart is refused or else loses not
     }
   }
 }
+
+test "whatever is written around a booked row, the chart is refused or else keeps its stays" {
+  before = each("", "#", " # ", "## closed ", ">", "-", "\u{200f}#")
+  after = each("", " leak", "#", " | until June", " [sic] |", "\u{200f}", "\u{a0}.", " 漏水")
+  season = chart.read(samples.season).hotel
+  for row in rows_of(samples.season)[1..] {
+    scribbled = chart.read(samples.season.replace(row, before + row + after)) catch _ { continue }
+    expect bookings_in(scribbled.hotel) == bookings_in(season)
+  }
+}
