@@ -29,7 +29,8 @@
 - A chart is refused if a marked group is already on two floors, or a mark names no group.
 - A chart is refused if two bars in a row run off the same edge, since they share a night.
 - A chart is refused if a `floor` line, a `one floor:` line or a ruler has cells like a room's.
-- Below the dates, a comment is refused if it ends with `|` and has a `[` or `{` after its first `|`.
+- Below the dates, a comment is refused if it has a `[` or `{` between its first `|` and another
+  that ends the line, or stands where a row's last `|` would.
 - Each stay that changes rooms is one move. The moves are made together, so their order means nothing.
 - If the new group's name doesn't fit its bar, every cell is widened.
 - The report and error messages name a room without the spaces around it.

@@ -50,6 +50,18 @@ fn Grid.flaw_at(self, mark: Mark, flaw: Flaw) -> BadRow {
   BadRow { flaw, day: @day_at(mark.column) }
 }
 
+// A row, without whatever runs on past the last `|` of the dates.
+pub fn Grid.under_dates(self, row: Str) -> Text {
+  var kept = "", column = 0
+  for char in row.chars {
+    if column >= @width() { break }
+    kept.push_char(char)
+    column += unicode.char_width(char)
+  }
+
+  kept
+}
+
 pub spec fn are_in_order(bars: [Bar]) -> Bool {
   every i in 0..bars.size {
     every j in 0..i { bars[j].span.departure <= bars[i].span.arrival }

@@ -100,7 +100,7 @@ fn Reader.read_line(edit self, written: Str) {
 
   if content.starts_with("#") or is_ruler(content) {
     // This may be a room named like #101, whose stays would be lost if it passed for a comment.
-    if @grid is not none and has_booked_cells(content) {
+    if @grid is some(grid) and has_booked_cells(content, grid) {
       fail @mistake("a row with bars can't begin with #, which makes it a comment")
     }
 
@@ -135,11 +135,13 @@ fn is_heading(key: Str) -> Bool {
 
 fn is_ruler(content: Str) -> Bool { content.bytes.all(b => b is '-' | '+' | ' ') }
 
-fn has_booked_cells(content: Str) -> Bool {
-  content.cut('|') is (_, some(cells))
-    and cells.ends_with("|")
-    and (cells.has('[') or cells.has('{'))
+// The cells may have a note after them.
+fn has_booked_cells(content: Str, grid: Grid) -> Bool {
+  (_, some(rest)) = content.cut('|') else return false
+  is_booked_row(rest) or is_booked_row(grid.under_dates(rest))
 }
+
+fn is_booked_row(cells: Str) -> Bool { cells.ends_with("|") and (cells.has('[') or cells.has('{')) }
 
 fn Reader.read_dates(edit self, margin: Str, row: Str) {
   inner = row.strip_suffix("|") else fail @mistake("the row of dates has to end with a |")

@@ -76,6 +76,11 @@ test "a comment may have bars or cells, but not both" {
   expect read("# key |   [Name===]   |\n" + season + comment).hotel == read(season).hotel
 }
 
+test "a crossed-out row that's empty may have any note, and so may a table of notes" {
+  comment = each("#104 |" + "      |".repeat(8) + " see [Ali]", `# agent | {Kano} | 0555 123`)
+  expect read(season + comment).hotel == read(season).hotel
+}
+
 test "a heading or a ruler that has cells isn't taken for a room" {
   cells = "|" + "      |".repeat(8)
   label = each("floor 2", "FLOOR\u{a0}2", "\u{200f}floor 2", `one floor: {Izmir}`, "-----", "+ -")
