@@ -320,3 +320,19 @@ test "a row with bars isn't taken for a comment because it has a note after it" 
       == refusal("line 4: a row with bars can't begin with #, which makes it a comment")
   })
 }
+
+test "a group isn't told to search harder when too few rooms could ever be cleared" with scenarios {
+  // Each night has 45 free rooms, but only 30 have no guest on either.
+  var text = "room|10 May|11 May|12 May|\nfloor 1\n"
+  for at in 0..15 {
+    text.add("A{at + 10} |   [Ali##]   |      |\nB{at + 10} |      |   [Omar#]   |\n")
+    text.add("C{at + 10} |      |      |      |\nD{at + 10} |      |      |      |\n")
+  }
+
+  with_tool(() => {
+    expect run_command("- --today 10May {java} --rooms 30", input: text).exit_code == 0
+    answer = run_command("- --today 10May {java} --rooms 31 --effort 1", input: text)
+    expect answer.exit_code == 1
+    expect answer.stdout.starts_with("Java doesn't fit: each night has enough free rooms, but")
+  })
+}

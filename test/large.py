@@ -97,3 +97,6 @@ assert "{New}\n> New fits" in answer and "the fewest that the search found" in a
 
 answer = run(season, 3, "--rooms", "40", "--effort", "1")
 assert answer.startswith("New may still fit") and "most crowded" in answer
+
+answer = run(season, 1, "--rooms", "41", "--one-floor")
+assert answer.startswith("New doesn't fit: no floor has 41 rooms.\n")
