@@ -54,6 +54,31 @@ pub fn outgrows_every_floor(hotel: Hotel, request: Request) -> Bool {
   request.group.is_one_floor and sizes.all((_, size) => size < request.room_count)
 }
 
+// A room is open to the group if no stay that has to keep it is there on any of the group's nights.
+spec fn is_open(hotel: Hotel, request: Request, room: Int) -> Bool {
+  every stay in hotel.stays {
+    if stay.room == room and hotel.is_held(stay, request.today) {
+      not stay.span.overlaps(request.span)
+    }
+  }
+}
+
+// The open rooms among the first `end` that the group could take, if it began on this floor.
+spec fn open_rooms(hotel: Hotel, request: Request, floor: Size, end: Int) -> [Int] {
+  require 0 <= end <= hotel.rooms.size
+
+  range_list(0, end).filter(room => {
+    is_open(hotel, request, room)
+      and (not request.group.is_one_floor or hotel.rooms[room].floor == floor)
+  })
+}
+
+pub spec fn has_enough_open_rooms(hotel: Hotel, request: Request) -> Bool {
+  any floor: Size {
+    open_rooms(hotel, request, floor, hotel.rooms.size).size >= request.room_count
+  }
+}
+
 // Nobody is turned away for a crowded night if some room changes would have let them in.
 pub proof fn short_night_rules_out_every_plan(
   hotel: Hotel,

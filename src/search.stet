@@ -20,6 +20,9 @@ pub fn fit(hotel: Hotel, request: Request, steps: Int) -> Outcome {
     crowding.short_nights(hotel, request).is_empty()
   }
 
+  // Nobody is told to search harder for rooms that can never be cleared, whatever the limit.
+  claim if result is :undecided { crowding.has_enough_open_rooms(hotel, request) }
+
   nights = crowding.short_nights(hotel, request)
   if not nights.is_empty() { return :short(nights) }
 
