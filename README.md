@@ -92,6 +92,8 @@ minute. A large hotel that's almost full of one-floor groups may stay undecided 
 - The nights that are found to have too few rooms are exactly the requested ones on which the stays
   and the group outnumber the rooms. If there's such a night, no plan at all could keep the rules.
 - Nor could one if a one-floor group is found to want more rooms than any floor has.
+- Nor could one if stays that can't move leave the group too few rooms, or too few on any one floor
+  for a one-floor group. Such a group is always refused, however low `--effort` is.
 - Unless the output can't be written, it's exactly the report on the chart that was read and on what
   the search found. So no plan is printed without passing the checks below.
 
@@ -118,8 +120,8 @@ The first two of those checks are proved to let no other text through. The third
 - That a sound chart is accepted, that a heading with cells or a comment with bars is refused, and
   that the checks raise no false alarm.
 - That comments and margins come back as written, and the wording of a refusal.
-- That the search misses nothing when it says "the fewest possible", or refuses a group although
-  each night and some floor have enough rooms. No proof or check on a run covers this.
+- That the search misses nothing when it says "the fewest possible", or refuses a group that the
+  counts above don't rule out. No proof or check on a run covers this.
   - It's compared with trying every arrangement on 1,500 hotels of up to six rooms, and on 200 of
     those scattered among 1,000 rooms that are otherwise closed.
   - Its final answers on 2,000 crowded hotels of 7 to 24 rooms are judged by two exact models.

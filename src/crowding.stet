@@ -79,6 +79,51 @@ pub spec fn has_enough_open_rooms(hotel: Hotel, request: Request) -> Bool {
   }
 }
 
+// Counting answers this at once, where the search would try every way to pick the rooms.
+pub fn lacks_open_rooms(hotel: Hotel, request: Request) -> Bool {
+  claim result == not has_enough_open_rooms(hotel, request)
+
+  var closed = Set<Size>()
+  for at, stay in hotel.stays {
+    invariant every room: Size {
+      closed.has(room) == any earlier in hotel.stays[..at] {
+        earlier.room == room
+          and hotel.is_held(earlier, request.today)
+          and earlier.span.overlaps(request.span)
+      }
+    }
+
+    if hotel.is_held(stay, request.today) and stay.span.overlaps(request.span) {
+      _ = closed.add(stay.room)
+    }
+  }
+
+  // To a group that may be spread out, the whole hotel is one floor.
+  var counts = Map<Size, Int>()
+  for at, room in hotel.rooms {
+    invariant every floor: Size {
+      (counts.get(if request.group.is_one_floor { floor } else { 0 }) else 0)
+        == open_rooms(hotel, request, floor, at).size
+    }
+
+    invariant request.group.is_one_floor or every floor, _ in counts { floor == 0 }
+
+    prove closed.has(at) == not is_open(hotel, request, at)
+    prove every floor: Size {
+      open_rooms(hotel, request, floor, at + 1).size
+        == open_rooms(hotel, request, floor, at).size
+          + Int(not closed.has(at) and (not request.group.is_one_floor or room.floor == floor))
+    } by {
+      one_more_room(hotel, request, floor, at)
+    }
+
+    if closed.has(at) { continue }
+    counts.increment(if request.group.is_one_floor { room.floor } else { 0 })
+  }
+
+  counts.all((_, count) => count < request.room_count)
+}
+
 // Nobody is turned away for a crowded night if some room changes would have let them in.
 pub proof fn short_night_rules_out_every_plan(
   hotel: Hotel,
@@ -105,6 +150,42 @@ pub proof fn small_floors_rule_out_every_plan(hotel: Hotel, request: Request, af
     floor = hotel.rooms[taken[0]].floor
     rooms_of_one_floor(hotel.rooms, floor, taken)
   }
+}
+
+// Nor is anybody turned away for want of open rooms, if there's a plan.
+pub proof fn every_plan_needs_open_rooms(hotel: Hotel, request: Request, after: Hotel) {
+  require plan.is_solution(hotel, request, after)
+  claim has_enough_open_rooms(hotel, request)
+
+  newcomers = after.stays[hotel.stays.size..]
+  floor = hotel.rooms[newcomers[0].room].floor
+  open = open_rooms(hotel, request, floor, hotel.rooms.size)
+  prove every stay in newcomers { is_open(hotel, request, stay.room) }
+  prove every stay in newcomers { open.has(stay.room) } by {
+    lists_open_room(hotel, request, floor, stay.room, hotel.rooms.size)
+  }
+
+  prove newcomers.all_distinct(stay => Int(stay.room))
+  pigeonhole(newcomers, stay => Int(stay.room), open)
+}
+
+proof fn one_more_room(hotel: Hotel, request: Request, floor: Size, at: Int) {
+  require 0 <= at < hotel.rooms.size
+  claim open_rooms(hotel, request, floor, at + 1).size
+    == open_rooms(hotel, request, floor, at).size + Int(
+      is_open(hotel, request, at)
+        and (not request.group.is_one_floor or hotel.rooms[at].floor == floor)
+    )
+
+  prove range_list(0, at + 1) == range_list(0, at) + [at]
+}
+
+proof fn lists_open_room(hotel: Hotel, request: Request, floor: Size, room: Int, end: Int) {
+  require 0 <= room < end <= hotel.rooms.size, is_open(hotel, request, room)
+  require not request.group.is_one_floor or hotel.rooms[room].floor == floor
+  claim open_rooms(hotel, request, floor, end).has(room)
+
+  prove range_list(0, end)[room] == room
 }
 
 proof fn rooms_of_one_floor(rooms: [Room], floor: Int, taken: [Size]) {

@@ -25,6 +25,7 @@ pub fn fit(hotel: Hotel, request: Request, steps: Int) -> Outcome {
 
   nights = crowding.short_nights(hotel, request)
   if not nights.is_empty() { return :short(nights) }
+  if crowding.lacks_open_rooms(hotel, request) { return :blocked }
 
   proposal = strategy.propose(Board(hotel, request), steps)
   rooms = proposal.rooms else return if proposal.is_final { :blocked } else { :undecided }

@@ -137,7 +137,7 @@ fn larger_puzzle(seed: Int) -> (Hotel, Request) {
 
 test "in larger hotels too, a refusal is right and no plan beats the fewest possible" {
   set_time_limit(120s)
-  var refusals = 0, most_moves = 0
+  var searched_refusals = 0, most_moves = 0
   for seed in 0..2000 {
     (hotel, request) = larger_puzzle(seed)
     match fit(hotel, request, 200_000) {
@@ -148,13 +148,13 @@ test "in larger hotels too, a refusal is right and no plan beats the fewest poss
       }
       :blocked | :short(_) => {
         expect not quick_model.can_fit(hotel, request)
-        refusals += 1
+        searched_refusals += Int(not crowding.lacks_open_rooms(hotel, request))
       }
       :undecided => {}
     }
   }
 
-  expect refusals >= 50 and most_moves >= 8
+  expect searched_refusals >= 50 and most_moves >= 8
 }
 
 // Scatters a hotel's floors among 25, and its rooms among 40 on each. The new rooms are closed, so
