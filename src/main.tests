@@ -336,3 +336,20 @@ test "a group isn't told to search harder when too few rooms could ever be clear
     expect answer.stdout.starts_with("Java doesn't fit: each night has enough free rooms, but")
   })
 }
+
+test "a month is the same month whatever its spacing or invisible marks" with scenarios {
+  text =
+    "room|8 Dhu\u{a0}Hijja\u{200f}|\u{200e}9 Dhu Hijja|\nfloor 1\n101 |           |           |"
+  options = "--today '8 Dhu Hijja' --arrive '8 Dhu  Hijja' --depart '9 Dhu Hijja'"
+  with_tool(() => {
+    expect run_command("- --group Java --rooms 1 {options}", input: text).exit_code == 0
+  })
+}
+
+test "an invisible mark doesn't reopen a room that was crossed out" with scenarios {
+  text = "room|10 May|11 May|12 May|\nfloor 1\n\u{200f}#101|      |      |      |"
+  with_tool(() => {
+    expect ask_about(text, java)
+      == refusal("line 3: `\\xe2\\x80\\x8f#101` isn't a room, so its line can't have cells")
+  })
+}
