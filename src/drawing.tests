@@ -185,3 +185,21 @@ test "whatever is written around a booked row, the chart is refused or else keep
     expect bookings_in(scribbled.hotel) == bookings_in(season)
   }
 }
+
+test "an invisible mark changes no chart's meaning, and is welcome inside any date or name" {
+  mark = each("\u{200e}", "\u{200f}", "\u{61c}", "\u{200b}")
+  text = samples.season + "#104 |" + "      |".repeat(8)
+  plain = chart.read(text).hotel
+  for at in 0..text.size {
+    hotel = chart.read(text[..at] + mark + text[at..]).hotel catch _ { continue }
+    expect hotel.rooms.size == plain.rooms.size and bookings_in(hotel) == bookings_in(plain)
+  }
+
+  for name in ["10 May", "13 May", "102", "Kano", "Izmir", "Yusuf"] {
+    for at in 0..=name.size {
+      hotel = chart.read(text.replace(name, name[..at] + mark + name[at..])).hotel
+      expect bookings_in(hotel) == bookings_in(plain)
+      for day, date in hotel.dates { expect date.is_same_day(plain.dates[day]) }
+    }
+  }
+}
