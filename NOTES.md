@@ -23,12 +23,14 @@
 - A stay that arrives today may still move, unless it's drawn with `#`.
 - `#` also pins a future stay, or blocks a room that's closed. A bar in brackets needs no name.
 - The new group's dates have to be on the chart, and its name can't be another group's.
-- Names match whatever their case, spacing or invisible marks. A bar in brackets is never part of a
-  group, even if it has the group's name.
+- Names, months' too, match whatever their case, their invisible marks or the kind and number of
+  spaces between their words. `Al Noor` and `AlNoor` are two names.
+- A bar in brackets is never part of a group, even if it has the group's name.
 - A group that isn't marked may be spread over floors. Nearby rooms only break ties.
 - A chart is refused if a marked group is already on two floors, or a mark names no group.
 - A chart is refused if two bars in a row run off the same edge, since they share a night.
-- A chart is refused if a `floor` line, a `one floor:` line or a ruler has cells like a room's.
+- A chart is refused if a `floor` line, a `one floor:` line or a ruler has cells like a room's, or
+  if a row has an invisible mark before the `#` that crosses it out.
 - Below the dates, a comment is refused if it has a `[` or `{` between its first `|` and another
   that ends the line, or stands where a row's last `|` would.
 - Each stay that changes rooms is one move. The moves are made together, so their order means nothing.

@@ -187,7 +187,7 @@ fn Reader.read_room(edit self, margin: Str, row: Str, grid: Grid) {
   name = unicode.trim(margin)
   key = names.key(name)
   if key.is_empty() { fail @mistake("the room has no name") }
-  if is_ruler(key) or is_heading(key) {
+  if is_ruler(key) or is_heading(key) or key.starts_with("#") {
     fail @mistake("`{name}` isn't a room, so its line can't have cells")
   }
 

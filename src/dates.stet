@@ -1,6 +1,7 @@
 // Dates as the hotel writes them, such as "12 May" or "8 Hijja". A month is only a name, so a chart
 // may follow the Hijri calendar, whose months' lengths aren't known in advance.
 import unicode
+import ./names
 
 const shortest_month = 28
 
@@ -10,14 +11,14 @@ pub type Date { pub readonly label: Text, day: DayOfMonth, month_key: Text }
 
 // Reads a day's number and then a month's name, with or without a space between them.
 pub fn parse(text: Str) -> Date? {
-  label = unicode.trim(text)
-  (digits, rest) = unicode.split_prefix_where(label, c => unicode.is_digit(c))
+  key = names.key(text)
+  (digits, rest) = unicode.split_prefix_where(key, c => unicode.is_digit(c))
   month = unicode.trim(rest)
   if digits.char_count() > 2 or not unicode.is_letter(try month.char_list().first()) { return none }
 
   var day = 0
   for digit in digits.chars { day = day * 10 + (try unicode.digit_value(digit)) }
-  Date { label, day: try DayOfMonth.of(day), month_key: unicode.name_key(month) }
+  Date { label: unicode.trim(text), day: try DayOfMonth.of(day), month_key: month }
 }
 
 pub fn Date.is_same_day(self, other: Date) -> Bool {
