@@ -48,6 +48,14 @@ test "mistakes in the dates are refused" {
   expect refusal("17 May", "10 may") == (2, "10 may is on the chart twice")
 }
 
+test "a cell that's too narrow to have two halves is refused" {
+  // This month's name is a letter that takes no column.
+  expect read("room|1\u{1161}|") fails BadChart {
+    message: "a cell needs at least two columns, for its morning and its afternoon",
+    ..,
+  }
+}
+
 test "a room's row isn't dropped for beginning like a report" {
   expect read(season.replace("103 ", ">103")).hotel.stays == read(season).hotel.stays
 }
