@@ -144,6 +144,9 @@ fn has_booked_cells(content: Str, grid: Grid) -> Bool {
 fn is_booked_row(cells: Str) -> Bool { cells.ends_with("|") and (cells.has('[') or cells.has('{')) }
 
 fn Reader.read_dates(edit self, margin: Str, row: Str) {
+  // The only guards in `parse` are on the value of two digits.
+  claim never panics except [dates.parse]
+
   inner = row.strip_suffix("|") else fail @mistake("the row of dates has to end with a |")
   cells = inner.split('|').list()
   cell_width = names.width(cells[0])
