@@ -159,6 +159,10 @@ fn Reader.read_dates(edit self, margin: Str, row: Str) {
     @add_date(date)
   }
 
+  if cell_width < 2 {
+    fail @mistake("a cell needs at least two columns, for its morning and its afternoon")
+  }
+
   @grid = Grid { days: cells.size, cell_width }
   @lines.push(:dates(margin))
 }
