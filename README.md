@@ -88,7 +88,7 @@ minute. A large hotel that's almost full of one-floor groups may stay undecided 
 - No two stays share a room for a night, and no group that was read as marked is on two floors.
 
 **Proved, of the answer.**
-- The request that's made from the parsed options has their name, number of rooms and days.
+- The search is asked for the group, rooms, days and `--one-floor` that the parsed options give.
 - The nights that are found to have too few rooms are exactly the requested ones on which the stays
   and the group outnumber the rooms. If there's such a night, no plan at all could keep the rules.
 - Nor could one if a one-floor group is found to want more rooms than any floor has.

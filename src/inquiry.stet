@@ -52,7 +52,7 @@ pub fn Inquiry.to_request(self, hotel: Hotel) -> Request {
   Request { group, room_count: @room_count, span: Span { arrival, departure }, today }
 }
 
-spec fn is_day(hotel: Hotel, day: Int, typed: Str) -> Bool {
+pub spec fn is_day(hotel: Hotel, day: Int, typed: Str) -> Bool {
   dates.parse(typed) is some(wanted)
     and hotel.dates.get(day) is some(date)
     and date.is_same_day(wanted)

@@ -2,8 +2,9 @@
 import cli
 import io
 import system
+import unicode
 import ./chart
-import ./hotel { RoomCount }
+import ./hotel { Group, Hotel, Request, RoomCount }
 import ./inquiry { Inquiry }
 import ./report
 import ./search { Outcome }
@@ -52,6 +53,14 @@ fn Options.inquiry(self) -> Inquiry {
   }
 }
 
+spec fn is_request_of(options: Options, hotel: Hotel, request: Request) -> Bool {
+  request.group == Group { name: unicode.trim(options.group), is_one_floor: options.one_floor }
+    and request.room_count == options.rooms
+    and inquiry.is_day(hotel, request.today, options.today)
+    and inquiry.is_day(hotel, request.span.arrival, options.arrive)
+    and inquiry.is_day(hotel, request.span.departure, options.depart)
+}
+
 fn complain(code: u8, message: Str) -> u8 {
   io.report(code, "untangle: {system.unquoted_line(message)}")
 }
@@ -64,6 +73,11 @@ fn main() -> u8 {
         and result == exit_code(found)
         and io.printed() == report.render(given, asked, found).bytes
     }
+  }
+
+  // The search is asked for what the options say.
+  claim before search.fit(searched, asked, _) {
+    any cli.read<Options>(_) returned typed { is_request_of(typed, searched, asked) }
   }
 
   claim before io.with_stdout(_) { search.fit called }
