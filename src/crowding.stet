@@ -165,7 +165,6 @@ pub proof fn every_plan_needs_open_rooms(hotel: Hotel, request: Request, after: 
     lists_open_room(hotel, request, floor, stay.room, hotel.rooms.size)
   }
 
-  prove newcomers.all_distinct(stay => Int(stay.room))
   pigeonhole(newcomers, stay => Int(stay.room), open)
 }
 
@@ -176,16 +175,12 @@ proof fn one_more_room(hotel: Hotel, request: Request, floor: Size, at: Int) {
       is_open(hotel, request, at)
         and (not request.group.is_one_floor or hotel.rooms[at].floor == floor)
     )
-
-  prove range_list(0, at + 1) == range_list(0, at) + [at]
 }
 
 proof fn lists_open_room(hotel: Hotel, request: Request, floor: Size, room: Int, end: Int) {
   require 0 <= room < end <= hotel.rooms.size, is_open(hotel, request, room)
   require not request.group.is_one_floor or hotel.rooms[room].floor == floor
   claim open_rooms(hotel, request, floor, end).has(room)
-
-  prove range_list(0, end)[room] == room
 }
 
 proof fn rooms_of_one_floor(rooms: [Room], floor: Int, taken: [Size]) {
