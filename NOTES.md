@@ -4,6 +4,15 @@
 - Is a row of cells that begins with `#` a comment, or a room with a name like `#101`? If it has
   bars, the chart is now refused, since its stays would be lost. If it's empty, it's still a comment,
   so that nobody is put in a room that was crossed out. So a free room named `#101` isn't counted.
+- Should a line that only looks like a floor's heading be refused? `# floor 2` is a comment, so its
+  rooms join the floor above, and a one-floor group may be spread over both. `Floor 1 lift is broken`
+  is a heading, so it cuts a floor in two, and a group that fits may be refused.
+- Should the Gregorian months' lengths be known? `30 May|1 Jun` is accepted, since any month may end
+  on its 28th day or later. So a column that was left out there isn't noticed.
+- Should comments that have cells, and rulers, be widened with the chart? They're kept as written, so
+  a comment like `#    |Mon   |Tue   |` then stands under the wrong dates.
+- May a future stay that runs off the chart move? It doesn't, since the nights beyond aren't known.
+  So a group may be refused that a longer chart would let in.
 
 ## Rules that must always hold
 1. Nobody loses a booking, has their dates changed or has to change rooms partway through a stay.
@@ -19,7 +28,6 @@
 ## Other rules
 - All rooms are alike, so any stay may go to any room.
 - A one-floor group may change floors, if all of it moves.
-- A month of any name may end on its 28th day or later, so a missing last day isn't noticed.
 - A stay that arrives today may still move, unless it's drawn with `#`.
 - `#` also pins a future stay, or blocks a room that's closed. A bar in brackets needs no name.
 - The new group's dates have to be on the chart, and its name can't be another group's.

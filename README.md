@@ -67,6 +67,8 @@ The exit code is 0 if the group fits, 1 if it can't, 2 for a mistake in the char
   Before the season starts, give the chart's first date as `--today`.
 - Blank lines, rulers of `-` and `+`, and comments that begin with `#` are kept. A row that has
   bars can't be made a comment, since its stays would be lost.
+- The last report's lines, which begin with `>`, are dropped. Any other line that begins with `>`
+  is refused, unless it's a row, so that no heading or note is lost.
 - In the row of dates and each room's row, everything before the first `|` comes back exactly as
   written, with any spaces that begin it. So the corner may be blank, and rows may be indented.
 
@@ -117,9 +119,10 @@ The first two of those checks are proved to let no other text through. The third
 **Only tested.**
 - Parsing the options, the dates and the cells' width. Reading the names in bars, which bars are one
   group, and the `one floor:` lines. A slip here could pass the check of the text too.
-- That a sound chart is accepted, that a heading with cells or a comment with bars is refused, and
-  that the checks raise no false alarm.
-- That comments and margins come back as written, and the wording of a refusal.
+- That a sound chart is accepted, and that the checks raise no false alarm.
+- That a heading with cells, a comment with bars or a `>` line that's no report's is refused.
+- That comments and margins come back as written. The exit codes, and what a refusal prints,
+  including its table of nights.
 - That the search misses nothing when it says "the fewest possible", or refuses a group that the
   counts above don't rule out. No proof or check on a run covers this.
   - It's compared with trying every arrangement on 1,500 hotels of up to six rooms, and on 200 of
