@@ -353,3 +353,56 @@ test "an invisible mark doesn't reopen a room that was crossed out" with scenari
       == refusal("line 3: `\\xe2\\x80\\x8f#101` isn't a room, so its line can't have cells")
   })
 }
+
+fn ask_for_one_floor(text: Str) -> CommandResult {
+  run_command("- --today 10May {java} --rooms 2 --one-floor", input: text)
+}
+
+test "a heading and a note aren't mistaken for each other" with scenarios {
+  above = "room |10 May|11 May|12 May|\nfloor 1\n101  |      |      |      |\n"
+  with_tool(() => {
+    expect ask_for_one_floor(above + "# floor 2\n201  |      |      |      |\n") == refusal(
+      "line 4: this comment looks like the heading of the rooms below it, "
+        + "so remove the #, or add a word to make it a note"
+    )
+    expect ask_for_one_floor(above + "Floor 1 lift is broken\n102  |      |      |      |\n")
+      == refusal(
+        "line 4: a heading is `floor` and one word, "
+          + "so write it like `floor 3-east`, or make the line a # comment"
+      )
+  })
+}
+
+test "a note about a floor is a comment, and so is a whole floor that's crossed out"
+    with scenarios {
+  text = """
+    # Floor plan
+    room |10 May|11 May|12 May|
+    floor 1
+    101  |      |      |      |
+    # floor 1 lift is broken
+    102  |      |      |      |
+    ## FLOOR 2
+    #201 |      |      |      |
+    floor 3-east
+    301  |      |      |      |
+
+    """
+  stdout = """
+    # Floor plan
+    room |10 May|11 May|12 May|
+    floor 1
+    101  |   \{Java========}   |
+    # floor 1 lift is broken
+    102  |   \{Java========}   |
+    ## FLOOR 2
+    #201 |      |      |      |
+    floor 3-east
+    301  |      |      |      |
+    one floor: \{Java}
+    > Java fits, 10 May to 12 May, in rooms 101, 102.
+    > Nobody has to move.
+
+    """
+  with_tool(() => { expect ask_for_one_floor(text) == CommandResult { stdout } })
+}
