@@ -1,3 +1,5 @@
+import random
+
 const season: Str = embed "../examples/season.txt"
 
 // The line and the message with which the example is refused, after one replacement.
@@ -119,4 +121,55 @@ test "mistakes in the one-floor groups are refused" {
   expect refusal(`{Kano}`, each("Kano", `{Kano`))
     == (11, `expected names in braces, like {Kano} {Java}`)
   expect refusal("102", "floor 3\n102") == (none, "Kano is marked for one floor, but is on several")
+}
+
+type Meant = room | heading | crossed_out_heading | overlong_heading | note
+
+// One of the ways in which the desk might write such a line. The number keeps names apart.
+fn Meant.written(self, number: Int, edit rng: random.Rng) -> Text {
+  floor = pick(["floor ", "FLOOR   ", "Floor\u{a0}", "\u{200f}flo\u{200e}or "], edit rng)
+  heading = floor + pick(["{number}", "{number}-east", "#{number}", "{number} \u{200f}"], edit rng)
+  overlong = heading + pick([" east", "\u{a0}-", " lift is broken"], edit rng)
+  hashes = pick(["#", "# ", "##  ", "# #\u{a0}", "#\u{200f} # "], edit rng)
+  notes: List<Text> = [overlong, "floor", "floors 2", "2nd floor", "floor |Mon|", "9 |      |"]
+  pick(["", "  "], edit rng) + match self {
+    :room => "{number} |      |"
+    :heading => heading
+    :crossed_out_heading => hashes + heading
+    :overlong_heading => overlong
+    :note => pick(["", "---+---", "one floor:", hashes + pick(notes, edit rng)], edit rng)
+  }
+}
+
+fn pick(choices: [Text], edit rng: random.Rng) -> Text { choices[rng.below(choices.size)] }
+
+fn is_unclear(lines: [Meant], at: Size) -> Bool {
+  next = lines[at + 1..].first_where(line => line is :room | :heading)
+  lines[at] is :overlong_heading or (lines[at] is :crossed_out_heading and next == :room)
+}
+
+test "each room is on the floor that was meant, or a line that's unclear is refused" (seed: u32) {
+  var rng = random.new(seed)
+  for _ in 0..50 {
+    var lines: List<Meant> = [:heading, :room]
+    for _ in 0..rng.below(7) { lines.push(Meant.all[rng.below(Meant.all.size)]) }
+
+    var text = "room|10 May|\n", floors = List<Int>(), unclear = List<Int?>()
+    for at, line in lines {
+      text.add(line.written(at, edit rng) + "\n")
+      if line is :room {
+        floors.push(lines[..at].count(above => above is :heading) - 1)
+      }
+
+      if is_unclear(lines, at) { unclear.push(at + 2) }
+    }
+
+    found = read(text) catch e {
+      expect unclear.has(e.line_number)
+      continue
+    }
+
+    expect unclear == []
+    expect found.hotel.rooms.map(room => Int(room.floor)) == floors
+  }
 }

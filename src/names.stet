@@ -6,13 +6,18 @@ import unicode
 pub fn width(text: Str) -> Size { text.char_list().sum(c => unicode.char_width(c)) }
 
 // Names that differ only in case, spacing or invisible marks have the same key.
-pub fn key(name: Str) -> Text {
-  var visible = ""
-  for c in name.chars {
-    if not unicode.is_default_ignorable(c) { visible.push_char(c) }
+pub fn key(name: Str) -> Text { unicode.name_key(unicode.words(visible(name)).join(" ")) }
+
+// Any kind of space ends a word, and an invisible mark is no part of one.
+pub fn words(text: Str) -> List<Text> { unicode.words(visible(text)).map(word => copy word) }
+
+fn visible(text: Str) -> Text {
+  var kept = ""
+  for c in text.chars {
+    if not unicode.is_default_ignorable(c) { kept.push_char(c) }
   }
 
-  unicode.name_key(unicode.words(visible).join(" "))
+  kept
 }
 
 // Arabic text often has these three direction marks, which do a terminal no harm.

@@ -1,7 +1,9 @@
-// What a chart's characters mean. The reader is proved against this, so it shares no code with it.
+// What a chart's characters mean. The reader is proved against this, so it shares no code with it,
+// apart from splitting a line into words.
 import unicode
 import ./bars { Bar, Grid }
 import ./hotel { Hotel, Stay }
+import ./names
 
 // A line with a | is a row of cells, unless it's a comment. The first row has the dates.
 pub spec fn is_row(line: Str) -> Bool {
@@ -9,9 +11,14 @@ pub spec fn is_row(line: Str) -> Bool {
   content.has('|') and not content.starts_with("#")
 }
 
+// A heading is the word `floor` and exactly one more.
 pub spec fn is_floor_line(line: Str) -> Bool {
   content = unicode.trim(line)
-  not content.has('|') and content.lower_ascii().starts_with("floor ")
+  words = names.words(content)
+  not content.has('|')
+    and not content.starts_with(">")
+    and words.size == 2
+    and words[0].lower_ascii() == "floor"
 }
 
 pub spec fn row_count(lines: [Str]) -> Int { lines.count(line => is_row(line)) }
