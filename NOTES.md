@@ -4,11 +4,6 @@
 - Is a row of cells that begins with `#` a comment, or a room with a name like `#101`? If it has
   bars, the chart is now refused, since its stays would be lost. If it's empty, it's still a comment,
   so that nobody is put in a room that was crossed out. So a free room named `#101` isn't counted.
-- Should a line that only looks like a floor's heading be refused? `# floor 2` is a comment, so its
-  rooms join the floor above, and a one-floor group may be spread over both. `Floor 1 lift is broken`
-  is a heading, so it cuts a floor in two, and a group that fits may be refused.
-- Should the Gregorian months' lengths be known? `30 May|1 Jun` is accepted, since any month may end
-  on its 28th day or later. So a column that was left out there isn't noticed.
 - Should comments that have cells, and rulers, be widened with the chart? They're kept as written, so
   a comment like `#    |Mon   |Tue   |` then stands under the wrong dates.
 - May a future stay that runs off the chart move? It doesn't, since the nights beyond aren't known.
@@ -39,6 +34,8 @@
 - A chart is refused if two bars in a row run off the same edge, since they share a night.
 - A chart is refused if a `floor` line, a `one floor:` line or a ruler has cells like a room's, or
   if a row has an invisible mark before the `#` that crosses it out.
+- Any kind of space parts a heading's words, and its invisible marks are ignored. A line that has a
+  `|` is never a heading. Of several crossed-out headings above a room, the nearest is refused.
 - Below the dates, a comment is refused if it has a `[` or `{` between its first `|` and another
   that ends the line, or stands where a row's last `|` would.
 - Each stay that changes rooms is one move. The moves are made together, so their order means nothing.

@@ -57,7 +57,13 @@ The exit code is 0 if the group fits, 1 if it can't, 2 for a mistake in the char
 ## The chart
 
 - The first row has the dates, in cells of one width. A date is a day and any month's name, so
-  `8 Hijja` works too. Each room's row comes under a `floor NAME` line.
+  `8 Hijja` works too. A month is only a name, so if its last day is left out, as in
+  `30 May|1 Jun`, that isn't noticed.
+- Each room's row comes under a heading, which is the word `floor`, in any case, and exactly one more
+  word, such as `floor 3-east`. A line that begins like that but has more words is refused.
+- A comment that would be a heading without its leading `#` signs and spaces, such as `# floor 2`, is
+  refused if a room's row comes after it before the next heading. So a floor can be crossed out only
+  with all of its rooms. `# floor 1 lift is broken` is always a comment.
 - A cell's left half is the morning. A bar opens in the right half of the day of arrival, and closes
   in the left half of the day of departure. One that covers the first morning or the last afternoon
   runs off the chart.

@@ -9,7 +9,7 @@ import ./names
 import ./notation
 import ./safety
 
-const floor_prefix = "floor "
+const floor_word = "floor"
 pub const marks_prefix = "one floor:"
 
 // A report's lines begin with this, and are skipped, so that one run's output is the next's input.
@@ -38,6 +38,7 @@ type Reader {
   floor_keys: Set<Text> = Set(),
   groups_by_key: Map<Text, Size> = Map(),
   marked: List<MarkedGroup> = [],
+  crossed_out_heading: Int? = none,  // its line's number, until the next real heading
 }
 
 pub fn read(text: Str) -> Chart {
@@ -98,22 +99,28 @@ fn Reader.read_line(edit self, written: Str) {
     fail @mistake("there's a tab or another control character")
   }
 
-  if content.starts_with("#") or is_ruler(content) {
+  if floor_named(content) is some(name) {
+    @start_floor(name)
+    @lines.push(:kept(line))
+  } else if content.starts_with("#") or is_ruler(content) {
     // This may be a room named like #101, whose stays would be lost if it passed for a comment.
     if @grid is some(grid) and has_booked_cells(content, grid) {
       fail @mistake("a row with bars can't begin with #, which makes it a comment")
     }
 
+    if floor_named(uncommented(content)) is not none { @crossed_out_heading = @line_number }
     @lines.push(:kept(line))
   } else if content.cut('|') is (_, some(cells)) {
     // The spaces that begin a margin are what keeps its row in line with the others.
     (margin, _) = written.cut('|')
     if @grid is some(grid) { @read_room(margin, cells, grid) } else { @read_dates(margin, cells) }
-  } else if content.lower_ascii().starts_with(floor_prefix) {
-    @start_floor(unicode.trim(content[floor_prefix.size..]))
-    @lines.push(:kept(line))
   } else if content.lower_ascii().starts_with(marks_prefix) {
     @read_marks(content[marks_prefix.size..])
+  } else if begins_like_heading(names.key(content)) {
+    fail @mistake(
+      "a heading is `floor` and one word, "
+        + "so write it like `floor 3-east`, or make the line a # comment"
+    )
   } else {
     fail @mistake("expected a row of cells, `floor NAME`, `one floor:` or a # comment")
   }
@@ -125,12 +132,25 @@ fn is_from_report(line: Str) -> Bool {
   words = names.key(line)
   is_headline = words.contains(" fits, ") and words.contains(", in room")
   is_count = words.starts_with("nobody has to move") or words.contains(", the fewest ")
-  is_move = words.cut_text(" -> ") is (room, some(_)) and not is_heading(room)
+  is_move = words.cut_text(" -> ") is (room, some(_)) and not begins_like_heading_or_marks(room)
   is_headline or is_count or is_move
 }
 
-fn is_heading(key: Str) -> Bool {
-  key.starts_with(floor_prefix) or key.starts_with(marks_prefix)
+// Returns the floor's name if this is a heading.
+fn floor_named(content: Str) -> Text? {
+  if content.has('|') { return none }
+  [first, name] = names.words(content) else return none
+  if first.lower_ascii() == floor_word { name } else { none }
+}
+
+fn uncommented(comment: Str) -> Text {
+  unicode.split_prefix_where(names.visible(comment), c => c == '#' or c.is_space()).1
+}
+
+fn begins_like_heading(key: Str) -> Bool { key.starts_with("{floor_word} ") }
+
+fn begins_like_heading_or_marks(key: Str) -> Bool {
+  begins_like_heading(key) or key.starts_with(marks_prefix)
 }
 
 fn is_ruler(content: Str) -> Bool { content.bytes.all(b => b is '-' | '+' | ' ') }
@@ -182,6 +202,7 @@ fn Reader.add_date(edit self, take date: Date) {
 fn Reader.start_floor(edit self, name: Str) {
   if not @floor_keys.add(names.key(name)) { fail @mistake("floor {name} is on the chart twice") }
   @hotel.floors.push(name)
+  @crossed_out_heading = none
 }
 
 fn Reader.read_room(edit self, margin: Str, row: Str, grid: Grid) {
@@ -194,8 +215,17 @@ fn Reader.read_room(edit self, margin: Str, row: Str, grid: Grid) {
   name = unicode.trim(margin)
   key = names.key(name)
   if key.is_empty() { fail @mistake("the room has no name") }
-  if is_ruler(key) or is_heading(key) or key.starts_with("#") {
+  if is_ruler(key) or begins_like_heading_or_marks(key) or key.starts_with("#") {
     fail @mistake("`{name}` isn't a room, so its line can't have cells")
+  }
+
+  // The chart can't say whether this room is on that floor, or on the one above.
+  if @crossed_out_heading is some(line_number) {
+    fail BadChart {
+      line_number,
+      message: "this comment looks like the heading of the rooms below it, "
+        + "so remove the #, or add a word to make it a note",
+    }
   }
 
   if @hotel.floors.is_empty() {

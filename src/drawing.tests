@@ -169,8 +169,8 @@ test "whatever is put in front of a line, the chart is refused or else loses not
       scribbled = chart.read(text) catch _ { continue }
       expect redraw(scribbled, scribbled.hotel) == text
 
-      // A heading can be made a comment on purpose.
-      if sign == '#' and not line.has('|') { continue }
+      // The marks can be made a comment on purpose.
+      if sign == '#' and line.starts_with("one floor:") { continue }
       expect bookings_in(scribbled.hotel) == bookings_in(chart.read(samples.season).hotel)
     }
   }

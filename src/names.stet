@@ -11,7 +11,7 @@ pub fn key(name: Str) -> Text { unicode.name_key(unicode.words(visible(name)).jo
 // Any kind of space ends a word, and an invisible mark is no part of one.
 pub fn words(text: Str) -> List<Text> { unicode.words(visible(text)).map(word => copy word) }
 
-fn visible(text: Str) -> Text {
+pub fn visible(text: Str) -> Text {
   var kept = ""
   for c in text.chars {
     if not unicode.is_default_ignorable(c) { kept.push_char(c) }
