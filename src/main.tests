@@ -406,3 +406,60 @@ test "a note about a floor is a comment, and so is a whole floor that's crossed 
     """
   with_tool(() => { expect ask_for_one_floor(text) == CommandResult { stdout } })
 }
+
+test "weekdays, a ruler and a crossed-out room widen with the dates" with scenarios {
+  text = """
+    room |10 May|11 May|12 May|13 May|
+    #    | Mon  | Tue  | Wed  | Thu  |
+    -----+------+------+------+------+
+    floor 1
+    101  |      |      |      |      |
+    #102 |      |      |      |      | leak
+
+    """
+  stdout = """
+    room | 10 May  | 11 May  | 12 May  | 13 May  |
+    #    |  Mon    |  Tue    |  Wed    |  Thu    |
+    -----+---------+---------+---------+---------+
+    floor 1
+    101  |         |         |    \{Surabaya}     |
+    #102 |         |         |         |         | leak
+    > Surabaya fits, 12 May to 13 May, in room 101.
+    > Nobody has to move.
+
+    """
+  with_tool(() => {
+    expect ask_about(text, "--group Surabaya --arrive 12May --depart 13May")
+      == CommandResult { stdout }
+  })
+}
+
+test "a comment widens above the dates too, but only if it lines up with all of them"
+    with scenarios {
+  text = """
+    # AH |3 Hijj|4 Hijj|5 Hijj|
+    room |10 May|11 May|12 May|
+    ---------------------------
+    # bus | 9:00 | 9:30 | 9:00 |
+    #    | Mon  | Tue  |
+    floor 1
+    101  |      |      |      |
+
+    """
+  stdout = """
+    # AH | 3 Hijj | 4 Hijj | 5 Hijj |
+    room | 10 May | 11 May | 12 May |
+    ---------------------------
+    # bus | 9:00 | 9:30 | 9:00 |
+    #    | Mon  | Tue  |
+    floor 1
+    101  |    \{Bandung}    |        |
+    > Bandung fits, 10 May to 11 May, in room 101.
+    > Nobody has to move.
+
+    """
+  with_tool(() => {
+    expect ask_about(text, "--group Bandung --arrive 10May --depart 11May")
+      == CommandResult { stdout }
+  })
+}
