@@ -203,3 +203,90 @@ test "an invisible mark changes no chart's meaning, and is welcome inside any da
     }
   }
 }
+
+// Any of the parts, in any order, that take just so many columns.
+fn jumble(parts: [Text], width: Size, edit rng: random.Rng) -> Text {
+  var text = ""
+  while columns_of(text).size < width {
+    longer = text + parts[rng.below(parts.size)]
+    if columns_of(longer).size <= width { text = longer }
+  }
+
+  text
+}
+
+// A comment or a ruler, kept in pieces, so that it can be written out for cells of any width.
+data Note { before: Text, mark: Text, cells: List<Text>, after: Text }
+
+fn note_at_random(margin_width: Size, grid: Grid, edit rng: random.Rng) -> Note {
+  is_ruler = rng.below(3) == 0
+  parts: List<Text> = if is_ruler {
+    ["-", "-", " ", "+"]
+  } else {
+    ["Mon", "9", " ", " ", "|", "+", "-", "马", "عُ", "\u{200f}", "\u{a0}"]
+  }
+
+  before = jumble([" ", "\u{a0}", "\u{3000}"], rng.below(3), edit rng)
+    + if is_ruler { "-" } else { "#" }
+  Note {
+    before: before + jumble(parts, margin_width - columns_of(before).size, edit rng),
+    mark: if is_ruler { "+" } else { "|" },
+    cells: List.filled_by(grid.days, _ => jumble(parts, grid.cell_width, edit rng)),
+    after: jumble(parts, rng.below(9), edit rng).trim_end(),
+  }
+}
+
+fn Note.written(self, gain: Size) -> Text {
+  (left, right) = if @mark == "+" {
+    ("", "-".repeat(gain))
+  } else {
+    (" ".repeat(gain / 2), " ".repeat(gain.ceil_div(2)))
+  }
+
+  @before + @mark + @cells.map(cell => left + cell + right + @mark).join("") + @after
+}
+
+// The guest stays for the first night, so a long name widens the cells.
+fn redraw_with_guest(original: Chart, name: Str) -> Text {
+  span = Span { arrival: 0, departure: 1 }
+  stay = Stay { name, room: 0, span, group: none, is_checked_in: false }
+  redraw(original, Hotel { ..original.hotel, stays: [stay] })
+}
+
+test "a note that lined up keeps its words under each date, and no other line changes" (seed: u32) {
+  var rng = random.new(seed)
+  written = lined_up_chart(2 + rng.below(4), edit rng)
+  grid = chart.read(written).grid
+  dividers = columns_with(written.lines()[0], "|")
+
+  // Each line is given with its note, if that lines up. Half of the notes are one column out.
+  var lines: List<(Text, Note?)> = written.lines().map(line => (copy line, none))
+  for _ in 0..8 {
+    var note = note_at_random(dividers[0], grid, edit rng)
+    is_out = rng.below(2) == 0
+    if is_out { note.cells[rng.below(grid.days)].add(" ") }
+    line = note.written(0)
+    if is_out and Set.of(columns_with(line, note.mark)).has_all(Set.of(dividers)) { continue }
+    lines.insert(rng.below(lines.size + 1), (line, if is_out { none } else { note }))
+  }
+
+  original = chart.read(lines.map(((line, _)) => line).join("\n"))
+  drawn = redraw_with_guest(original, "x".repeat(rng.below(40)))
+  gain = chart.read(drawn).grid.cell_width - grid.cell_width
+
+  expect drawn.lines().size == lines.size
+  for at, (line, lined_up) in lines {
+    if lined_up is some(note) {
+      expect drawn.lines()[at] == note.written(gain)
+    } else if not rows_of(written).has(line) {
+      expect drawn.lines()[at] == line
+    }
+  }
+}
+
+test "a line with the wrong marks under the dates isn't widened" {
+  line = each("#-----+------+------+", "floor +------+------+")
+  original = chart.read("room  |10 May|11 May|\n{line}\nfloor 1\n101   |      |      |")
+  expect redraw_with_guest(original, "Surabaya").lines()[..2]
+    == ["room  | 10 May  | 11 May  |", line]
+}
