@@ -4,8 +4,6 @@
 - Is a row of cells that begins with `#` a comment, or a room with a name like `#101`? If it has
   bars, the chart is now refused, since its stays would be lost. If it's empty, it's still a comment,
   so that nobody is put in a room that was crossed out. So a free room named `#101` isn't counted.
-- Should comments that have cells, and rulers, be widened with the chart? They're kept as written, so
-  a comment like `#    |Mon   |Tue   |` then stands under the wrong dates.
 - May a future stay that runs off the chart move? It doesn't, since the nights beyond aren't known.
   So a group may be refused that a longer chart would let in.
 
@@ -19,6 +17,8 @@
 7. The redrawn chart and the list of moves both show exactly the plan that was made.
 8. If a chart's rows line up under its dates, so do the redrawn chart's, and each bar stands under
    its stay's own dates.
+9. A comment or ruler that lined up with the dates still does in the redrawn chart, with the same
+   words under each date.
 
 ## Other rules
 - All rooms are alike, so any stay may go to any room.

@@ -73,6 +73,10 @@ The exit code is 0 if the group fits, 1 if it can't, 2 for a mistake in the char
   Before the season starts, give the chart's first date as `--today`.
 - Blank lines, rulers of `-` and `+`, and comments that begin with `#` are kept. A row that has
   bars can't be made a comment, since its stays would be lost.
+- A comment lines up if it has a `|` in every column where the row of dates has one, and a ruler if
+  it has a `+` in each. When a long name widens the cells, theirs widen too, wherever the line is. A
+  comment's cell gains spaces, half on each side with any odd one on the right, and a ruler's gains
+  `-` at its right end. The rest of the line, and every other comment or ruler, stays as written.
 - The last report's lines, which begin with `>`, are dropped. Any other line that begins with `>`
   is refused, unless it's a row, so that no heading or note is lost.
 - In the row of dates and each room's row, everything before the first `|` comes back exactly as

@@ -15,9 +15,14 @@ pub const marks_prefix = "one floor:"
 // A report's lines begin with this, and are skipped, so that one run's output is the next's input.
 pub const report_prefix = ">"
 
-// What's needed to draw a line again. Comments, rulers and floor headings are kept as they were,
-// and so is a row's margin, the part before its first `|`.
-pub type Line = kept(Text) | dates(margin: Text) | room(margin: Text, room: Size) | marks
+// What's needed to draw a line again. A row's margin is the part before its first `|`.
+pub type Line =
+  | heading(Text)
+  | comment(Text)
+  | ruler(Text)  // or a blank line
+  | dates(margin: Text)
+  | room(margin: Text, room: Size)
+  | marks
 
 pub type Chart {
   pub readonly hotel: Hotel,
@@ -101,15 +106,17 @@ fn Reader.read_line(edit self, written: Str) {
 
   if floor_named(content) is some(name) {
     @start_floor(name)
-    @lines.push(:kept(line))
-  } else if content.starts_with("#") or is_ruler(content) {
+    @lines.push(:heading(line))
+  } else if is_ruler(content) {
+    @lines.push(:ruler(line))
+  } else if content.starts_with("#") {
     // This may be a room named like #101, whose stays would be lost if it passed for a comment.
     if @grid is some(grid) and has_booked_cells(content, grid) {
       fail @mistake("a row with bars can't begin with #, which makes it a comment")
     }
 
     if floor_named(uncommented(content)) is not none { @crossed_out_heading = @line_number }
-    @lines.push(:kept(line))
+    @lines.push(:comment(line))
   } else if content.cut('|') is (_, some(cells)) {
     // The spaces that begin a margin are what keeps its row in line with the others.
     (margin, _) = written.cut('|')

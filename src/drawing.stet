@@ -1,4 +1,5 @@
 // Draws a chart again, with other stays in its rooms.
+import unicode
 import ./bars { Bar, Grid }
 import ./chart { Chart }
 import ./hotel { Hotel }
@@ -12,11 +13,15 @@ pub fn redraw(original: Chart, hotel: Hotel) -> Text {
     for bar in row { grid.widen_for(bar) }
   }
 
+  dividers = divider_columns(original)
+  gain = grid.cell_width - original.grid.cell_width
   marks = draw_marks(hotel)
   var text = ""
   for line in original.lines {
     text.add(match line {
-      :kept(kept) => kept
+      :heading(heading) => heading
+      :comment(comment) => widen_comment(comment, dividers, gain)
+      :ruler(ruler) => widen_ruler(ruler, dividers, gain)
       :dates(margin) => "{margin}|{draw_dates(hotel, grid)}"
       :room(margin, room) => "{margin}|{grid.draw_row(rows[room])}"
       :marks => marks else ""
@@ -52,6 +57,41 @@ fn draw_dates(hotel: Hotel, grid: Grid) -> Text {
   }
 
   row
+}
+
+// The columns where the row of dates had a `|`, counted from the start of its line.
+fn divider_columns(original: Chart) -> List<Size> {
+  some(:dates(margin)) =
+    original.lines.first_where(line => line is :dates(_)) else panic("a chart has a row of dates")
+  first = names.width(margin)
+  List.filled_by(original.grid.days + 1, day => first + day * (original.grid.cell_width + 1))
+}
+
+fn widen_comment(comment: Str, dividers: [Size], gain: Size) -> Text {
+  pad_cells(comment, '|', dividers, " ".repeat(gain / 2), " ".repeat(gain - gain / 2))
+}
+
+fn widen_ruler(ruler: Str, dividers: [Size], gain: Size) -> Text {
+  pad_cells(ruler, '+', dividers, "", "-".repeat(gain))
+}
+
+// A line has cells only if it has the mark at every divider. Any other is returned as it is.
+fn pad_cells(line: Str, mark: Char, dividers: [Size], left: Str, right: Str) -> Text {
+  var padded = "", column = 0, found = 0
+  for char in line.chars {
+    if char == mark and dividers.get(found) == column {
+      if found > 0 { padded.add(right) }
+      padded.push_char(mark)
+      found += 1
+      if found < dividers.size { padded.add(left) }
+    } else {
+      padded.push_char(char)
+    }
+
+    column += unicode.char_width(char)
+  }
+
+  if found == dividers.size { padded } else { line }
 }
 
 fn draw_marks(hotel: Hotel) -> Text? {

@@ -77,7 +77,7 @@ fn bookings(hotel: Hotel) -> List<Booking> {
 fn margin_widths(drawn: Chart) -> List<Size> {
   drawn.lines.filter_map(line => match line {
     :dates(margin) | :room(margin, _) => names.width(margin)
-    :kept(_) | :marks => none
+    :heading(_) | :comment(_) | :ruler(_) | :marks => none
   })
 }
 
