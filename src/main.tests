@@ -463,3 +463,27 @@ test "a comment widens above the dates too, but only if it lines up with all of 
       == CommandResult { stdout }
   })
 }
+
+test "widening doesn't make a note look like a crossed-out row with bars" with scenarios {
+  // Surabaya needs cells of nine columns, which would be just as wide as the note's.
+  text = """
+    room |10 May|11 May|
+    floor 1
+    101  |      |      |
+    # bus | agent [Ali]       | 0555
+
+    """
+  stdout = """
+    room |  10 May  |  11 May  |
+    floor 1
+    101  |     \{Surabaya=}     |
+    # bus | agent [Ali]       | 0555
+    > Surabaya fits, 10 May to 11 May, in room 101.
+    > Nobody has to move.
+
+    """
+  with_tool(() => {
+    expect ask_about(text, "--group Surabaya --arrive 10May --depart 11May")
+      == CommandResult { stdout }
+  })
+}
