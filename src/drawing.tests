@@ -290,3 +290,19 @@ test "a line with the wrong marks under the dates isn't widened" {
   expect redraw_with_guest(original, "Surabaya").lines()[..2]
     == ["room  | 10 May  | 11 May  |", line]
 }
+
+test "a chart with any comment is refused, or else reads back at any width" (seed: u32) {
+  var rng = random.new(seed)
+  parts: List<Text> = [" ", "x", "|", "|", "[", `{`, "马", "\u{200f}"]
+  for _ in 0..10 {
+    margin = "#" + jumble(parts, 4, edit rng)
+    cells = List.filled_by(2, _ => jumble(parts, 6, edit rng) + "|").join("")
+    rest = if rng.below(2) == 0 { "|{cells} note" } else { jumble(parts, rng.below(40), edit rng) }
+    text = "room |10 May|11 May|\nfloor 1\n101  |      |      |\n{margin}{rest}"
+    original = chart.read(text) catch _ { continue }
+    for size in 0..20 {
+      drawn = redraw_with_guest(original, "x".repeat(size))
+      expect chart.read(drawn).hotel.stays.map(stay => stay.name.size) == [size]
+    }
+  }
+}
