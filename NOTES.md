@@ -19,6 +19,7 @@
    its stay's own dates.
 9. A comment or ruler that lined up with the dates still does in the redrawn chart, with the same
    words under each date.
+10. A redrawn chart can always be used for the next group.
 
 ## Other rules
 - All rooms are alike, so any stay may go to any room.
@@ -38,8 +39,9 @@
   `|` is never a heading. Of several crossed-out headings above a room, the nearest is refused.
 - Below the dates, a comment is refused if it has a `[` or `{` between its first `|` and another
   that ends the line, or stands where a row's last `|` would.
+- If the new group's name doesn't fit its bar, every cell is widened. The cells gain more than
+  the name needs if the redrawn chart would otherwise be refused for such a comment.
 - Each stay that changes rooms is one move. The moves are made together, so their order means nothing.
-- If the new group's name doesn't fit its bar, every cell is widened.
 - The report and error messages name a room without the spaces around it.
 - The `one floor:` line and the report begin at the left edge, even in an indented chart.
 - A report's lines, which begin with `>`, are dropped when its chart is read again. They're known by

@@ -163,8 +163,8 @@ fn begins_like_heading_or_marks(key: Str) -> Bool {
 fn is_ruler(content: Str) -> Bool { content.bytes.all(b => b is '-' | '+' | ' ') }
 
 // The cells may have a note after them.
-fn has_booked_cells(content: Str, grid: Grid) -> Bool {
-  (_, some(rest)) = content.cut('|') else return false
+pub fn has_booked_cells(comment: Str, grid: Grid) -> Bool {
+  (_, some(rest)) = unicode.trim(comment).cut('|') else return false
   is_booked_row(rest) or is_booked_row(grid.under_dates(rest))
 }
 

@@ -13,6 +13,8 @@ pub fn redraw(original: Chart, hotel: Hotel) -> Text {
     for bar in row { grid.widen_for(bar) }
   }
 
+  while has_unreadable_comment(original, grid) { grid.cell_width += 1 }
+
   dividers = divider_columns(original)
   gain = grid.cell_width - original.grid.cell_width
   marks = draw_marks(hotel)
@@ -57,6 +59,23 @@ fn draw_dates(hotel: Hotel, grid: Grid) -> Text {
   }
 
   row
+}
+
+// A comment with a [ in it is refused if it's just as wide as a row, which widening can make it.
+fn has_unreadable_comment(original: Chart, grid: Grid) -> Bool {
+  dividers = divider_columns(original)
+  gain = grid.cell_width - original.grid.cell_width
+  var is_under_dates = false
+  for line in original.lines {
+    if line is :dates(_) { is_under_dates = true }
+    if is_under_dates
+        and line is :comment(comment)
+        and chart.has_booked_cells(widen_comment(comment, dividers, gain), grid) {
+      return true
+    }
+  }
+
+  false
 }
 
 // The columns where the row of dates had a `|`, counted from the start of its line.
