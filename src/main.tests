@@ -487,3 +487,37 @@ test "widening doesn't make a note look like a crossed-out row with bars" with s
       == CommandResult { stdout }
   })
 }
+
+test "a note isn't dropped for having a few of a report's words" with scenarios {
+  text = "room |10 May|11 May|12 May|\nfloor 1\n101  |      |      |      |\n"
+  flaw = "only a report's lines begin with >, so remove it, or make the line a # comment"
+  with_tool(() => {
+    expect ask_about(text + "> airport -> hotel bus at 9\n", java) == refusal("line 4: {flaw}")
+    expect ask_about(text + "> Nobody has to move.\n> Nobody has to move before noon\n", java)
+      == refusal("line 5: {flaw}")
+  })
+}
+
+test "an old report is dropped even if its rooms and dates have left the chart" with scenarios {
+  text = """
+    room |10 May|11 May|12 May|
+    #    |Mon   |   Tue| Wed  |
+    floor 1
+    101  |      |      |      |
+    > Kano fits, 7 May to 9 May, in rooms 101, 305.
+    > 2 moves, the fewest that the search found:
+    >   101 -> 304  7 May to 8 May  Abu Bakr
+    >   305 -> 304  8 May to 9 May  \{Fez}
+
+    """
+  stdout = """
+    room |10 May|11 May|12 May|
+    #    |Mon   |   Tue| Wed  |
+    floor 1
+    101  |   \{Java========}   |
+    > Java fits, 10 May to 12 May, in room 101.
+    > Nobody has to move.
+
+    """
+  with_tool(() => { expect ask_about(text, java) == CommandResult { stdout } })
+}
