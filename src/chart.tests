@@ -75,6 +75,54 @@ test "a line that begins with > is dropped only if it's worded like a report's" 
   ) fails BadChart { line_number: some(12), .. }
 }
 
+// Each line is in parts. A part is given as a report has it, and then in ways that no report does.
+const report_forms: List<List<List<Text>>> = [
+  [
+    ["Nobody has to move", "Nobody has to", "If so nobody has to move"],
+    [".", "", ". Ali?", " yet."],
+  ],
+  [
+    ["12 moves", "", "moves", "some moves", "0 moves", "1 moves", "2 move", "2 buses", "1,2 moves"],
+    [", the fewest ", " the fewest ", ", the "],
+    ["possible", "", "we can manage"],
+    [":", "", ": ask Ali"],
+  ],
+  [
+    ["Abu Bakr", "", "[done] Java"],
+    [" fits, ", " fits ", " may fit, "],
+    ["30 Dhu al Qada", "", "Monday", "30", "32 May", "300 May"],
+    [" to ", " - ", " until "],
+    ["2 Hijja", "", "noon", "2", "0 May", "9:30"],
+    [", in ", " in ", ", "],
+    ["rooms 101, 102", "room ", "rooms 101", "the annex"],
+    [".", "", ". Ask Ali"],
+  ],
+  [
+    ["101", "", "floor 3", `one floor: {A}`],
+    [" -> ", " to ", "->"],
+    ["Annex 2", ""],
+    ["  ", " ", ", "],
+    ["٨ مايو", "", "Monday", "8", "32 May"],
+    [" to ", " - ", " "],
+    ["9May", "", "noon", "9", "0 May"],
+    ["    ", " ", ", "],
+    [`{Fez}`, "", `{Fez`, `{Fez} by bus`, `see {Fez}`, "[Ali]"],
+  ],
+]
+
+test "a report's line is dropped, and is refused if any one part isn't as a report has it" {
+  parts = report_forms[each(0..report_forms.size)]
+  right = parts.map(part => part[0])
+  expect read("{season}> {right.join("")}").lines == read(season).lines
+
+  for at, part in parts {
+    for wrong in part[1..] {
+      note = right[..at].join("") + wrong + right[at + 1..].join("")
+      expect read("{season}> {note}") fails BadChart { line_number: some(12), .. }
+    }
+  }
+}
+
 test "a row with bars isn't taken for a comment" {
   expect refusal(each("103 ", "201 "), each("#103", " # 3")).1
     == "a row with bars can't begin with #, which makes it a comment"

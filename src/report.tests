@@ -1,11 +1,14 @@
 // `render` panics if it can't read its own output back, so these tests look for false alarms.
 import random
+import ./hotel { Stay }
 import ./inquiry { Inquiry }
+import ./names
+import ./plan
 import ./samples
 
 // Parts of names that could be mistaken for a report's own words, or be changed on the way.
 const awkward = "a|Z|7| |  |->|>|,|.| to |11 May|(no name)|floor |-|İ|Σ|马|عُ|🕋|"
-  + "\u{a0}|\u{3000}|\u{200e}|\u{61c}|\u{200d}|\u{feff}|\u{301}"
+  + " -> | to| fits, |, in room |≠|\u{200b}|\u{a0}|\u{3000}|\u{200e}|\u{61c}|\u{200d}|\u{feff}|\u{301}"
 
 fn awkward_name(edit rng: random.Rng) -> Text {
   parts = awkward.split('|').list()
@@ -50,6 +53,28 @@ test "a plan is printed whatever the guests, the rooms and the group are called"
 
   printed = answer(original, awkward_name(edit rng) + "x" + awkward_name(edit rng))
   expect printed.contains("\n> 2 moves, the fewest possible:\n")
+}
+
+test "a report is dropped again, whatever its names and month are" (seed: u32) {
+  var rng = random.new(seed)
+  month = "M" + awkward_name(edit rng)
+  space = ["", " ", "  ", " \u{200e} "][rng.below(4)]
+  cells = "8{space}{month}|9{space}{month}|"
+  empty = (" ".repeat(names.width("8{space}{month}")) + "|").repeat(2)
+  rooms = List.filled_by(2, at => "{awkward_name(edit rng)}{at}{awkward_name(edit rng)}|{empty}")
+  original = chart.read("room|{cells}\nfloor 1\n{rooms.join("\n")}") catch e {
+    expect e.message.ends_with("isn't a room, so its line can't have cells")
+    return
+  }
+
+  // The guest is moved for no reason, so that the report has a move.
+  name = unicode.trim(awkward_name(edit rng))
+  request = samples.request(1, 0, 1)
+  guest = Stay { name, room: 0, span: request.span, group: none, is_checked_in: false }
+  booked = chart.read(drawing.redraw(original, Hotel { ..original.hotel, stays: [guest] }))
+  moved = plan.approve(booked.hotel, request, [1, 0]) else panic("the plan is sound")
+  printed = render(booked, request, :fits(moved, true))
+  expect chart.read(printed).lines == booked.lines
 }
 
 test "a chart with any one character changed is refused, or else answered" {
