@@ -19,7 +19,8 @@
    its stay's own dates.
 9. A comment or ruler that lined up with the dates still does in the redrawn chart, with the same
    words under each date.
-10. A redrawn chart can always be used for the next group.
+10. No note is lost unless it has the form of a report's line.
+11. A redrawn chart can always be used for the next group.
 
 ## Other rules
 - All rooms are alike, so any stay may go to any room.
@@ -44,6 +45,8 @@
 - Each stay that changes rooms is one move. The moves are made together, so their order means nothing.
 - The report and error messages name a room without the spaces around it.
 - The `one floor:` line and the report begin at the left edge, even in an indented chart.
-- A report's lines, which begin with `>`, are dropped when its chart is read again. They're known by
-  their wording, and any `A -> B` passes for a move. Other `>` lines are refused, unless they're rows.
+- A report's line is known whatever its case or invisible marks. A move needs two or more spaces
+  before its dates and before its name. It needs no name if a bar above it has an invisible one.
+- Any words may be a room's or a month's name in a report's line. So a note that's added there, as in
+  `> Java fits, 10 May to 12 May, in room 101. Call Ali.`, still has a report's form, and is dropped.
 - The same chart and options always give the same answer.

@@ -77,8 +77,10 @@ The exit code is 0 if the group fits, 1 if it can't, 2 for a mistake in the char
   it has a `+` in each. When a long name widens the cells, theirs widen too, wherever the line is. A
   comment's cell gains spaces, half on each side with any odd one on the right, and a ruler's gains
   `-` at its right end. The rest of the line, and every other comment or ruler, stays as written.
-- The last report's lines, which begin with `>`, are dropped. Any other line that begins with `>`
-  is refused, unless it's a row, so that no heading or note is lost.
+- A line that begins with `>` is dropped if the whole of it has the form of a report's line, with
+  dates and a count wherever a report has them. Its rooms and dates needn't still be on the chart.
+  So a note in exactly a report's form is dropped too. Any other `>` line is refused, unless it's a
+  row. Write notes as `#` comments.
 - In the row of dates and each room's row, everything before the first `|` comes back exactly as
   written, with any spaces that begin it. So the corner may be blank, and rows may be indented.
 

@@ -7,6 +7,7 @@ import ./dates { Date }
 import ./hotel { Group, Hotel, Room, Stay }
 import ./names
 import ./notation
+import ./old_report
 import ./safety
 
 const floor_word = "floor"
@@ -96,7 +97,7 @@ fn Reader.read_line(edit self, written: Str) {
 
   // No report has a `|`, so a line with one is a room that somebody has pointed at.
   if content.starts_with(report_prefix) and not content.has('|') {
-    if is_from_report(content[report_prefix.size..]) { return }
+    if old_report.has_line(content[report_prefix.size..], @hotel.stays) { return }
     fail @mistake("only a report's lines begin with >, so remove it, or make the line a # comment")
   }
 
@@ -133,16 +134,6 @@ fn Reader.read_line(edit self, written: Str) {
   }
 }
 
-// These are the only lines that are dropped. A report whose wording this missed would fail its own
-// check in readback.stet.
-fn is_from_report(line: Str) -> Bool {
-  words = names.key(line)
-  is_headline = words.contains(" fits, ") and words.contains(", in room")
-  is_count = words.starts_with("nobody has to move") or words.contains(", the fewest ")
-  is_move = words.cut_text(" -> ") is (room, some(_)) and not begins_like_heading_or_marks(room)
-  is_headline or is_count or is_move
-}
-
 // Returns the floor's name if this is a heading.
 fn floor_named(content: Str) -> Text? {
   if content.has('|') { return none }
@@ -156,7 +147,7 @@ fn uncommented(comment: Str) -> Text {
 
 fn begins_like_heading(key: Str) -> Bool { key.starts_with("{floor_word} ") }
 
-fn begins_like_heading_or_marks(key: Str) -> Bool {
+pub fn begins_like_heading_or_marks(key: Str) -> Bool {
   begins_like_heading(key) or key.starts_with(marks_prefix)
 }
 

@@ -20,8 +20,8 @@ test "a chart gives its rooms, floors, stays and groups" {
 }
 
 test "a byte-order mark, CR LF and an old report change nothing" {
-  expect read("\u{feff}" + season.replace("\n", "  \r\n") + "> 101 -> 102").hotel
-    == read(season).hotel
+  move = ">   101 -> 102  11 May to 12 May  Omar"
+  expect read("\u{feff}" + season.replace("\n", "  \r\n") + move).hotel == read(season).hotel
 }
 
 test "a group's name matches whatever its case or invisible marks" {
@@ -92,7 +92,7 @@ const report_forms: List<List<List<Text>>> = [
     [" fits, ", " fits ", " may fit, "],
     ["30 Dhu al Qada", "", "Monday", "30", "32 May", "300 May"],
     [" to ", " - ", " until "],
-    ["2 Hijja", "", "noon", "2", "0 May", "9:30"],
+    ["2 Hijja", "", "noon", "2", "0 May", "1 2May", "9:30"],
     [", in ", " in ", ", "],
     ["rooms 101, 102", "room ", "rooms 101", "the annex"],
     [".", "", ". Ask Ali"],
@@ -121,6 +121,13 @@ test "a report's line is dropped, and is refused if any one part isn't as a repo
       expect read("{season}> {note}") fails BadChart { line_number: some(12), .. }
     }
   }
+}
+
+test "a move with no name is a report's only if a guest's name is invisible" {
+  move = ">   201 -> 102  13 May to 16 May"
+  invisible = season.replace("Idris", each("\u{200e}=====", "\u{200b}====="))
+  expect read(invisible + move).lines == read(invisible).lines
+  expect read(season.replace("Idris", "=====") + move) fails BadChart { line_number: some(12), .. }
 }
 
 test "a row with bars isn't taken for a comment" {
