@@ -1,11 +1,7 @@
 # Notes
 
 ## Open questions
-- Is a row of cells that begins with `#` a comment, or a room with a name like `#101`? If it has
-  bars, the chart is now refused, since its stays would be lost. If it's empty, it's still a comment,
-  so that nobody is put in a room that was crossed out. So a free room named `#101` isn't counted.
-- May a future stay that runs off the chart move? It doesn't, since the nights beyond aren't known.
-  So a group may be refused that a longer chart would let in.
+None.
 
 ## Rules that must always hold
 1. Nobody loses a booking, has their dates changed or has to change rooms partway through a stay.

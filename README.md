@@ -70,9 +70,11 @@ The exit code is 0 if the group fits, 1 if it can't, 2 for a mistake in the char
 - `[Name===]` is a stay, and `[Name###]` has checked in. Bars in braces that have the same name are
   one group's rooms, and `one floor:` lists the groups that keep to one floor.
 - A stay keeps its room if it's drawn with `#`, arrived before `--today`, or runs off the chart.
+  So a longer chart, which shows where such a stay ends, may let in a group that was refused.
   Before the season starts, give the chart's first date as `--today`.
 - Blank lines, rulers of `-` and `+`, and comments that begin with `#` are kept. A row that has
-  bars can't be made a comment, since its stays would be lost.
+  bars can't be made a comment, since its stays would be lost. An empty row that begins with `#` is
+  a comment, so a room's name can't begin with `#`.
 - A comment lines up if it has a `|` in every column where the row of dates has one, and a ruler if
   it has a `+` in each. When a long name widens the cells, theirs widen too, wherever the line is. A
   comment's cell gains spaces, half on each side with any odd one on the right, and a ruler's gains
@@ -95,7 +97,7 @@ minute. A large hotel that's almost full of one-floor groups may stay undecided 
 
 **Proved, of any chart that's accepted.**
 - Under the dates, each line that has a `|` and isn't a comment is a room, on the floor whose heading
-  is above it. Nothing else is a room.
+  is above it. Nothing else is a room, and only `floor` and one more word is a heading.
 - Each bar in a room's row is one stay in that room, and there are no other stays. Its dates are the
   half cells where it opens and closes, counted from the row's first `|`. It has checked in exactly
   if it has a `#`, and is in a group exactly if it has braces.
@@ -129,12 +131,15 @@ check or the next ever failed, the command would crash and print no chart.
 The first two of those checks are proved to let no other text through. The third is only tested.
 
 **Only tested.**
-- Parsing the options, the dates and the cells' width. Reading the names in bars, which bars are one
-  group, and the `one floor:` lines. A slip here could pass the check of the text too.
+- Parsing the options, the dates and the cells' width. Splitting a heading into words. Reading the
+  names in bars, which bars are one group, and the `one floor:` lines. A slip here could pass the
+  check of the text too.
 - That a sound chart is accepted, and that the checks raise no false alarm.
-- That a heading with cells, a comment with bars or a `>` line that's no report's is refused.
-- That comments and margins come back as written. The exit codes, and what a refusal prints,
-  including its table of nights.
+- That a heading with cells or more words, a crossed-out heading above a room, a comment with bars
+  or a `>` line that's no report's is refused.
+- That comments and rulers which line up are widened with the dates, and that other ones, and
+  margins, come back as written.
+- The exit codes, and what a refusal prints, including its table of nights.
 - That the search misses nothing when it says "the fewest possible", or refuses a group that the
   counts above don't rule out. No proof or check on a run covers this.
   - It's compared with trying every arrangement on 1,500 hotels of up to six rooms, and on 200 of
