@@ -8,8 +8,10 @@ None.
 2. Guests who have checked in never move.
 3. No room is given to two stays on one night. A departure and an arrival may share a day.
 4. A group that's marked to stay on one floor is on one floor.
-5. The new group gets every room that it asked for, on the dates that it asked for, or nothing moves.
-6. A group is told that it can't fit only if it can't. A search that ran out of steps says so.
+5. The new group gets exactly the number of rooms of each type that it asked for, on the dates that
+   it asked for, or nothing moves.
+6. A group is told that it can't fit only if no plan that keeps everyone's type would fit it. A
+   search that ran out of steps says so.
 7. The redrawn chart and the list of moves both show exactly the plan that was made.
 8. If a chart's rows line up under its dates, so do the redrawn chart's, and each bar stands under
    its stay's own dates.
@@ -17,15 +19,22 @@ None.
    words under each date.
 10. No note is lost unless it has the form of a report's line.
 11. A redrawn chart can always be used for the next group.
+12. Nobody is ever moved to a room of another type.
 
 ## Other rules
-- All rooms are alike, so any stay may go to any room.
-- A one-floor group may change floors, if all of it moves.
+- On a chart without types, all rooms are alike, so any stay may go to any room.
+- A margin has a type if it has a `(` and ends with `)`, apart from spaces and invisible marks. The
+  type begins at the last `(`, so `101 (east) (quad)` is the room `101 (east)`.
+- A chart is refused if a type is blank or has a comma or a parenthesis, even if no other room has a
+  type. `101 (quad (big)` counts as a type with a parenthesis.
+- In a list for `--rooms`, any kind of space parts a count from its type. `2quad` is refused, since
+  a type may begin with a digit.
+- A one-floor group may change floors, if all of it moves, and each stay keeps its type.
 - A stay that arrives today may still move, unless it's drawn with `#`.
 - `#` also pins a future stay, or blocks a room that's closed. A bar in brackets needs no name.
 - The new group's dates have to be on the chart, and its name can't be another group's.
-- Names, months' too, match whatever their case, their invisible marks or the kind and number of
-  spaces between their words. `Al Noor` and `AlNoor` are two names.
+- Names, months' and types' too, match whatever their case, their invisible marks or the kind and
+  number of spaces between their words. `Al Noor` and `AlNoor` are two names.
 - A bar in brackets is never part of a group, even if it has the group's name.
 - A group that isn't marked may be spread over floors. Nearby rooms only break ties.
 - A chart is refused if a marked group is already on two floors, or a mark names no group.
@@ -39,7 +48,8 @@ None.
 - If the new group's name doesn't fit its bar, every cell is widened. The cells gain more than
   the name needs if the redrawn chart would otherwise be refused for such a comment.
 - Each stay that changes rooms is one move. The moves are made together, so their order means nothing.
-- The report and error messages name a room without the spaces around it.
+- The report and error messages name a room without the spaces around it. Only the report's first
+  line adds its type.
 - The `one floor:` line and the report begin at the left edge, even in an indented chart.
 - A report's line is known whatever its case or invisible marks. A move needs two or more spaces
   before its dates and before its name. It needs no name if a bar above it has an invisible one.
