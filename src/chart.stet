@@ -4,7 +4,8 @@ part proofs/chart
 import unicode
 import ./bars { Bar, Grid }
 import ./dates { Date }
-import ./hotel { Group, Hotel, Room, Stay }
+import ./hotel { Group, Hotel, Room, RoomType, Stay }
+import ./labels { Label }
 import ./names
 import ./notation
 import ./old_report
@@ -45,6 +46,7 @@ type Reader {
   groups_by_key: Map<Text, Size> = Map(),
   marked: List<MarkedGroup> = [],
   crossed_out_heading: Int? = none,  // its line's number, until the next real heading
+  first_room_line: Int? = none,
 }
 
 pub fn read(text: Str) -> Chart {
@@ -206,14 +208,15 @@ fn Reader.start_floor(edit self, name: Str) {
 fn Reader.read_room(edit self, margin: Str, row: Str, grid: Grid) {
   claim if succeeds {
     adds_room(old @hotel, @hotel)
-      and @hotel.rooms[@hotel.rooms.size - 1].name == unicode.trim(margin)
+      and notation.is_room_of(@hotel.room_types, @hotel.rooms[@hotel.rooms.size - 1], margin)
       and notation.are_bars_of(grid, added_bars(old @hotel, @hotel), row.char_list())
   }
 
-  name = unicode.trim(margin)
+  label = labels.split(margin)
+  name = label.name
   key = names.key(name)
   if key.is_empty() { fail @mistake("the room has no name") }
-  if is_ruler(key) or begins_like_heading_or_marks(key) or key.starts_with("#") {
+  if is_ruler(key) or begins_like_heading_or_marks(names.key(margin)) or key.starts_with("#") {
     fail @mistake("`{name}` isn't a room, so its line can't have cells")
   }
 
@@ -230,6 +233,7 @@ fn Reader.read_room(edit self, margin: Str, row: Str, grid: Grid) {
     fail @mistake("room {name} needs a line like `floor 1` above it")
   }
 
+  room_type = @read_type(label)
   if not @room_keys.add(key) { fail @mistake("room {name} is on the chart twice") }
 
   drawn = grid.read_row(row) catch e {
@@ -238,7 +242,8 @@ fn Reader.read_room(edit self, margin: Str, row: Str, grid: Grid) {
   }
 
   room = @hotel.rooms.size
-  @hotel.rooms.push(Room { name, floor: @hotel.floors.size - 1 })
+  @hotel.rooms.push(Room { name, floor: @hotel.floors.size - 1, room_type })
+  if room == 0 { @first_room_line = @line_number }
   for at, bar in drawn {
     invariant added_bars(old @hotel, @hotel) == drawn[..at]
     invariant every i in (old @hotel).stays.size..@hotel.stays.size { @hotel.stays[i].room == room }
@@ -247,6 +252,31 @@ fn Reader.read_room(edit self, margin: Str, row: Str, grid: Grid) {
   }
 
   @lines.push(:room(margin, room))
+}
+
+// Adds the type if it's new.
+fn Reader.read_type(edit self, label: Label) -> Size {
+  if label.has_bad_type() {
+    fail @mistake("a room's type can't be blank, or have a comma or a parenthesis in it")
+  }
+
+  name = label.room_type else {
+    if @hotel.has_types() { fail lacks_type(label.name, @line_number) }
+    return 0
+  }
+
+  if not @hotel.has_types() and @hotel.rooms.first() is some(first) {
+    fail lacks_type(first.name, @first_room_line)
+  }
+
+  key = names.key(name)
+  if @hotel.find_type(key) is some(known) { return known }
+  @hotel.room_types.push(RoomType { name, key })
+  @hotel.room_types.size - 1
+}
+
+fn lacks_type(room_name: Str, line_number: Int?) -> BadChart {
+  BadChart { line_number, message: "room {room_name} needs a type, since other rooms have one" }
 }
 
 fn Reader.add_stay(edit self, bar: Bar, room: Size) {

@@ -1,4 +1,5 @@
 import random
+import ./samples
 
 const season: Str = embed "../examples/season.txt"
 
@@ -176,6 +177,44 @@ test "mistakes in the one-floor groups are refused" {
   expect refusal(`{Kano}`, each("Kano", `{Kano`))
     == (11, `expected names in braces, like {Kano} {Java}`)
   expect refusal("102", "floor 3\n102") == (none, "Kano is marked for one floor, but is on several")
+}
+
+test "rooms share a type however it's spelled, and it keeps its first spelling" {
+  text = samples.types.replace("102 (quad)", "102 (QU\u{200e}AD)").replace("103 (d", "103 ( D")
+  found = read(text.replace("room ", each("room ", "room (type)", "room (,)"))).hotel
+  expect found.rooms.map(room => room.name) == ["101", "102", "103", "104", "201"]
+  expect found.rooms.map(room => room.room_type) == [0, 0, 1, 1, 2]
+  expect found.room_types.map(room_type => room_type.name) == ["quad", "Double", "Haram view"]
+}
+
+test "neither the corner nor a crossed-out room gives a chart types" {
+  text = season.replace("room ", "room (type)") + "#104 (quad) |" + "      |".repeat(8)
+  expect read(text).hotel == read(season).hotel
+}
+
+fn typed_refusal(before: Str, after: Str) -> (Int?, Text) {
+  _ = read(samples.types.replace(before, after)) catch e { return (e.line_number, e.message) }
+  panic("the chart was accepted")
+}
+
+test "if any room has a type, the first that has none is refused" {
+  needs = "needs a type, since other rooms have one"
+  expect typed_refusal("(double)", "") == (5, "room 103 {needs}")
+  expect typed_refusal("(quad)", "") == (3, "room 101 {needs}")
+  expect typed_refusal("(Haram view)", "") == (8, "room 201 {needs}")
+  expect refusal("203 ", "203 (quad)") == (4, "room 101 {needs}")
+}
+
+test "mistakes in rooms with types are refused, and the rooms are named without them" {
+  bad_type = "a room's type can't be blank, or have a comma or a parenthesis in it"
+  expect typed_refusal("double", each("", "a,b", "a(b)")) == (5, bad_type)
+  expect refusal("102 ", "102 ()") == (5, bad_type)
+  expect typed_refusal("103", "101") == (5, "room 101 is on the chart twice")
+  expect typed_refusal("103", "") == (5, "the room has no name")
+  expect typed_refusal("[Ali##]", "[Ali## ").1.starts_with("room 101, 10 May: ")
+
+  name = each("---", "floor 2", "floor")
+  expect typed_refusal("103", name) == (5, "`{name}` isn't a room, so its line can't have cells")
 }
 
 type Meant = room | heading | crossed_out_heading | overlong_heading | note

@@ -6,8 +6,9 @@ import ./samples
 import ./search
 
 test "an unchanged chart is drawn as it was written" {
-  original = chart.read(samples.season)
-  expect redraw(original, original.hotel) == samples.season
+  text = each(samples.season, samples.types, samples.types.replace("2 (quad) ", "2( QUAD )"))
+  original = chart.read(text)
+  expect redraw(original, original.hotel) == text
 }
 
 test "the cells widen for a name that doesn't fit" {

@@ -1,20 +1,26 @@
 // What a chart says, apart from how it's drawn.
 //
-// Rooms, floors, groups and stays are known by their positions in the Hotel's lists. So are days,
-// and night n is the one between day n and day n + 1.
+// Rooms, their types, floors, groups and stays are known by their positions in the Hotel's lists.
+// So are days, and night n is the one between day n and day n + 1.
 import ./dates { Date }
 
 // A stay that began before the chart arrives on day -1, and one that outlasts the chart departs on
 // the day after its last.
 pub data Span { arrival: Int, departure: Int } where arrival < departure
 
-pub data Room { name: Text, floor: Size }
+// The name is as the chart first spells it, and the key is what any spelling is matched by.
+pub data RoomType { name: Text, key: Text }
+
+// On a chart without types, every room is of type 0, which has no name.
+pub data Room { name: Text, floor: Size, room_type: Size = 0 }
+
 pub data Group { name: Text, is_one_floor: Bool }
 pub data Stay { name: Text, room: Size, span: Span, group: Size?, is_checked_in: Bool }
 
 pub data Hotel {
   dates: List<Date> = [],
   floors: List<Text> = [],
+  room_types: List<RoomType> = [],
   rooms: List<Room> = [],
   groups: List<Group> = [],
   stays: List<Stay> = [],
@@ -34,6 +40,12 @@ pub fn Span.overlaps(self, other: Span) -> Bool {
   claim result == any night: Int { @covers(night) and other.covers(night) }
 
   @arrival < other.departure and other.arrival < @departure
+}
+
+pub fn Hotel.has_types(self) -> Bool { not @room_types.is_empty() }
+
+pub fn Hotel.find_type(self, key: Str) -> Size? {
+  @room_types.find_where(known => known.key == key)
 }
 
 // Whether a stay has to keep its room. One that outlasts the chart does, since the chart doesn't

@@ -1,8 +1,9 @@
 // What a chart's characters mean. The reader is proved against this, so it shares no code with it,
-// apart from splitting a line into words.
+// apart from splitting a line into words, and a margin into a name and a type.
 import unicode
 import ./bars { Bar, Grid }
-import ./hotel { Hotel, Stay }
+import ./hotel { Hotel, Room, RoomType, Stay }
+import ./labels
 import ./names
 
 // A line with a | is a row of cells, unless it's a comment. The first row has the dates.
@@ -28,23 +29,41 @@ pub spec fn floor_count(lines: [Str]) -> Int { lines.count(line => is_floor_line
 // The rooms are the rows under the dates, in order, and the stays are those rows' bars.
 pub spec fn is_hotel_of(grid: Grid, hotel: Hotel, lines: [Str]) -> Bool {
   hotel.rooms.size == row_count(lines) - 1
+    and are_distinct(hotel.room_types)
     and (every stay in hotel.stays { stay.room < hotel.rooms.size })
     and every at, line in lines {
       room = row_count(lines[..at]) - 1
       if is_row(line) and room >= 0 {
         room < hotel.rooms.size
           and hotel.rooms[room].floor == floor_count(lines[..at]) - 1
-          and is_row_of(grid, hotel.rooms[room].name, bars_in(hotel.stays, room), line)
+          and is_room_of(hotel.room_types, hotel.rooms[room], line.cut('|').0)
+          and is_row_of(grid, bars_in(hotel.stays, room), line)
       }
     }
 }
 
-pub spec fn is_row_of(grid: Grid, name: Str, bars: [Bar], line: Str) -> Bool {
+// With `is_room_of`, this says that two rooms are of one type exactly if their types' names match.
+pub spec fn are_distinct(room_types: [RoomType]) -> Bool {
+  every i in 0..room_types.size {
+    every j in 0..i { room_types[i].key != room_types[j].key }
+  }
+}
+
+// If one room has no type, the hotel has none.
+pub spec fn is_room_of(room_types: [RoomType], room: Room, margin: Str) -> Bool {
+  label = labels.split(margin)
+  room.name == label.name
+    and if label.room_type is some(written) {
+      room_types.get(room.room_type) is some(found) and found.key == names.key(written)
+    } else {
+      room_types.is_empty() and room.room_type == 0
+    }
+}
+
+pub spec fn is_row_of(grid: Grid, bars: [Bar], line: Str) -> Bool {
   opaque
 
-  name == unicode.trim(line.cut('|').0)
-    and unicode.trim(line).cut('|') is (_, some(cells))
-    and are_bars_of(grid, bars, cells.char_list())
+  unicode.trim(line).cut('|') is (_, some(cells)) and are_bars_of(grid, bars, cells.char_list())
 }
 
 pub spec fn bars_in(stays: [Stay], room: Int) -> [Bar] {

@@ -57,6 +57,7 @@ pub spec fn is_faithful(before: Hotel, request: Request, after: Hotel) -> Bool {
 spec fn keeps_bookings(before: Hotel, after: Hotel) -> Bool {
   after.dates == before.dates
     and after.floors == before.floors
+    and after.room_types == before.room_types
     and after.rooms == before.rooms
     and after.stays.size >= before.stays.size
     and every at, stay in before.stays {

@@ -31,6 +31,7 @@ pub spec fn reads_as(printed: Str, planned: Hotel) -> Bool {
 spec fn is_drawing_of(shown: Hotel, planned: Hotel) -> Bool {
   shown.dates == planned.dates
     and shown.floors == planned.floors
+    and shown.room_types == planned.room_types
     and shown.rooms == planned.rooms
     and shown.groups.size == planned.groups.size
     and shown.stays.size == planned.stays.size
@@ -53,6 +54,7 @@ fn is_same_hotel(shown: Hotel, planned: Hotel) -> Bool {
 
   shown.dates == planned.dates
     and shown.floors == planned.floors
+    and shown.room_types == planned.room_types
     and shown.rooms == planned.rooms
     and shown.groups.size == planned.groups.size
     and bookings(shown) == bookings(planned)

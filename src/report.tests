@@ -2,6 +2,7 @@
 import random
 import ./hotel { Stay }
 import ./inquiry { Inquiry }
+import ./labels
 import ./names
 import ./plan
 import ./samples
@@ -17,6 +18,12 @@ fn awkward_name(edit rng: random.Rng) -> Text {
   name
 }
 
+// The end of a room's name, which would be a type if it were in parentheses.
+fn awkward_ending(edit rng: random.Rng) -> Text {
+  name = awkward_name(edit rng)
+  if labels.split(name).room_type is none { name } else { name + "a" }
+}
+
 fn with_awkward_names(edit rng: random.Rng) -> Text {
   original = chart.read(samples.season)
   var hotel = copy original.hotel
@@ -26,7 +33,7 @@ fn with_awkward_names(edit rng: random.Rng) -> Text {
 
   drawing.redraw(original, hotel)
     .replace("102  |", "{awkward_name(edit rng)}1|")
-    .replace("201  |", "2{awkward_name(edit rng)}|")
+    .replace("201  |", "2{awkward_ending(edit rng)}|")
 }
 
 // The README's request, which moves two stays.
@@ -61,7 +68,7 @@ test "a report is dropped again, whatever its names and month are" (seed: u32) {
   space = ["", " ", "  ", " \u{200e} "][rng.below(4)]
   cells = "8{space}{month}|9{space}{month}|"
   empty = (" ".repeat(names.width("8{space}{month}")) + "|").repeat(2)
-  rooms = List.filled_by(2, at => "{awkward_name(edit rng)}{at}{awkward_name(edit rng)}|{empty}")
+  rooms = List.filled_by(2, at => "{awkward_name(edit rng)}{at}{awkward_ending(edit rng)}|{empty}")
   original = chart.read("room|{cells}\nfloor 1\n{rooms.join("\n")}") catch e {
     expect e.message.ends_with("isn't a room, so its line can't have cells")
     return

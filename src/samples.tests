@@ -4,6 +4,7 @@ import ./chart { Chart }
 import ./hotel { Group, Hotel, Request, Span, Stay }
 
 pub const season: Str = embed "../examples/season.txt"
+pub const types: Str = embed "../examples/types.txt"
 
 // A chart with no stays, and the given number of rooms on each floor.
 pub fn empty_chart(floor_sizes: [Size], days: Size) -> Chart {

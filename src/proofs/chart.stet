@@ -6,7 +6,10 @@ spec fn has_read(grid: Grid?, hotel: Hotel, lines: [Str]) -> Bool {
     and if grid is some(found) {
       notation.is_hotel_of(found, hotel, lines)
     } else {
-      notation.row_count(lines) == 0 and hotel.rooms.is_empty() and hotel.stays.is_empty()
+      notation.row_count(lines) == 0
+        and hotel.room_types.is_empty()
+        and hotel.rooms.is_empty()
+        and hotel.stays.is_empty()
     }
 }
 
@@ -17,14 +20,16 @@ spec fn is_step(before: Reader, line: Str, after: Reader) -> Bool {
     and (before.grid is none or after.grid == before.grid)
     and if before.grid is some(grid) and notation.is_row(line) {
       adds_room(before.hotel, after.hotel)
-        and notation.is_row_of(
-          grid,
-          after.hotel.rooms[before.hotel.rooms.size].name,
-          added_bars(before.hotel, after.hotel),
-          line,
+        and notation.is_room_of(
+          after.hotel.room_types,
+          after.hotel.rooms[before.hotel.rooms.size],
+          line.cut('|').0,
         )
+        and notation.is_row_of(grid, added_bars(before.hotel, after.hotel), line)
     } else {
-      after.hotel.rooms == before.hotel.rooms and after.hotel.stays == before.hotel.stays
+      after.hotel.room_types == before.hotel.room_types
+        and after.hotel.rooms == before.hotel.rooms
+        and after.hotel.stays == before.hotel.stays
     }
 }
 
@@ -34,9 +39,17 @@ spec fn adds_room(before: Hotel, after: Hotel) -> Bool {
   after.rooms.size == room + 1
     and before.rooms.is_prefix_of(after.rooms)
     and after.rooms[room].floor == before.floors.size - 1
+    and keeps_types(before, after)
     and before.stays.is_prefix_of(after.stays)
     and bars.are_in_order(added_bars(before, after))
     and every at in before.stays.size..after.stays.size { after.stays[at].room == room }
+}
+
+// A type may be added, but not to a hotel whose rooms have none.
+spec fn keeps_types(before: Hotel, after: Hotel) -> Bool {
+  before.room_types.is_prefix_of(after.room_types)
+    and (before.rooms.is_empty() or before.has_types() == after.has_types())
+    and if notation.are_distinct(before.room_types) { notation.are_distinct(after.room_types) }
 }
 
 spec fn added_bars(before: Hotel, after: Hotel) -> [Bar] {
