@@ -71,7 +71,7 @@ pub fn Board.new(hotel: Hotel, request: Request) -> Board {
   }
 
   new_party: Size? = if request.group.is_one_floor { hotel.groups.size } else { none }
-  for _ in 0..request.room_count {
+  for _ in 0..request.room_count() {
     _ = board.add(Piece {
       first: request.span.arrival,
       end: request.span.departure,

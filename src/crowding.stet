@@ -12,13 +12,13 @@ pub fn short_nights(hotel: Hotel, request: Request) -> List<Int> {
   claim every night: Int {
     result.has(night)
       == (request.span.covers(night)
-        and hotel.stays.count(stay => stay.span.covers(night)) + request.room_count
+        and hotel.stays.count(stay => stay.span.covers(night)) + request.room_count()
           > hotel.rooms.size)
   }
 
   var nights = List<Int>()
   for night in request.span.arrival..request.span.departure {
-    if free_rooms(hotel, night) < request.room_count { nights.push(night) }
+    if free_rooms(hotel, night) < request.room_count() { nights.push(night) }
   }
 
   nights
@@ -35,7 +35,7 @@ pub fn fullest_nights(hotel: Hotel, request: Request) -> List<Int> {
 pub fn outgrows_every_floor(hotel: Hotel, request: Request) -> Bool {
   claim result
     == (request.group.is_one_floor and every room in hotel.rooms {
-      hotel.rooms.count(other => other.floor == room.floor) < request.room_count
+      hotel.rooms.count(other => other.floor == room.floor) < request.room_count()
     })
 
   var sizes = Map<Size, Int>()
@@ -51,7 +51,7 @@ pub fn outgrows_every_floor(hotel: Hotel, request: Request) -> Bool {
     sizes.increment(room.floor)
   }
 
-  request.group.is_one_floor and sizes.all((_, size) => size < request.room_count)
+  request.group.is_one_floor and sizes.all((_, size) => size < request.room_count())
 }
 
 // A room is open to the group if no stay that has to keep it is there on any of the group's nights.
@@ -75,7 +75,7 @@ spec fn open_rooms(hotel: Hotel, request: Request, floor: Size, end: Int) -> [In
 
 pub spec fn has_enough_open_rooms(hotel: Hotel, request: Request) -> Bool {
   any floor: Size {
-    open_rooms(hotel, request, floor, hotel.rooms.size).size >= request.room_count
+    open_rooms(hotel, request, floor, hotel.rooms.size).size >= request.room_count()
   }
 }
 
@@ -121,7 +121,7 @@ pub fn lacks_open_rooms(hotel: Hotel, request: Request) -> Bool {
     counts.increment(if request.group.is_one_floor { room.floor } else { 0 })
   }
 
-  counts.all((_, count) => count < request.room_count)
+  counts.all((_, count) => count < request.room_count())
 }
 
 // Nobody is turned away for a crowded night if some room changes would have let them in.

@@ -28,8 +28,12 @@ pub data Hotel {
 
 pub type RoomCount = Int where it >= 1
 
-// A new group asks for some rooms, all on the same dates.
-pub data Request { group: Group, room_count: RoomCount, span: Span, today: Size }
+pub data Want { room_type: Size, count: RoomCount }
+
+// A new group asks for some rooms of each of some types, all on the same dates.
+pub data Request { group: Group, wants: List<Want>, span: Span, today: Size } where wants.size > 0
+
+pub fn Request.room_count(self) -> Int { @wants.sum(want => want.count) }
 
 pub fn Span.nights(self) -> Int { @departure - @arrival }
 
@@ -47,6 +51,8 @@ pub fn Hotel.has_types(self) -> Bool { not @room_types.is_empty() }
 pub fn Hotel.find_type(self, key: Str) -> Size? {
   @room_types.find_where(known => known.key == key)
 }
+
+pub fn Hotel.type_of(self, stay: Stay) -> Size { @rooms[stay.room].room_type }
 
 // Whether a stay has to keep its room. One that outlasts the chart does, since the chart doesn't
 // show which other rooms are free for the rest of it.

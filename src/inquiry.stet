@@ -1,12 +1,13 @@
 // Checks what the desk typed against the chart.
 import unicode
 import ./dates
-import ./hotel { Group, Hotel, Request, RoomCount, Span }
+import ./hotel { Group, Hotel, Request, Span }
 import ./names
+import ./wants
 
 pub data Inquiry {
   name: Text,
-  room_count: RoomCount,
+  rooms: Text,
   arrival: Text,
   departure: Text,
   today: Text,
@@ -22,13 +23,14 @@ pub fn Inquiry.to_request(self, hotel: Hotel) -> Request {
 
   // The request is the one that was typed.
   claim if succeeds {
-    result.room_count == @room_count
+    wants.are_listed(hotel, result.wants, @rooms)
       and result.group == Group { name: unicode.trim(@name), is_one_floor: @is_one_floor }
       and is_day(hotel, result.today, @today)
       and is_day(hotel, result.span.arrival, @arrival)
       and is_day(hotel, result.span.departure, @departure)
   }
 
+  wanted = wants.read(hotel, @rooms) catch e { fail BadInquiry { message: e.message } }
   name = unicode.trim(@name)
   key = names.key(name)
   if key.is_empty() or not names.can_be_drawn(name) {
@@ -49,7 +51,7 @@ pub fn Inquiry.to_request(self, hotel: Hotel) -> Request {
   }
 
   group = Group { name, is_one_floor: @is_one_floor }
-  Request { group, room_count: @room_count, span: Span { arrival, departure }, today }
+  Request { group, wants: wanted, span: Span { arrival, departure }, today }
 }
 
 pub spec fn is_day(hotel: Hotel, day: Int, typed: Str) -> Bool {

@@ -4,10 +4,11 @@ import io
 import system
 import unicode
 import ./chart
-import ./hotel { Group, Hotel, Request, RoomCount }
+import ./hotel { Group, Hotel, Request }
 import ./inquiry { Inquiry }
 import ./report
 import ./search { Outcome }
+import ./wants
 
 const steps_per_effort = 1_000_000
 const bad_input: u8 = 2
@@ -21,7 +22,7 @@ data Options {
   chart: cli.FileOrDash,  // the room chart, or - for standard input
   today: Text,            // today's date on the chart, such as 11May. Earlier arrivals never move
   group: Text,            // the new group's name
-  rooms: RoomCount,       // how many rooms it wants
+  rooms: Text,            // how many rooms it wants, or on a chart with types, "2 quad, 1 double"
   arrive: Text,           // the day that it arrives
   depart: Text,           // the day that it leaves
   one_floor: Bool,        // keep all of its rooms on one floor
@@ -32,6 +33,7 @@ Options is cli.Cli {
   chart as "CHART",
   today as "--today DATE",
   group as "--group NAME",
+  rooms as "--rooms ROOMS",
   arrive as "--arrive DATE",
   depart as "--depart DATE"
 }
@@ -45,7 +47,7 @@ table exit_code(outcome: Outcome) -> u8 {
 fn Options.inquiry(self) -> Inquiry {
   Inquiry {
     name: @group,
-    room_count: @rooms,
+    rooms: @rooms,
     arrival: @arrive,
     departure: @depart,
     today: @today,
@@ -55,7 +57,7 @@ fn Options.inquiry(self) -> Inquiry {
 
 spec fn is_request_of(options: Options, hotel: Hotel, request: Request) -> Bool {
   request.group == Group { name: unicode.trim(options.group), is_one_floor: options.one_floor }
-    and request.room_count == options.rooms
+    and wants.are_listed(hotel, request.wants, options.rooms)
     and inquiry.is_day(hotel, request.today, options.today)
     and inquiry.is_day(hotel, request.span.arrival, options.arrive)
     and inquiry.is_day(hotel, request.span.departure, options.depart)

@@ -521,3 +521,23 @@ test "an old report is dropped even if its rooms and dates have left the chart" 
     """
   with_tool(() => { expect ask_about(text, java) == CommandResult { stdout } })
 }
+
+fn ask_for_mix(text: Str, rooms: Str, options: Str) -> CommandResult {
+  run_command("- --today 10May --rooms '{rooms}' {options}", input: text)
+}
+
+const java_to_13 = "--group Java --arrive 10May --depart 13May"
+
+test "types have to be on every room and in the request, or in neither" with scenarios {
+  with_tool(() => {
+    lacking = samples.types.replace("103 (double)", "103         ")
+    expect ask_for_mix(lacking, "1 double, 1 quad", java_to_13)
+      == refusal("line 5: room 103 needs a type, since other rooms have one")
+    expect ask_for_mix(samples.types, "2", java_to_13) == refusal(
+      "--rooms needs a count of at least 1 and then a type, with a comma before each further count. "
+        + "The chart's types are: quad, double, Haram view"
+    )
+    expect ask_for_mix(samples.season, "2 quad", java_to_13)
+      == refusal("--rooms has to be an integer (see --help)")
+  })
+}

@@ -13,7 +13,7 @@ pub fn fewest_moves(hotel: Hotel, request: Request) -> Int? {
 // Those that can't move come first, and the rest are in order of arrival.
 pub fn bookings_of(hotel: Hotel, request: Request) -> List<Booking> {
   var bookings = List<Booking>()
-  for _ in 0..request.room_count {
+  for _ in 0..request.room_count() {
     floor_group: Int? = if request.group.is_one_floor { -1 } else { none }
     nights = nights_between(request.span.arrival, request.span.departure)
     bookings.push(Booking { nights, home: none, may_move: true, floor_group })

@@ -13,7 +13,7 @@ pub type Plan { pub readonly hotel: Hotel }
 pub fn approve(before: Hotel, request: Request, rooms: [Size]) -> Plan? {
   claim if result is some(plan) { is_faithful(before, request, plan.hotel) }
 
-  if rooms.size != before.stays.size + request.room_count { return none }
+  if rooms.size != before.stays.size + request.room_count() { return none }
   if rooms.any(room => room >= before.rooms.size) { return none }
   for at, stay in before.stays {
     if before.is_held(stay, request.today) and rooms[at] != stay.room { return none }
@@ -75,7 +75,7 @@ spec fn leaves_guests_in_house(before: Hotel, after: Hotel, today: Int) -> Bool 
 
 spec fn grants(request: Request, before: Hotel, after: Hotel) -> Bool {
   after.groups == before.groups + [request.group]
-    and after.stays.size == before.stays.size + request.room_count
+    and after.stays.size == before.stays.size + request.room_count()
     and every stay in after.stays[before.stays.size..] {
       stay.span == request.span
         and stay.group == before.groups.size

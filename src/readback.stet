@@ -143,7 +143,7 @@ fn report_lines(printed: Str) -> List<Text> {
 fn headline(before: Hotel, request: Request, planned: Hotel) -> Text {
   taken = planned.stays.filter(stay => stay.group == before.groups.size).map(stay => stay.room)
   rooms = taken.sorted().map(room => before.rooms[room].name).join(", ")
-  noun = if request.room_count == 1 { "room" } else { "rooms" }
+  noun = if request.room_count() == 1 { "room" } else { "rooms" }
   arrival = before.dates[request.span.arrival].label
   departure = before.dates[request.span.departure].label
   names.key("{request.group.name} fits, {arrival} to {departure}, in {noun} {rooms}.")

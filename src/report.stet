@@ -91,7 +91,7 @@ fn move_row(hotel: Hotel, at: Size, new_room: Size) -> List<Text> {
 
 fn why_blocked(hotel: Hotel, request: Request) -> Text {
   if crowding.outgrows_every_floor(hotel, request) {
-    return "no floor has {request.room_count} rooms."
+    return "no floor has {request.room_count()} rooms."
   }
 
   "each night has enough free rooms, but stays that can't move\n"
@@ -109,7 +109,7 @@ fn night_table(hotel: Hotel, request: Request, nights: [Int]) -> Text {
     rows.push([
       hotel.dates[night].label,
       "{crowding.free_rooms(hotel, night)}",
-      "{request.room_count}",
+      "{request.room_count()}",
     ])
   }
 

@@ -40,7 +40,7 @@ fn with_awkward_names(edit rng: random.Rng) -> Text {
 fn answer(original: Chart, name: Str) -> Text {
   request = Inquiry {
     name,
-    room_count: 2,
+    rooms: "2",
     arrival: "13May",
     departure: "17May",
     today: "11May",

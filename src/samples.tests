@@ -1,7 +1,7 @@
 // Charts and requests that several modules' tests share.
 import random
 import ./chart { Chart }
-import ./hotel { Group, Hotel, Request, Span, Stay }
+import ./hotel { Group, Hotel, Request, Span, Stay, Want }
 
 pub const season: Str = embed "../examples/season.txt"
 pub const types: Str = embed "../examples/types.txt"
@@ -65,7 +65,7 @@ pub fn request(
 ) -> Request {
   Request {
     group: Group { name: "Java", is_one_floor },
-    room_count,
+    wants: [Want { room_type: 0, count: room_count }],
     span: Span { arrival, departure },
     today,
   }

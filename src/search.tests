@@ -201,7 +201,7 @@ test "a small puzzle has the same answer when it's scattered over 1,000 rooms" {
 fn full_but_for(request: Request, floor: Size, edit rng: random.Rng) -> Hotel {
   var hotel = samples.empty_chart(List.filled(10, 12), 10).hotel
   for room in 0..hotel.rooms.size {
-    if floor * 12 <= room < floor * 12 + request.room_count {
+    if floor * 12 <= room < floor * 12 + request.room_count() {
       samples.book_nights(edit hotel, room, 0, request.span.arrival, edit rng)
       samples.book_nights(edit hotel, room, request.span.departure, 9, edit rng)
     } else {
@@ -237,7 +237,7 @@ test "in a full hotel of 120 rooms, a plan that was hidden is never ruled out" {
     var hotel = full_but_for(request, floor, edit rng)
 
     // Taking these moves back would let the group in.
-    var gaps = List.filled_by(request.room_count, at => Size(floor * 12 + at)), hidden_moves = 0
+    var gaps = List.filled_by(request.room_count(), at => Size(floor * 12 + at)), hidden_moves = 0
     for _ in 0..1 + rng.below(5) {
       gaps.push(move_one_at_random(edit hotel, gaps, edit rng) else continue)
       hidden_moves += 1
