@@ -1,57 +1,82 @@
-// How full the hotel is on the nights that a group asks for.
-import ./hotel { Hotel, Request, Room, Stay }
+// How full the hotel is on the nights that a group asks for, in each type of room that it wants.
+import ./hotel { Hotel, Request, Room, Stay, Want }
 import ./plan
 import ./safety
 
-pub fn free_rooms(hotel: Hotel, night: Int) -> Int {
-  hotel.rooms.size - hotel.stays.count(stay => stay.span.covers(night))
+// The rooms of one type that the group needs on one night.
+pub data Need { night: Int, want: Want }
+
+pub fn free_rooms(hotel: Hotel, room_type: Size, night: Int) -> Int {
+  hotel.rooms.count(room => room.room_type == room_type)
+    - hotel.stays.count(stay => stay.span.covers(night) and hotel.type_of(stay) == room_type)
 }
 
-// The requested nights that have fewer free rooms than the group wants.
-pub fn short_nights(hotel: Hotel, request: Request) -> List<Int> {
-  claim every night: Int {
-    result.has(night)
-      == (request.span.covers(night)
-        and hotel.stays.count(stay => stay.span.covers(night)) + request.room_count()
-          > hotel.rooms.size)
+spec fn guest_count(hotel: Hotel, stays: [Stay], room_type: Size, night: Int) -> Int {
+  stays.count(stay => stay.span.covers(night) and safety.type_of(hotel, stay) == room_type)
+}
+
+// The needs that too few rooms are free for, by night and then in the request's order.
+pub fn short_nights(hotel: Hotel, request: Request) -> List<Need> {
+  claim every need: Need {
+    result.has(need)
+      == (request.span.covers(need.night)
+        and request.wants.has(need.want)
+        and guest_count(hotel, hotel.stays, need.want.room_type, need.night) + need.want.count
+          > hotel.rooms.count(room => room.room_type == need.want.room_type))
   }
 
-  var nights = List<Int>()
+  var needs = List<Need>()
   for night in request.span.arrival..request.span.departure {
-    if free_rooms(hotel, night) < request.room_count() { nights.push(night) }
+    for want in request.wants {
+      if free_rooms(hotel, want.room_type, night) < want.count { needs.push(Need { night, want }) }
+    }
   }
 
-  nights
+  needs
 }
 
-// The requested nights that have the fewest free rooms.
-pub fn fullest_nights(hotel: Hotel, request: Request) -> List<Int> {
+// For each type, the requested nights on which it has the fewest free rooms, in the same order.
+pub fn fullest_nights(hotel: Hotel, request: Request) -> List<Need> {
   nights = List.filled_by(request.span.nights(), at => request.span.arrival + at)
-  fewest = nights.map(night => free_rooms(hotel, night)).min()
-  nights.filter(night => free_rooms(hotel, night) == fewest)
+  needs = request.wants.flat_map(want => {
+    fewest = nights.map(night => free_rooms(hotel, want.room_type, night)).min()
+    fullest = nights.filter(night => free_rooms(hotel, want.room_type, night) == fewest)
+    fullest.map(night => Need { night, want })
+  })
+
+  needs.sorted_by(need => need.night)
 }
 
-// Whether the group has to keep to one floor, and no floor has enough rooms even when it's empty.
+// Whether the group has to keep to one floor, and no floor has its whole mix even when it's empty.
 pub fn outgrows_every_floor(hotel: Hotel, request: Request) -> Bool {
   claim result
     == (request.group.is_one_floor and every room in hotel.rooms {
-      hotel.rooms.count(other => other.floor == room.floor) < request.room_count()
+      any want in request.wants {
+        floor_size(hotel.rooms, room.floor, want.room_type) < want.count
+      }
     })
 
-  var sizes = Map<Size, Int>()
+  var sizes = Map<(Size, Size), Int>()
   for at, room in hotel.rooms {
     invariant every floor: Size {
-      (sizes.get(floor) else 0) == hotel.rooms[..at].count(other => other.floor == floor)
+      every room_type: Size {
+        (sizes.get((floor, room_type)) else 0) == floor_size(hotel.rooms[..at], floor, room_type)
+      }
     }
 
-    invariant every floor, _ in sizes {
-      any other in hotel.rooms { other.floor == floor }
-    }
-
-    sizes.increment(room.floor)
+    sizes.increment((room.floor, room.room_type))
   }
 
-  request.group.is_one_floor and sizes.all((_, size) => size < request.room_count())
+  request.group.is_one_floor and hotel.rooms.all(room => falls_short(sizes, room.floor, request))
+}
+
+spec fn floor_size(rooms: [Room], floor: Size, room_type: Size) -> Int {
+  rooms.count(room => room.floor == floor and room.room_type == room_type)
+}
+
+// The counts are of rooms, by floor and type.
+fn falls_short(counts: Map<(Size, Size), Int>, floor: Size, request: Request) -> Bool {
+  request.wants.any(want => (counts.get((floor, want.room_type)) else 0) < want.count)
 }
 
 // A room is open to the group if no stay that has to keep it is there on any of the group's nights.
@@ -63,19 +88,28 @@ spec fn is_open(hotel: Hotel, request: Request, room: Int) -> Bool {
   }
 }
 
-// The open rooms among the first `end` that the group could take, if it began on this floor.
-spec fn open_rooms(hotel: Hotel, request: Request, floor: Size, end: Int) -> [Int] {
+// A type's open rooms among the first `end` that the group could take, if it began on this floor.
+spec fn open_rooms(
+  hotel: Hotel,
+  request: Request,
+  floor: Size,
+  room_type: Size,
+  end: Int,
+) -> [Int] {
   require 0 <= end <= hotel.rooms.size
 
   range_list(0, end).filter(room => {
     is_open(hotel, request, room)
+      and hotel.rooms[room].room_type == room_type
       and (not request.group.is_one_floor or hotel.rooms[room].floor == floor)
   })
 }
 
 pub spec fn has_enough_open_rooms(hotel: Hotel, request: Request) -> Bool {
   any floor: Size {
-    open_rooms(hotel, request, floor, hotel.rooms.size).size >= request.room_count()
+    every want in request.wants {
+      open_rooms(hotel, request, floor, want.room_type, hotel.rooms.size).size >= want.count
+    }
   }
 }
 
@@ -99,44 +133,58 @@ pub fn lacks_open_rooms(hotel: Hotel, request: Request) -> Bool {
   }
 
   // To a group that may be spread out, the whole hotel is one floor.
-  var counts = Map<Size, Int>()
+  var counts = Map<(Size, Size), Int>()
   for at, room in hotel.rooms {
     invariant every floor: Size {
-      (counts.get(if request.group.is_one_floor { floor } else { 0 }) else 0)
-        == open_rooms(hotel, request, floor, at).size
+      every room_type: Size {
+        (counts.get((if request.group.is_one_floor { floor } else { 0 }, room_type)) else 0)
+          == open_rooms(hotel, request, floor, room_type, at).size
+      }
     }
 
-    invariant request.group.is_one_floor or every floor, _ in counts { floor == 0 }
+    invariant request.group.is_one_floor or every place, _ in counts { place.0 == 0 }
 
     prove closed.has(at) == not is_open(hotel, request, at)
     prove every floor: Size {
-      open_rooms(hotel, request, floor, at + 1).size
-        == open_rooms(hotel, request, floor, at).size
-          + Int(not closed.has(at) and (not request.group.is_one_floor or room.floor == floor))
+      every room_type: Size {
+        open_rooms(hotel, request, floor, room_type, at + 1).size
+          == open_rooms(hotel, request, floor, room_type, at).size + Int(
+            not closed.has(at)
+              and room.room_type == room_type
+              and (not request.group.is_one_floor or room.floor == floor)
+          )
+      }
     } by {
-      one_more_room(hotel, request, floor, at)
+      one_more_room(hotel, request, floor, room_type, at)
     }
 
     if closed.has(at) { continue }
-    counts.increment(if request.group.is_one_floor { room.floor } else { 0 })
+    counts.increment((if request.group.is_one_floor { room.floor } else { 0 }, room.room_type))
   }
 
-  counts.all((_, count) => count < request.room_count())
+  counts.all((place, _) => falls_short(counts, place.0, request))
 }
 
 // Nobody is turned away for a crowded night if some room changes would have let them in.
 pub proof fn short_night_rules_out_every_plan(
   hotel: Hotel,
   request: Request,
-  night: Int,
+  need: Need,
   after: Hotel,
 ) {
-  require short_nights(hotel, request).has(night)
+  require short_nights(hotel, request).has(need)
   claim not plan.is_solution(hotel, request, after)
 
   if plan.is_solution(hotel, request, after) {
-    each_guest_needs_a_room(after.stays, hotel.rooms.size, night)
-    same_dates_same_count(hotel.stays, after.stays[..hotel.stays.size], night)
+    room_type = need.want.room_type
+    each_guest_needs_a_room(hotel, after.stays, room_type, need.night)
+    same_dates_same_count(
+      hotel,
+      hotel.stays,
+      after.stays[..hotel.stays.size],
+      room_type,
+      need.night,
+    )
   }
 }
 
@@ -146,9 +194,18 @@ pub proof fn small_floors_rule_out_every_plan(hotel: Hotel, request: Request, af
   claim not plan.is_solution(hotel, request, after)
 
   if plan.is_solution(hotel, request, after) {
-    taken = after.stays[hotel.stays.size..].map(stay => stay.room)
-    floor = hotel.rooms[taken[0]].floor
-    rooms_of_one_floor(hotel.rooms, floor, taken)
+    newcomers = after.stays[hotel.stays.size..]
+    floor = hotel.rooms[newcomers[0].room].floor
+    prove every want in request.wants {
+      want.count <= floor_size(hotel.rooms, floor, want.room_type)
+    } by {
+      taken = newcomers.filter(stay => safety.type_of(hotel, stay) == want.room_type)
+      enough_rooms(
+        hotel.rooms,
+        room => room.floor == floor and room.room_type == want.room_type,
+        taken.map(stay => stay.room),
+      )
+    }
   }
 }
 
@@ -159,20 +216,26 @@ pub proof fn every_plan_needs_open_rooms(hotel: Hotel, request: Request, after: 
 
   newcomers = after.stays[hotel.stays.size..]
   floor = hotel.rooms[newcomers[0].room].floor
-  open = open_rooms(hotel, request, floor, hotel.rooms.size)
   prove every stay in newcomers { is_open(hotel, request, stay.room) }
-  prove every stay in newcomers { open.has(stay.room) } by {
-    lists_open_room(hotel, request, floor, stay.room, hotel.rooms.size)
-  }
+  prove every want in request.wants {
+    open_rooms(hotel, request, floor, want.room_type, hotel.rooms.size).size >= want.count
+  } by {
+    taken = newcomers.filter(stay => safety.type_of(hotel, stay) == want.room_type)
+    open = open_rooms(hotel, request, floor, want.room_type, hotel.rooms.size)
+    prove every stay in taken { open.has(stay.room) } by {
+      lists_open_room(hotel, request, floor, stay.room, hotel.rooms.size)
+    }
 
-  pigeonhole(newcomers, stay => Int(stay.room), open)
+    pigeonhole(taken, stay => Int(stay.room), open)
+  }
 }
 
-proof fn one_more_room(hotel: Hotel, request: Request, floor: Size, at: Int) {
+proof fn one_more_room(hotel: Hotel, request: Request, floor: Size, room_type: Size, at: Int) {
   require 0 <= at < hotel.rooms.size
-  claim open_rooms(hotel, request, floor, at + 1).size
-    == open_rooms(hotel, request, floor, at).size + Int(
+  claim open_rooms(hotel, request, floor, room_type, at + 1).size
+    == open_rooms(hotel, request, floor, room_type, at).size + Int(
       is_open(hotel, request, at)
+        and hotel.rooms[at].room_type == room_type
         and (not request.group.is_one_floor or hotel.rooms[at].floor == floor)
     )
 }
@@ -180,16 +243,16 @@ proof fn one_more_room(hotel: Hotel, request: Request, floor: Size, at: Int) {
 proof fn lists_open_room(hotel: Hotel, request: Request, floor: Size, room: Int, end: Int) {
   require 0 <= room < end <= hotel.rooms.size, is_open(hotel, request, room)
   require not request.group.is_one_floor or hotel.rooms[room].floor == floor
-  claim open_rooms(hotel, request, floor, end).has(room)
+  claim open_rooms(hotel, request, floor, hotel.rooms[room].room_type, end).has(room)
 }
 
-proof fn rooms_of_one_floor(rooms: [Room], floor: Int, taken: [Size]) {
-  require every room in taken { room < rooms.size and rooms[room].floor == floor }
+proof fn enough_rooms(rooms: [Room], suits: fn(Room) -> Bool, taken: [Size]) {
+  require every room in taken { room < rooms.size and suits(rooms[room]) }
   require every i in 0..taken.size {
     every j in 0..i { taken[i] != taken[j] }
   }
 
-  claim taken.size <= rooms.count(room => room.floor == floor)
+  claim taken.size <= rooms.count(suits)
 
   if rooms.size > 0 {
     last = rooms.size - 1
@@ -199,27 +262,29 @@ proof fn rooms_of_one_floor(rooms: [Room], floor: Int, taken: [Size]) {
       taken
     }
 
-    rooms_of_one_floor(rooms[..last], floor, rest)
+    enough_rooms(rooms[..last], suits, rest)
   }
 }
 
-proof fn each_guest_needs_a_room(stays: [Stay], room_count: Size, night: Int) {
-  require safety.no_night_shared(stays), every stay in stays { stay.room < room_count }
-  claim stays.count(stay => stay.span.covers(night)) <= room_count
+proof fn each_guest_needs_a_room(hotel: Hotel, stays: [Stay], room_type: Size, night: Int) {
+  require safety.no_night_shared(stays)
+  claim guest_count(hotel, stays, room_type, night)
+    <= hotel.rooms.count(room => room.room_type == room_type)
 
-  pigeonhole_in_range(
-    stays.filter(stay => stay.span.covers(night)),
-    stay => stay.room,
-    0,
-    room_count,
-  )
+  guests =
+    stays.filter(stay => stay.span.covers(night) and safety.type_of(hotel, stay) == room_type)
+  enough_rooms(hotel.rooms, room => room.room_type == room_type, guests.map(stay => stay.room))
 }
 
-proof fn same_dates_same_count(a: [Stay], b: [Stay], night: Int) {
-  require a.size == b.size, every at in 0..a.size { a[at].span == b[at].span }
-  claim a.count(stay => stay.span.covers(night)) == b.count(stay => stay.span.covers(night))
+proof fn same_dates_same_count(hotel: Hotel, a: [Stay], b: [Stay], room_type: Size, night: Int) {
+  require a.size == b.size
+  require every at in 0..a.size {
+    a[at].span == b[at].span and safety.type_of(hotel, a[at]) == safety.type_of(hotel, b[at])
+  }
+
+  claim guest_count(hotel, a, room_type, night) == guest_count(hotel, b, room_type, night)
 
   if a.size > 0 {
-    same_dates_same_count(a[..a.size - 1], b[..b.size - 1], night)
+    same_dates_same_count(hotel, a[..a.size - 1], b[..b.size - 1], room_type, night)
   }
 }

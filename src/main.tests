@@ -541,3 +541,88 @@ test "types have to be on every room and in the request, or in neither" with sce
       == refusal("--rooms has to be an integer (see --help)")
   })
 }
+
+test "a mix is shown just the nights and types that are short" with scenarios {
+  text = """
+    room         |10 May|11 May|12 May|13 May|
+    floor 1
+    101 (double) |   [Ali#########]   |      |
+    102 (quad)   |      |   [Omar========]   |
+    103 (quad)   |      |      |      |      |
+    104 (triple) |      |      |      |      |
+    105 (triple) |      |      |      |      |
+    106 (triple) |      |      |      |      |
+
+    """
+  stdout = """
+    Java doesn't fit: too few rooms are free on these nights.
+      night of  type    free  wanted
+      10 May    double     0       1
+      11 May    quad       1       2
+      11 May    double     0       1
+      12 May    quad       1       2
+
+    """
+  with_tool(() => {
+    expect ask_for_mix(text, "2 quad, 1 triple, 1 double", java_to_13)
+      == CommandResult { exit_code: 1, stdout }
+    huge = "{Int.max_value()} quad, {Int.max_value()} double"
+    expect ask_for_mix(text, huge, "{java} --one-floor").exit_code == 1
+  })
+}
+
+test "a one-floor group is told if no floor has its whole mix" with scenarios {
+  text = """
+    room         |10 May|11 May|12 May|
+    floor 1
+    101 (quad)   |      |      |      |
+    102 (quad)   |      |      |      |
+    103 (quad)   |   [Ali##]   |      |
+    floor 2
+    201 (double) |      |      |      |
+    202 (double) |      |   [Omar=]   |
+    203 (quad)   |      |      |      |
+
+    """
+  stdout = """
+    Java doesn't fit: no floor has rooms for 2 quad, 1 double.
+    These nights are the most crowded.
+      night of  type    free  wanted
+      10 May    quad       3       2
+      11 May    double     1       1
+
+    """
+  with_tool(() => {
+    expect ask_for_mix(text, "2 quad, 1 double", "{java} --one-floor")
+      == CommandResult { exit_code: 1, stdout }
+    expect ask_for_mix(text, "1 DOUBLE,2 Quad", "{java} --one-floor").stdout
+      .starts_with("Java doesn't fit: no floor has rooms for 1 double, 2 quad.\n")
+  })
+}
+
+test "free rooms of another type don't let a group in" with scenarios {
+  text = """
+    room         |10 May|11 May|12 May|13 May|
+    floor 1
+    101 (double) |   [Ali##]   |   \{Kano=}   |
+    102 (quad)   |      |      |   \{Kano#}   |
+    floor 2
+    201 (double) |      |   [Omar#]   |      |
+    202 (quad)   |      |      |      |      |
+    one floor: \{Kano}
+
+    """
+  stdout = """
+    Java doesn't fit: each night has enough free rooms, but stays that can't move
+    or groups that keep to one floor leave no way to join them up.
+    These nights are the most crowded.
+      night of  type    free  wanted
+      10 May    double     1       1
+      11 May    double     1       1
+      12 May    double     1       1
+
+    """
+  with_tool(() => {
+    expect ask_for_mix(text, "1 double", java_to_13) == CommandResult { exit_code: 1, stdout }
+  })
+}

@@ -1,7 +1,7 @@
 // Words an outcome for the front desk.
 import unicode
 import ./chart { Chart }
-import ./crowding
+import ./crowding { Need }
 import ./drawing
 import ./hotel { Hotel, Request, Span }
 import ./readback
@@ -17,8 +17,8 @@ pub fn render(original: Chart, request: Request, outcome: Outcome) -> Text {
   name = request.group.name
   match outcome {
     :fits(plan, is_fewest) => show_plan(original, request, plan.hotel, is_fewest)
-    :short(nights) => "{name} doesn't fit: too few rooms are free on these nights.\n"
-      + night_table(hotel, request, nights)
+    :short(nights) =>
+      "{name} doesn't fit: too few rooms are free on these nights.\n" + night_table(hotel, nights)
     :blocked => "{name} doesn't fit: {why_blocked(hotel, request)}\n" + fullest(hotel, request)
     :undecided =>
       "{name} may still fit: the search found no way within its limit. Try a higher --effort.\n"
@@ -91,7 +91,9 @@ fn move_row(hotel: Hotel, at: Size, new_room: Size) -> List<Text> {
 
 fn why_blocked(hotel: Hotel, request: Request) -> Text {
   if crowding.outgrows_every_floor(hotel, request) {
-    return "no floor has {request.room_count()} rooms."
+    if not hotel.has_types() { return "no floor has {request.room_count()} rooms." }
+    mix = request.wants.map(want => "{want.count} {hotel.room_types[want.room_type].name}")
+    return "no floor has rooms for {mix.join(", ")}."
   }
 
   "each night has enough free rooms, but stays that can't move\n"
@@ -100,20 +102,27 @@ fn why_blocked(hotel: Hotel, request: Request) -> Text {
 
 fn fullest(hotel: Hotel, request: Request) -> Text {
   "These nights are the most crowded.\n"
-    + night_table(hotel, request, crowding.fullest_nights(hotel, request))
+    + night_table(hotel, crowding.fullest_nights(hotel, request))
 }
 
-fn night_table(hotel: Hotel, request: Request, nights: [Int]) -> Text {
+fn night_table(hotel: Hotel, needs: [Need]) -> Text {
   var rows: List<List<Text>> = [["night of", "free", "wanted"]]
-  for night in nights {
+  for need in needs {
     rows.push([
-      hotel.dates[night].label,
-      "{crowding.free_rooms(hotel, night)}",
-      "{request.room_count()}",
+      hotel.dates[need.night].label,
+      "{crowding.free_rooms(hotel, need.want.room_type, need.night)}",
+      "{need.want.count}",
     ])
   }
 
-  indented_table(rows, [:left, :right, :right])
+  if not hotel.has_types() { return indented_table(rows, [:left, :right, :right]) }
+
+  rows[0].insert(1, "type")
+  for at, need in needs {
+    rows[at + 1].insert(1, hotel.room_types[need.want.room_type].name)
+  }
+
+  indented_table(rows, [:left, :left, :right, :right])
 }
 
 fn dates_of(hotel: Hotel, span: Span) -> Text {

@@ -11,6 +11,8 @@ pub spec fn no_night_shared(stays: [Stay]) -> Bool {
 
 pub spec fn floor_of(hotel: Hotel, stay: Stay) -> Size? { hotel.rooms.get(stay.room)?.floor }
 
+pub spec fn type_of(hotel: Hotel, stay: Stay) -> Size? { hotel.rooms.get(stay.room)?.room_type }
+
 pub spec fn is_marked(hotel: Hotel, stay: Stay) -> Bool {
   stay.group is some(group) and group < hotel.groups.size and hotel.groups[group].is_one_floor
 }

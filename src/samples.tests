@@ -71,6 +71,11 @@ pub fn request(
   }
 }
 
+// The same request for other rooms, which are given as (count, type).
+pub fn for_mix(plain: Request, mix: [(Int, Int)]) -> Request {
+  Request { ..plain, wants: mix.map(((count, room_type)) => Want { room_type, count }) }
+}
+
 // Leaves only single nights free, about one in six. Hotels differ in how many of their stays are
 // pinned or in one-floor groups, and a group's rooms may have different dates.
 pub fn book_tightly(take hotel: Hotel, edit rng: random.Rng) -> Hotel {

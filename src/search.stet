@@ -1,15 +1,15 @@
 // Decides whether a new group fits, and who has to move for it.
 import ./board { Board }
-import ./crowding
+import ./crowding { Need }
 import ./hotel { Hotel, Request }
 import ./plan { Plan }
 import ./strategy
 
 pub type Outcome =
   | fits(Plan, is_fewest: Bool)
-  | short(nights: List<Int>)  // These nights have too few free rooms.
-  | blocked                   // Each night has enough, but every way to join them up breaks a rule.
-  | undecided                 // The steps ran out first.
+  | short(nights: List<Need>)  // These nights have too few free rooms of these types.
+  | blocked  // Each night has enough, but every way to join them up breaks a rule.
+  | undecided  // The steps ran out first.
 
 pub fn fit(hotel: Hotel, request: Request, steps: Int) -> Outcome {
   require request.today <= request.span.arrival, request.span.departure < hotel.dates.size

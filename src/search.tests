@@ -91,7 +91,8 @@ fn fragmented_hotel(seed: Int) -> Hotel {
 }
 
 fn largest_request(hotel: Hotel) -> Request {
-  free = List.filled_by(10, at => crowding.free_rooms(hotel, 5 + at)).min() else panic("no nights")
+  free =
+    List.filled_by(10, at => crowding.free_rooms(hotel, 0, 5 + at)).min() else panic("no nights")
   samples.request(free, 5, 15, today: 5)
 }
 
