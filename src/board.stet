@@ -2,7 +2,8 @@
 // back.
 //
 // A choice puts a piece in a room or a one-floor group on a floor, and fixes it there. Whatever was
-// in the way is bumped off the board, and waits for a choice of its own.
+// in the way is bumped off the board, and waits for a choice of its own. A piece only ever takes a
+// room of its own type, so each type has its own loads.
 import ./hotel { Hotel, Request }
 
 // It takes the nights `first..end`. A newcomer has no home, and only a one-floor group is a
@@ -10,6 +11,7 @@ import ./hotel { Hotel, Request }
 pub data Piece {
   first: Size,
   end: Size,
+  room_type: Size,
   home: Size?,
   party: Size?,
   room: Size? = none,
@@ -22,6 +24,9 @@ pub fn Piece.is_at_home(self) -> Bool { @home is not none and @room == @home }
 
 pub data Party { members: List<Size> = [], floor: Size? = none, is_fixed: Bool = false }
 
+// Some party has to take its pieces of this type off this floor.
+pub data Overload { room_type: Size, floor: Size, night: Size }
+
 pub type Choice = room(piece: Size, room: Size) | floor(party: Size, floor: Size)
 
 type Change =
@@ -32,30 +37,36 @@ type Change =
 
 pub type Board {
   pub readonly nights: Size,
+  pub readonly floor_count: Size,
   pub readonly room_floors: List<Size>,
-  pub readonly floor_rooms: List<List<Size>>,
-  pub readonly pieces: List<Piece> = [],  // The hotel's stays, and then the newcomers.
-  pub readonly parties: List<Party>,      // The hotel's groups, and then the new one.
+  pub readonly room_types: List<Size>,
+  pub readonly rooms: List<List<List<Size>>>,  // By type and floor.
+  pub readonly pieces: List<Piece> = [],       // The hotel's stays, and then the newcomers.
+  pub readonly parties: List<Party>,           // The hotel's groups, and then the new one.
   pub readonly waiting: List<Size> = [],
   pub readonly moves: Int = 0,  // How many pieces are away from home, including those that wait.
   occupants: List<Size?>,       // By room and night.
-  // By floor and night, the pieces that are fixed there or tied there by a party.
+  // By type, floor and night, the pieces that are fixed there or tied there by a party.
   loads: List<Int>,
-  overload: Int = 0,  // By how much the loads exceed their floors' sizes, in all.
+  overloads: List<Int>,  // By how much each type's loads exceed its floors' rooms, in all.
   history: List<Change> = [],
 }
 
 pub fn Board.new(hotel: Hotel, request: Request) -> Board {
   nights = hotel.dates.size
-  var floor_rooms = List.filled(hotel.floors.size, List<Size>())
-  for at, room in hotel.rooms { floor_rooms[room.floor].push(at) }
+  type_count = if hotel.has_types() { hotel.room_types.size } else { 1 }
+  var rooms = List.filled(type_count, List.filled(hotel.floors.size, List<Size>()))
+  for at, room in hotel.rooms { rooms[room.room_type][room.floor].push(at) }
   var board = Board {
     nights,
+    floor_count: hotel.floors.size,
     room_floors: hotel.rooms.map(room => room.floor),
-    floor_rooms,
+    room_types: hotel.rooms.map(room => room.room_type),
+    rooms,
     parties: List.filled(hotel.groups.size + 1, Party {}),
     occupants: List.filled(hotel.rooms.size * nights, none),
-    loads: List.filled(hotel.floors.size * nights, 0),
+    loads: List.filled(type_count * hotel.floors.size * nights, 0),
+    overloads: List.filled(type_count, 0),
   }
 
   for stay in hotel.stays {
@@ -63,6 +74,7 @@ pub fn Board.new(hotel: Hotel, request: Request) -> Board {
     piece = Piece {
       first: max(stay.span.arrival, 0),
       end: stay.span.departure,
+      room_type: hotel.type_of(stay),
       home: stay.room,
       party,
     }
@@ -71,13 +83,16 @@ pub fn Board.new(hotel: Hotel, request: Request) -> Board {
   }
 
   new_party: Size? = if request.group.is_one_floor { hotel.groups.size } else { none }
-  for _ in 0..request.room_count() {
-    _ = board.add(Piece {
-      first: request.span.arrival,
-      end: request.span.departure,
-      home: none,
-      party: new_party,
-    })
+  for want in request.wants {
+    for _ in 0..want.count {
+      _ = board.add(Piece {
+        first: request.span.arrival,
+        end: request.span.departure,
+        room_type: want.room_type,
+        home: none,
+        party: new_party,
+      })
+    }
   }
 
   board
@@ -107,17 +122,20 @@ pub fn Board.occupant(self, room: Size, night: Size) -> Size? { @occupants[room 
 
 pub fn Board.required_floor(self, piece: Piece) -> Size? { @parties[try piece.party].floor }
 
-// How many more pieces could be tied to a floor. Below zero, some party has to leave it.
-pub fn Board.spare_rooms(self, floor: Size, night: Size) -> Int {
-  @floor_rooms[floor].size - @loads[floor * @nights + night]
+// How many more pieces of a type could be tied to a floor. Below zero, some party has to leave it.
+pub fn Board.spare_rooms(self, room_type: Size, floor: Size, night: Size) -> Int {
+  @rooms[room_type][floor].size - @loads[@load_position(room_type, floor, night)]
 }
 
-// Returns the floor and the night.
-pub fn Board.find_overload(self) -> (Size, Size)? {
-  if @overload == 0 { return none }
+fn Board.load_position(self, room_type: Size, floor: Size, night: Size) -> Size {
+  (room_type * @floor_count + floor) * @nights + night
+}
+
+pub fn Board.find_overload(self) -> Overload? {
+  room_type = try @overloads.find_where(overload => overload > 0)
   for night in 0..@nights {
-    for floor in 0..@floor_rooms.size {
-      if @spare_rooms(floor, night) < 0 { return (floor, night) }
+    for floor in 0..@floor_count {
+      if @spare_rooms(room_type, floor, night) < 0 { return Overload { room_type, floor, night } }
     }
   }
 
@@ -240,9 +258,10 @@ fn Board.set_floor(edit self, party: Size, floor: Size?) {
 }
 
 fn Board.add_load(edit self, floor: Size, piece: Piece, amount: Int) {
+  room_type = piece.room_type
   for night in piece.first..piece.end {
-    @overload -= max(-@spare_rooms(floor, night), 0)
-    @loads[floor * @nights + night] += amount
-    @overload += max(-@spare_rooms(floor, night), 0)
+    @overloads[room_type] -= max(-@spare_rooms(room_type, floor, night), 0)
+    @loads[@load_position(room_type, floor, night)] += amount
+    @overloads[room_type] += max(-@spare_rooms(room_type, floor, night), 0)
   }
 }

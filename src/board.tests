@@ -21,7 +21,7 @@ test "taking a room bumps whoever is in the way" {
 test "a floor is overloaded until a party leaves it, with all of its members" {
   var board = example()
   board.choose(:floor(2, 0))
-  expect board.find_overload() == (0, 4)
+  expect board.find_overload() == Overload { room_type: 0, floor: 0, night: 4 }
   board.choose(:floor(0, 1))
   expect board.find_overload() is none
   expect board.waiting == [10, 11, 1, 3] and board.moves == 2

@@ -2,7 +2,7 @@
 //
 // The choices that are offered leave out no plan: every way to finish the board agrees with one of
 // them. The scores only decide what's tried first.
-import ./board { Board, Choice, Piece }
+import ./board { Board, Choice, Overload, Piece }
 import ./estimates { Estimates }
 
 // Lower is better, and the earlier fields count first.
@@ -33,9 +33,7 @@ fn Budget.spend(edit self, rooms: Size, nights: Int) { @steps -= rooms * (nights
 
 // The answers to the board's most pressing question, or none if it has reached the goal.
 pub fn next(board: Board, guide: Guide, edit budget: Budget) -> List<Offer>? {
-  if board.find_overload() is some((floor, night)) {
-    return relief(board, floor, night, edit budget)
-  }
+  if board.find_overload() is some(overload) { return relief(board, overload, edit budget) }
 
   if guide.goal is :no_overload { return none }
   budget.spend(board.waiting.size, 0)
@@ -48,36 +46,51 @@ pub fn next(board: Board, guide: Guide, edit budget: Budget) -> List<Offer>? {
 }
 
 // The ways to send a party away from a floor that's overloaded on some night.
-fn relief(board: Board, floor: Size, night: Size, edit budget: Budget) -> List<Offer> {
-  budget.spend(board.floor_rooms.size, board.nights)
+fn relief(board: Board, overload: Overload, edit budget: Budget) -> List<Offer> {
+  budget.spend(board.floor_count, board.nights)
   budget.spend(1, board.parties.size)
   var offers = List<Offer>()
   for id, party in board.parties {
-    if party.is_fixed or party.floor != floor { continue }
-    if party.members.any(member => board.pieces[member].first <= night < board.pieces[member].end) {
-      offers.append(
-        floors_for(board, id, edit budget).filter(offer => offer.choice != :floor(id, floor))
-      )
+    if party.is_fixed or party.floor != overload.floor { continue }
+    if party.members.any(member => adds_to(overload, board.pieces[member])) {
+      staying = Choice.floor(id, overload.floor)
+      offers.append(floors_for(board, id, edit budget).filter(offer => offer.choice != staying))
     }
   }
 
   offers
 }
 
+fn adds_to(overload: Overload, piece: Piece) -> Bool {
+  piece.room_type == overload.room_type and piece.first <= overload.night < piece.end
+}
+
+// A party's pieces of one type. `needs` is how many rooms they take each night.
+data Share { room_type: Size, count: Size, longest: Piece, needs: List<Int> }
+
+fn share_of(board: Board, pieces: [Piece], edit budget: Budget) -> Share {
+  var needs = List.filled(board.nights, 0)
+  for piece in pieces {
+    for night in piece.first..piece.end { needs[night] += 1 }
+  }
+
+  longest = pieces.max_by(piece => piece.nights()) else panic("a share has pieces")
+  room_count = board.rooms[longest.room_type].sum(rooms => rooms.size)
+  budget.spend(board.floor_count, board.nights)
+  budget.spend(room_count + pieces.size, longest.nights())
+  Share { room_type: longest.room_type, count: pieces.size, longest, needs }
+}
+
 pub fn floors_for(board: Board, id: Size, edit budget: Budget) -> List<Offer> {
   party = board.parties[id]
   members = party.members.map(member => board.pieces[member])
   at_home = members.count(piece => piece.is_at_home())
-  var needs = List.filled(board.nights, 0)
-  for piece in members {
-    for night in piece.first..piece.end { needs[night] += 1 }
+  var shares = List<Share>()
+  for _, pieces in members.group_by(piece => piece.room_type) {
+    shares.push(share_of(board, pieces, edit budget))
   }
 
-  longest = members.max_by(piece => piece.nights()) else panic("a party has members")
-  budget.spend(board.floor_rooms.size, board.nights)
-  budget.spend(board.room_floors.size + members.size, longest.nights())
-
-  List.filled_by(board.floor_rooms.size, floor => {
+  List.filled_by(board.floor_count, floor => {
     choice = Choice.floor(id, floor)
     if party.floor == floor {
       return Offer {
@@ -88,8 +101,9 @@ pub fn floors_for(board: Board, id: Size, edit budget: Budget) -> List<Offer> {
     }
 
     score = Score {
-      overload: added_overload(board, needs, party.floor, floor),
-      trouble: at_home + fewest_bumps(board, floor, longest, members.size),
+      overload: shares.sum(share => added_overload(board, share, party.floor, floor)),
+      trouble: at_home
+        + shares.sum(share => fewest_bumps(board, floor, share.longest, share.count)),
       distance: ((party.floor else 0) - floor).abs(),
     }
 
@@ -97,12 +111,14 @@ pub fn floors_for(board: Board, id: Size, edit budget: Budget) -> List<Offer> {
   })
 }
 
-// How the overload changes if a party that needs so many rooms each night changes floors.
-fn added_overload(board: Board, needs: [Int], left: Size?, entered: Size) -> Int {
+// How the overload changes if this share of a party changes floors.
+fn added_overload(board: Board, share: Share, left: Size?, entered: Size) -> Int {
   var total = 0
-  for night, need in needs {
-    total += max(need - max(board.spare_rooms(entered, night), 0), 0)
-    if left is some(floor) { total -= min(need, max(-board.spare_rooms(floor, night), 0)) }
+  for night, need in share.needs {
+    total += max(need - max(board.spare_rooms(share.room_type, entered, night), 0), 0)
+    if left is some(floor) {
+      total -= min(need, max(-board.spare_rooms(share.room_type, floor, night), 0))
+    }
   }
 
   total
@@ -110,7 +126,7 @@ fn added_overload(board: Board, needs: [Int], left: Size?, entered: Size) -> Int
 
 // The pieces in the way of `count` pieces like this one, in the floor's emptiest rooms.
 fn fewest_bumps(board: Board, floor: Size, piece: Piece, count: Size) -> Int {
-  bumps = board.floor_rooms[floor].map(room => {
+  bumps = board.rooms[piece.room_type][floor].map(room => {
     var found = 0
     is_open = each_obstacle(board, piece, room, _ => { found += 1 })
     if is_open { found } else { board.nights }
@@ -123,13 +139,16 @@ fn rooms_for(board: Board, guide: Guide, id: Size, edit budget: Budget) -> List<
   piece = board.pieces[id]
   wished = wished_room(board, id)
   var offers = List<Offer>()
-  for floor, rooms in board.floor_rooms {
+  for floor, rooms in board.rooms[piece.room_type] {
+    if rooms.is_empty() { continue }
     if board.required_floor(piece) is some(required) and floor != required { continue }
     budget.spend(rooms.size, piece.nights())
 
     var overload = 0
     if piece.party is none {
-      for night in piece.first..piece.end { overload += Int(board.spare_rooms(floor, night) <= 0) }
+      for night in piece.first..piece.end {
+        overload += Int(board.spare_rooms(piece.room_type, floor, night) <= 0)
+      }
     }
 
     for room in rooms {

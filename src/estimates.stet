@@ -1,34 +1,39 @@
 // Guesses at how many others have to move to rehouse a bumped piece, from a snapshot of the board.
 //
-// A piece is supposed to take a room that's free on its first night, and to bump the later stays
-// there, which do the same in turn. This ignores that they compete for the same gaps.
+// A piece is supposed to take a room of its type that's free on its first night, and to bump the
+// later stays there, which do the same in turn. This ignores that they compete for the same gaps.
 import ./board { Board, Piece }
 
 // The guess for a piece that has no such room, or only a very costly one.
 const hopeless = 60
 
-// `moves` is by first night, length and floor, with lengths up to the longest piece that starts on
-// that night. One more floor, `any_floor`, has the best of them all.
-pub type Estimates { moves: List<List<u8>>, any_floor: Size, pub readonly steps_taken: Int }
+// `moves` is by type, first night, length and floor, with lengths up to the type's longest piece
+// that starts on that night. One more floor, `any_floor`, has the best of them all.
+pub type Estimates { moves: List<List<List<u8>>>, any_floor: Size, pub readonly steps_taken: Int }
 
 pub fn Estimates.new(board: Board) -> Estimates {
-  var longest: List<Size> = List.filled(board.nights, 0)
+  var longest: List<List<Size>> = List.filled(board.rooms.size, List.filled(board.nights, 0))
   for piece in board.pieces {
     if not piece.is_fixed {
-      longest[piece.first] = max(longest[piece.first], piece.nights())
+      edit nights = longest[piece.room_type][piece.first]
+      nights = max(nights, piece.nights())
     }
   }
 
-  any_floor = board.floor_rooms.size
-  moves = longest.map(nights => List.filled(nights * (any_floor + 1), u8(hopeless)))
-  steps_taken = moves.sum(row => row.size) / 8 + board.room_floors.size * board.nights
+  any_floor = board.floor_count
+  moves = longest.map(by_night => {
+    by_night.map(nights => List.filled(nights * (any_floor + 1), u8(hopeless)))
+  })
+
+  size = moves.sum(rows => rows.sum(row => row.size))
+  steps_taken = size / 8 + board.room_floors.size * board.nights
   var estimates = Estimates { moves, any_floor, steps_taken }
 
   // Each guess depends only on those for later nights.
   for first in reverse 0..board.nights {
-    for room in 0..board.room_floors.size {
+    for room, room_type in board.room_types {
       if board.occupant(room, first) is none {
-        estimates.note_gap(board, room, first, longest[first])
+        estimates.note_gap(board, room, first, longest[room_type][first])
       }
     }
   }
@@ -48,14 +53,16 @@ fn Estimates.note_gap(edit self, board: Board, room: Size, first: Size, longest:
     if total >= hopeless { return }
     for floor in [board.room_floors[room], @any_floor] {
       at = @position(night + 1 - first, floor)
-      @moves[first][at] = min(@moves[first][at], u8(total))
+      edit guess = @moves[board.room_types[room]][first][at]
+      guess = min(guess, u8(total))
     }
   }
 }
 
 // The piece mustn't have been fixed when the snapshot was taken.
 pub fn Estimates.moves_for(self, board: Board, piece: Piece) -> Int {
-  @moves[piece.first][@position(piece.nights(), board.required_floor(piece) else @any_floor)]
+  at = @position(piece.nights(), board.required_floor(piece) else @any_floor)
+  @moves[piece.room_type][piece.first][at]
 }
 
 fn Estimates.position(self, nights: Size, floor: Size) -> Size {

@@ -23,7 +23,8 @@ data Frame { offers: List<Offer>, tried: Size = 0, leeway: Size, checkpoint: Siz
 
 type Pass {
   path: List<Frame> = [],
-  // Newcomers are all alike, so once a room has been tried in full for one, the rest can skip it.
+  // The newcomers of a type are all alike, so once a room has been tried in full for one, the rest
+  // can skip it.
   tried_for_newcomers: Set<Size> = Set(),
   has_skipped: Bool = false,
 }

@@ -626,3 +626,81 @@ test "free rooms of another type don't let a group in" with scenarios {
     expect ask_for_mix(text, "1 double", java_to_13) == CommandResult { exit_code: 1, stdout }
   })
 }
+
+test "a one-floor group changes floors, and each of its stays keeps its type" with scenarios {
+  text = """
+    room         |10 May|11 May|12 May|13 May|
+    floor 1
+    101 (quad)   |      |   \{Kano========}   |
+    102 (double) |      |   \{Kano========}   |
+    floor 2
+    201 (quad)   |   [Amin#]   |      |      |
+    202 (double) |      |      |   [Omar=]   |
+    floor 3
+    301 (triple) |      |      |      |      |
+    302 (triple) |      |      |      |      |
+    one floor: \{Kano}
+
+    """
+  stdout = """
+    room         |10 May|11 May|12 May|13 May|
+    floor 1
+    101 (quad)   |   \{Java========}   |      |
+    102 (double) |      |      |   [Omar=]   |
+    floor 2
+    201 (quad)   |   [Amin#]\{Kano========}   |
+    202 (double) |      |   \{Kano========}   |
+    floor 3
+    301 (triple) |      |      |      |      |
+    302 (triple) |      |      |      |      |
+    one floor: \{Kano}
+    > Java fits, 10 May to 12 May, in room 101 (quad).
+    > 3 moves, the fewest possible:
+    >   101 -> 201  11 May to 13 May  \{Kano}
+    >   102 -> 202  11 May to 13 May  \{Kano}
+    >   202 -> 102  12 May to 13 May  Omar
+
+    """
+  with_tool(() => {
+    expect ask_for_mix(text, "1 quad", java) == CommandResult { stdout }
+  })
+}
+
+test "a mix gets its types, and its chart can be used for the next group" with scenarios {
+  first = """
+    room             |10 May|11 May|12 May|13 May|
+    floor 1
+    101 (quad)       |   [Ali##][Omar========]   |
+    102 (quad)       |   \{Java===============}   |
+    103 (double)     |   \{Java===============}   |
+    104 (double)     |   [Huda########]   |      |
+    floor 2
+    201 (Haram view) |      |      |      |      |
+    > Java fits, 10 May to 13 May, in rooms 102 (quad), 103 (double).
+    > 1 move, the fewest possible:
+    >   102 -> 101  11 May to 13 May  Omar
+
+    """
+  second = """
+    room             |10 May|11 May|12 May|13 May|
+    floor 1
+    101 (quad)       |   [Ali##][Omar========]   |
+    102 (quad)       |   \{Java===============}   |
+    103 (double)     |   \{Java===============}   |
+    104 (double)     |   [Huda########]\{Kano=}   |
+    floor 2
+    201 (Haram view) |      |      |   \{Kano=}   |
+    > Kano fits, 12 May to 13 May, in rooms 104 (double), 201 (Haram view).
+    > Nobody has to move.
+
+    """
+  with_tool(() => {
+    expect ask_for_mix(samples.types, "1 double, 1 quad", java_to_13)
+      == CommandResult { stdout: first }
+    expect ask_for_mix(
+      first,
+      "1 haram  VIEW,1 Double",
+      "--group Kano --arrive 12May --depart 13May",
+    ) == CommandResult { stdout: second }
+  })
+}

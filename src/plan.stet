@@ -17,6 +17,7 @@ pub fn approve(before: Hotel, request: Request, rooms: [Size]) -> Plan? {
   if rooms.any(room => room >= before.rooms.size) { return none }
   for at, stay in before.stays {
     if before.is_held(stay, request.today) and rooms[at] != stay.room { return none }
+    if before.rooms[rooms[at]].room_type != before.type_of(stay) { return none }
   }
 
   stays = List.filled_by(rooms.size, at => {
@@ -33,13 +34,18 @@ pub fn approve(before: Hotel, request: Request, rooms: [Size]) -> Plan? {
     }
   })
 
+  newcomers = stays[before.stays.size..]
+  for want in request.wants {
+    if newcomers.count(stay => before.type_of(stay) == want.room_type) != want.count { return none }
+  }
+
   after = Hotel { ..before, groups: before.groups + [request.group], stays }
   if safety.has_double_booking(after.stays, after.rooms.size) { return none }
   if safety.find_split_group(after) is not none { return none }
   Plan { hotel: after }
 }
 
-// Rules 1 to 5, for any hotel at all, and not only one that `approve` has built.
+// Rules 1 to 5 and 12, for any hotel at all, and not only one that `approve` has built.
 pub spec fn is_solution(before: Hotel, request: Request, after: Hotel) -> Bool {
   is_faithful(before, request, after)
     and safety.no_night_shared(after.stays)
@@ -50,6 +56,7 @@ pub spec fn is_solution(before: Hotel, request: Request, after: Hotel) -> Bool {
 pub spec fn is_faithful(before: Hotel, request: Request, after: Hotel) -> Bool {
   keeps_bookings(before, after)
     and leaves_guests_in_house(before, after, request.today)
+    and keeps_types(before, after)
     and grants(request, before, after)
 }
 
@@ -73,9 +80,21 @@ spec fn leaves_guests_in_house(before: Hotel, after: Hotel, today: Int) -> Bool 
   }
 }
 
+spec fn keeps_types(before: Hotel, after: Hotel) -> Bool {
+  every at, stay in before.stays {
+    after.stays.get(at) is some(kept)
+      and safety.type_of(after, kept) == safety.type_of(before, stay)
+  }
+}
+
 spec fn grants(request: Request, before: Hotel, after: Hotel) -> Bool {
   after.groups == before.groups + [request.group]
-    and after.stays.size == before.stays.size + request.room_count()
+    and after.stays.size == before.stays.size + request.wants.sum(want => want.count)
+    and (every want in request.wants {
+      want.count == after.stays[before.stays.size..].count(
+        stay => safety.type_of(after, stay) == want.room_type
+      )
+    })
     and every stay in after.stays[before.stays.size..] {
       stay.span == request.span
         and stay.group == before.groups.size

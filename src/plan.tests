@@ -34,3 +34,22 @@ test "a one-floor group can't be split" {
   expect allows([(1, 2)], 0)
   expect not allows([(1, 5)], 0)
 }
+
+// The stays are Ali and Omar in the quads 0 and 1, and Huda in 3. Rooms 2 and 3 are doubles.
+fn allows_mix(mix: [(Int, Int)], rooms: [Size]) -> Bool {
+  request = samples.for_mix(samples.request(1, 0, 1), mix)
+  approve(chart.read(samples.types).hotel, request, rooms) is not none
+}
+
+test "a stay can't move to a room of another type" {
+  expect allows_mix([(1, 0)], [0, 0, 3, 1])
+  expect not allows_mix([(1, 0)], [0, each(2, 4), 3, 1])
+}
+
+test "the new group gets exactly its mix" {
+  expect allows_mix([(1, 0), (1, 1)], [0, 1, 3, 1, 2])
+  expect not allows_mix([(1, 0), (1, 1)], [0, 1, 3, 1, 4])
+  expect not allows_mix([(1, 0), (1, 1)], [0, 1, 3, 1])
+  expect not allows_mix([(1, 0), (1, 1)], [0, 1, 3, 1, 2, 4])
+  expect not allows_mix([(2, 1)], [0, 1, 3, 1, 2])
+}

@@ -142,11 +142,15 @@ fn report_lines(printed: Str) -> List<Text> {
 
 fn headline(before: Hotel, request: Request, planned: Hotel) -> Text {
   taken = planned.stays.filter(stay => stay.group == before.groups.size).map(stay => stay.room)
-  rooms = taken.sorted().map(room => before.rooms[room].name).join(", ")
+  listed = taken.sorted().map(at => {
+    room = before.rooms[at]
+    room.name + (before.room_types.get(room.room_type).map(known => " ({known.name})") else "")
+  })
+
   noun = if request.room_count() == 1 { "room" } else { "rooms" }
   arrival = before.dates[request.span.arrival].label
   departure = before.dates[request.span.departure].label
-  names.key("{request.group.name} fits, {arrival} to {departure}, in {noun} {rooms}.")
+  names.key("{request.group.name} fits, {arrival} to {departure}, in {noun} {listed.join(", ")}.")
 }
 
 fn move_lines(before: Hotel, planned: Hotel) -> List<Text> {

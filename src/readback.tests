@@ -80,3 +80,16 @@ test "a report that differs from the plan in any way is caught" {
 
   expect not shows_moves(printed.replace(right, wrong), original.hotel, java(), planned)
 }
+
+test "a wrong type is caught, in the chart or in the report" {
+  original = chart.read(samples.types)
+  request = samples.for_mix(samples.request(1, 0, 3), [(1, 0)])
+  approved = plan.approve(original.hotel, request, [0, 0, 3, 1]) else panic("the plan is sound")
+  printed = report.render(original, request, :fits(approved, true))
+  for (right, wrong) in [("102 (quad)  ", "102 (double)"), ("Haram view", "Kaaba view")] {
+    expect not shows_hotel(printed.replace(right, wrong), original, approved.hotel)
+  }
+
+  wrong_report = printed.replace("102 (quad).", each("102.", "102 (double)."))
+  expect not shows_moves(wrong_report, original.hotel, request, approved.hotel)
+}

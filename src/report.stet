@@ -3,7 +3,7 @@ import unicode
 import ./chart { Chart }
 import ./crowding { Need }
 import ./drawing
-import ./hotel { Hotel, Request, Span }
+import ./hotel { Hotel, Request, Room, Span }
 import ./readback
 import ./search { Outcome }
 
@@ -46,7 +46,7 @@ fn quoted(text: Str) -> Text {
 
 fn success(before: Hotel, after: Hotel, request: Request, is_fewest: Bool) -> Text {
   rooms = after.stays[before.stays.size..].map(stay => stay.room).sorted()
-  room_names = rooms.map(room => after.rooms[room].name).join(", ")
+  room_names = rooms.map(room => with_type(after, after.rooms[room])).join(", ")
   noun = if rooms.size == 1 { "room" } else { "rooms" }
   headline = "{request.group.name} fits, {dates_of(after, request.span)}, in {noun} {room_names}.\n"
 
@@ -56,6 +56,14 @@ fn success(before: Hotel, after: Hotel, request: Request, is_fewest: Bool) -> Te
   quality = if is_fewest { "the fewest possible" } else { "the fewest that the search found" }
   rows = moved.map(at => move_row(before, at, after.stays[at].room))
   headline + "{moved.size.with_noun("move", "moves")}, {quality}:\n" + indented_table(rows, [])
+}
+
+fn with_type(hotel: Hotel, room: Room) -> Text {
+  if hotel.has_types() {
+    "{room.name} ({hotel.room_types[room.room_type].name})"
+  } else {
+    room.name
+  }
 }
 
 fn moved_stays(before: Hotel, after: Hotel) -> List<Size> {
