@@ -1,7 +1,13 @@
-// A slow, plain answer from the spec's words: try every room for every stay.
+// A slow, plain answer from the spec's words: try every room of its type for every stay.
 import ./hotel { Hotel, Request }
 
-pub data Booking { nights: List<Int>, home: Size?, may_move: Bool, floor_group: Int? }
+pub data Booking {
+  nights: List<Int>,
+  room_type: Size,
+  home: Size?,
+  may_move: Bool,
+  floor_group: Int?,
+}
 
 // None if the group can't fit.
 pub fn fewest_moves(hotel: Hotel, request: Request) -> Int? {
@@ -13,10 +19,10 @@ pub fn fewest_moves(hotel: Hotel, request: Request) -> Int? {
 // Those that can't move come first, and the rest are in order of arrival.
 pub fn bookings_of(hotel: Hotel, request: Request) -> List<Booking> {
   var bookings = List<Booking>()
-  for _ in 0..request.room_count() {
+  for room_type in request.wants.flat_map(want => List.filled(want.count, want.room_type)) {
     floor_group: Int? = if request.group.is_one_floor { -1 } else { none }
     nights = nights_between(request.span.arrival, request.span.departure)
-    bookings.push(Booking { nights, home: none, may_move: true, floor_group })
+    bookings.push(Booking { nights, room_type, home: none, may_move: true, floor_group })
   }
 
   for stay in hotel.stays {
@@ -29,7 +35,8 @@ pub fn bookings_of(hotel: Hotel, request: Request) -> List<Booking> {
       none
     }
 
-    bookings.push(Booking { nights, home: stay.room, may_move, floor_group })
+    room_type = hotel.rooms[stay.room].room_type
+    bookings.push(Booking { nights, room_type, home: stay.room, may_move, floor_group })
   }
 
   bookings.sort_by(booking => (booking.may_move, booking.nights[0]))
@@ -54,6 +61,7 @@ fn try_all(
   }
 
   for room in 0..hotel.rooms.size {
+    if hotel.rooms[room].room_type != booking.room_type { continue }
     is_move = booking.home is some(home) and home != room
     if (is_move and not booking.may_move) or clashes(hotel, bookings, rooms, room) { continue }
     rooms.push(room)

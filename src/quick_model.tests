@@ -35,16 +35,16 @@ fn can_house(hotel: Hotel, bookings: [Booking]) -> Bool {
   can_finish(hotel, bookings, edit rooms, edit dead_ends)
 }
 
-// All that the bookings which are left can tell about those which have rooms. Rooms on one floor
-// that are taken on the same nights are as good as each other, so the rooms are sorted.
-data Outlook { placed: Size, rooms: List<(Size, Int)>, group_floors: List<Int> }
+// All that the bookings which are left can tell about those which have rooms. Rooms of one floor
+// and type that are taken on the same nights are as good as each other, so the rooms are sorted.
+data Outlook { placed: Size, rooms: List<(Size, Size, Int)>, group_floors: List<Int> }
 
 fn outlook(hotel: Hotel, bookings: [Booking], rooms: [Size]) -> Outlook {
   next = bookings[rooms.size]
-  var taken = hotel.rooms.map(room => (room.floor, 0)), floors = Map<Int, Int>()
+  var taken = hotel.rooms.map(room => (room.floor, room.room_type, 0)), floors = Map<Int, Int>()
   for at, room in rooms {
     for night in bookings[at].nights {
-      if night >= next.nights[0] { taken[room].1 += 1 << night }
+      if night >= next.nights[0] { taken[room].2 += 1 << night }
     }
 
     if bookings[at].floor_group is some(group) { floors[group] = hotel.rooms[room].floor }
@@ -65,6 +65,7 @@ fn can_finish(
   if booking.may_move and not dead_ends.add(outlook(hotel, bookings, rooms)) { return false }
 
   for room in 0..hotel.rooms.size {
+    if hotel.rooms[room].room_type != booking.room_type { continue }
     if not booking.may_move and booking.home != room { continue }
     if any at, other_room in rooms { clash(hotel, booking, room, bookings[at], other_room) } {
       continue
@@ -95,6 +96,7 @@ type Place = booked(Size) | settled(Size) | waiting
 fn can_settle(hotel: Hotel, bookings: [Booking], places: [Place], moves: Int) -> Bool {
   id = places.find(:waiting) else return true
   for room in 0..hotel.rooms.size {
+    if hotel.rooms[room].room_type != bookings[id].room_type { continue }
     pushed = pushed_out(hotel, bookings, places, id, room, moves) else continue
     var next = copy places
     next[id] = :settled(room)

@@ -106,3 +106,24 @@ test "a move of a bar with no name says so, and a plan that may not be the best 
     `>   102 -> 103  14 May to 17 May  {Kano}`,
   ]
 }
+
+test "a plan is printed, and is dropped again, whatever the types are called" (seed: u32) {
+  var rng = random.new(seed)
+  name = (awkward_name(edit rng) + "x" + awkward_name(edit rng))
+    .replace(",", "")
+    .replace("(", "")
+    .replace(")", "")
+  original = chart.read(samples.types.replace("quad", name))
+  request = Inquiry {
+    name: "Java",
+    rooms: "1 double, 1 {name}",
+    arrival: "10May",
+    departure: "13May",
+    today: "10May",
+    is_one_floor: false,
+  }.to_request(original.hotel)
+
+  printed = render(original, request, search.fit(original.hotel, request, 1_000_000))
+  expect printed.contains("in rooms 102 ({unicode.trim(name)}), 103 (double).\n")
+  expect chart.read(printed).lines == original.lines
+}

@@ -1,7 +1,7 @@
 // Charts and requests that several modules' tests share.
 import random
 import ./chart { Chart }
-import ./hotel { Group, Hotel, Request, Span, Stay, Want }
+import ./hotel { Group, Hotel, Request, RoomType, Span, Stay, Want }
 
 pub const season: Str = embed "../examples/season.txt"
 pub const types: Str = embed "../examples/types.txt"
@@ -18,6 +18,24 @@ pub fn empty_chart(floor_sizes: [Size], days: Size) -> Chart {
   }
 
   chart.read(text)
+}
+
+// Gives each room one of up to so many types, so that floors differ in their mix.
+pub fn with_types(take hotel: Hotel, most: Size, edit rng: random.Rng) -> Hotel {
+  for at in 0..hotel.rooms.size {
+    name = "type {rng.below(most)}"
+    hotel.room_types.push_unique(RoomType { name, key: name })
+    hotel.rooms[at].room_type = hotel.find_type(name) else panic("it was just added")
+  }
+
+  hotel
+}
+
+// Shares out a request's rooms among the hotel's types.
+pub fn with_any_mix(hotel: Hotel, plain: Request, edit rng: random.Rng) -> Request {
+  var counts = Map<Int, Int>()
+  for _ in 0..plain.room_count() { counts.increment(rng.below(hotel.room_types.size)) }
+  for_mix(plain, counts.map((room_type, count) => (count, room_type)))
 }
 
 // Books most of a hotel's nights, with every kind of stay.

@@ -13,28 +13,38 @@ fn moves_in(before: Hotel, found: Plan) -> Int {
 }
 
 // A small hotel, and a request that no night is too full for.
-fn puzzle(seed: Int) -> (Hotel, Request) {
+fn puzzle(seed: Int, has_types: Bool) -> (Hotel, Request) {
   var rng = random.new(seed)
-  empty = samples.empty_chart([1 + rng.below(3), 1 + rng.below(2), rng.below(2)], 8).hotel
+  var sizes: List<Size> = [1 + rng.below(3), 1 + rng.below(2), rng.below(2)]
+
+  // Types leave a stay fewer rooms to try, so the hotel can be larger.
+  if has_types { sizes = sizes.map(size => size + 1) }
+  empty = samples.empty_chart(sizes, 8).hotel
   loop {
-    hotel = samples.book_at_random(empty, edit rng)
+    var hotel = samples.book_at_random(empty, edit rng)
     arrival = 1 + rng.below(3)
-    request = samples.request(
+    var request = samples.request(
       1 + rng.below(3),
       arrival,
       arrival + 2 + rng.below(3),
       rng.below(2) == 0,
       rng.below(2),
     )
+    if has_types {
+      hotel = samples.with_types(hotel, 2 + rng.below(2), edit rng)
+      request = samples.with_any_mix(hotel, request, edit rng)
+    }
+
     if crowding.short_nights(hotel, request).is_empty() { return (hotel, request) }
   }
 }
 
 test "small hotels get the same answers as from trying everything" {
   set_time_limit(120s)
+  has_types = each(false, true)
   var answers = Set<Int?>()
   for seed in 0..1500 {
-    (hotel, request) = puzzle(seed)
+    (hotel, request) = puzzle(seed, has_types)
     expected = model.fewest_moves(hotel, request)
     outcome = fit(hotel, request, plenty)
     if expected is some(moves) {
@@ -59,9 +69,10 @@ test "small hotels get the same answers as from trying everything" {
 
 test "a search that's cut short claims no more than it knows" {
   set_time_limit(120s)
+  has_types = each(false, true)
   var undecided = 0
   for seed in 0..300 {
-    (hotel, request) = puzzle(seed)
+    (hotel, request) = puzzle(seed, has_types)
     expected = model.fewest_moves(hotel, request)
     for power in 0..18 {
       match fit(hotel, request, 1 << power) {
@@ -118,29 +129,35 @@ test "a large group that needs no moves is placed in few steps" {
 }
 
 // A crowded hotel of 7 to 24 rooms on 2 to 6 floors, and a request that no night is too full for.
-fn larger_puzzle(seed: Int) -> (Hotel, Request) {
+fn larger_puzzle(seed: Int, has_types: Bool) -> (Hotel, Request) {
   var rng = random.new(seed)
   loop {
     floor_sizes: List<Size> = List.filled_by(2 + rng.below(5), _ => 1 + rng.below(6))
     if not (7 <= floor_sizes.sum() <= 24) { continue }
-    hotel = samples.book_tightly(samples.empty_chart(floor_sizes, 8).hotel, edit rng)
+    var hotel = samples.book_tightly(samples.empty_chart(floor_sizes, 8).hotel, edit rng)
     arrival = 1 + rng.below(3)
-    request = samples.request(
+    var request = samples.request(
       1 + rng.below(3),
       arrival,
       arrival + 2 + rng.below(3),
       rng.below(2) == 0,
       rng.below(2),
     )
+    if has_types {
+      hotel = samples.with_types(hotel, 2 + rng.below(2), edit rng)
+      request = samples.with_any_mix(hotel, request, edit rng)
+    }
+
     if crowding.short_nights(hotel, request).is_empty() { return (hotel, request) }
   }
 }
 
 test "in larger hotels too, a refusal is right and no plan beats the fewest possible" {
   set_time_limit(120s)
+  has_types = each(false, true)
   var searched_refusals = 0, most_moves = 0
   for seed in 0..2000 {
-    (hotel, request) = larger_puzzle(seed)
+    (hotel, request) = larger_puzzle(seed, has_types)
     match fit(hotel, request, 200_000) {
       :fits(found, is_fewest) => if is_fewest {
         moves = moves_in(hotel, found)
@@ -187,7 +204,7 @@ test "a small puzzle has the same answer when it's scattered over 1,000 rooms" {
   set_time_limit(120s)
   for seed in 0..200 {
     var rng = random.new(seed)
-    (small, request) = puzzle(seed)
+    (small, request) = puzzle(seed, has_types: false)
     hotel = among_closed_rooms(small, edit rng)
     outcome = fit(hotel, request, plenty)
     if model.fewest_moves(small, request) is some(moves) {
