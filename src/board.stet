@@ -44,8 +44,9 @@ pub type Board {
   pub readonly pieces: List<Piece> = [],       // The hotel's stays, and then the newcomers.
   pub readonly parties: List<Party>,           // The hotel's groups, and then the new one.
   pub readonly waiting: List<Size> = [],
-  pub readonly moves: Int = 0,  // How many pieces are away from home, including those that wait.
-  occupants: List<Size?>,       // By room and night.
+  pub readonly moves: Int = 0,   // How many pieces are away from home, including those that wait.
+  first_newcomers: List<Size?>,  // By type, if the new group wants several.
+  occupants: List<Size?>,        // By room and night.
   // By type, floor and night, the pieces that are fixed there or tied there by a party.
   loads: List<Int>,
   overloads: List<Int>,  // By how much each type's loads exceed its floors' rooms, in all.
@@ -64,6 +65,7 @@ pub fn Board.new(hotel: Hotel, request: Request) -> Board {
     room_types: hotel.rooms.map(room => room.room_type),
     rooms,
     parties: List.filled(hotel.groups.size + 1, Party {}),
+    first_newcomers: List.filled(type_count, none),
     occupants: List.filled(hotel.rooms.size * nights, none),
     loads: List.filled(type_count * hotel.floors.size * nights, 0),
     overloads: List.filled(type_count, 0),
@@ -84,6 +86,7 @@ pub fn Board.new(hotel: Hotel, request: Request) -> Board {
 
   new_party: Size? = if request.group.is_one_floor { hotel.groups.size } else { none }
   for want in request.wants {
+    if request.wants.size > 1 { board.first_newcomers[want.room_type] = board.pieces.size }
     for _ in 0..want.count {
       _ = board.add(Piece {
         first: request.span.arrival,
@@ -121,6 +124,11 @@ fn Board.add_at_home(edit self, piece: Piece, home: Size, is_held: Bool) {
 pub fn Board.occupant(self, room: Size, night: Size) -> Size? { @occupants[room * @nights + night] }
 
 pub fn Board.required_floor(self, piece: Piece) -> Size? { @parties[try piece.party].floor }
+
+// Whether this is a newcomer in a mix, of a type that the search hasn't begun to house.
+pub fn Board.is_unbegun(self, piece: Piece) -> Bool {
+  piece.home is none and @first_newcomers[piece.room_type] is some(id) and @pieces[id].room is none
+}
 
 // How many more pieces of a type could be tied to a floor. Below zero, some party has to leave it.
 pub fn Board.spare_rooms(self, room_type: Size, floor: Size, night: Size) -> Int {

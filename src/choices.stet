@@ -37,12 +37,50 @@ pub fn next(board: Board, guide: Guide, edit budget: Budget) -> List<Offer>? {
 
   if guide.goal is :no_overload { return none }
   budget.spend(board.waiting.size, 0)
-  id = try board.waiting.min_by(id => (board.pieces[id].first, -board.pieces[id].end, id))
+  id = try board.waiting.min_by(id => {
+    piece = board.pieces[id]
+    (board.is_unbegun(piece), piece.first, -piece.end, id)
+  })
+
   if board.pieces[id].party is some(party) and not board.parties[party].is_fixed {
     return floors_for(board, party, edit budget)
   }
 
-  rooms_for(board, guide, id, edit budget)
+  chosen = if board.is_unbegun(board.pieces[id]) {
+    hardest_newcomer(board, edit budget)
+  } else {
+    id
+  }
+
+  rooms_for(board, guide, chosen, edit budget)
+}
+
+// A mix is housed one type at a time, with the hardest first. Otherwise a dead end in one type
+// would be met again for every way to pick the rooms of an easy one.
+fn hardest_newcomer(board: Board, edit budget: Budget) -> Size {
+  by_type = board.waiting.sorted().group_by(id => board.pieces[id].room_type).values()
+  if by_type.size == 1 { return by_type[0][0] }
+
+  ranked = by_type.map(ids => (ease(board, board.pieces[ids[0]], ids.size, edit budget), ids[0]))
+  (ranked.min() else panic("somebody is waiting")).1
+}
+
+// Whether `count` pieces like this one have free rooms to go to, and how many more could be
+// cleared.
+fn ease(board: Board, piece: Piece, count: Size, edit budget: Budget) -> (Bool, Int) {
+  var free = 0, open = 0
+  for floor, rooms in board.rooms[piece.room_type] {
+    if board.required_floor(piece) is some(required) and floor != required { continue }
+    budget.spend(rooms.size, piece.nights())
+    for room in rooms {
+      var bumps = 0
+      if not each_obstacle(board, piece, room, _ => { bumps += 1 }) { continue }
+      open += 1
+      free += Int(bumps == 0)
+    }
+  }
+
+  (free >= count, open - count)
 }
 
 // The ways to send a party away from a floor that's overloaded on some night.

@@ -1,5 +1,5 @@
 import random
-import ./hotel { Span, Stay }
+import ./hotel { Room, RoomType, Span, Stay, Want }
 import ./model
 import ./quick_model
 import ./samples
@@ -273,4 +273,26 @@ test "in a full hotel of 120 rooms, a plan that was hidden is never ruled out" {
   }
 
   expect final_answers >= 100 and hard_answers >= 5
+}
+
+test "plenty of empty rooms of another type don't keep the search from a final answer" {
+  set_time_limit(120s)
+  for seed in 0..300 {
+    var (hotel, request) = puzzle(seed, has_types: true)
+    request.group.is_one_floor = false
+    expected = model.fewest_moves(hotel, request)
+
+    // The easy type comes first, and there are 10^11 ways to pick its rooms.
+    room_type = hotel.room_types.size
+    hotel.room_types.push(RoomType { name: "spare", key: "spare" })
+    hotel.rooms.grow_by(40, Room { name: "", floor: 0, room_type })
+    request.wants.insert(0, Want { room_type, count: 20 })
+
+    outcome = fit(hotel, request, plenty)
+    if expected is some(moves) {
+      expect outcome is :fits(found, true) and moves_in(hotel, found) == moves
+    } else {
+      expect outcome is :blocked
+    }
+  }
 }
