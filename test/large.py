@@ -5,12 +5,13 @@ import os
 import random
 import re
 import subprocess
-from collections import namedtuple
+from collections import Counter, namedtuple
 
 FLOORS, ROOMS_PER_FLOOR, DAYS = 25, 40, 60
 TODAY, ARRIVAL, DEPARTURE = 8, 12, 22
 CELL, NOON = 7, 3
 DATES = [f"{datetime.date(2027, 4, 20) + datetime.timedelta(day):%d %b}" for day in range(DAYS)]
+TYPES = ["double", "triple", "quad", "Haram view"]
 
 Stay = namedtuple("Stay", "room name arrival departure is_checked_in")
 
@@ -49,7 +50,7 @@ def make_chart():
 
 def read_stays(chart):
     stays = set()
-    for room, row in re.findall(r"^(\d+) *\|(.*)", chart, re.M):
+    for room, row in re.findall(r"^(\d+) [^|]*\|(.*)", chart, re.M):
         for bar in re.finditer(r"\{(\w+)([=#]*)\}", row):
             departure = DAYS if bar.end() == len(row) - 1 else bar.end() // CELL
             stays.add(Stay(int(room), bar[1], bar.start() // CELL, departure, "#" in bar[2]))
@@ -80,6 +81,27 @@ def audit(chart, output, room_count):
     assert all(len(used) == 1 for used in floors.values())
 
 
+def type_of(room):
+    return TYPES[room % len(TYPES)]
+
+
+def with_types(chart):
+    chart = chart.replace("room |", "room".ljust(18) + "|")
+    return re.sub(r"(?m)^\d+ *", lambda margin: f"{margin[0]}({type_of(int(margin[0]))})".ljust(18), chart)
+
+
+def audit_mix(chart, mix, *options):
+    """Nobody changes type, and the new group has exactly its mix."""
+    output = run(chart, 0, "--rooms", ", ".join(f"{count} {name}" for name, count in mix.items()), *options)
+    audit(chart, output, sum(mix.values()))
+    for old, new in re.findall(r"(\d+) -> (\d+)", output):
+        assert type_of(int(old)) == type_of(int(new)), (old, new)
+
+    rooms = sorted(stay.room for stay in read_stays(output) if stay.name == "New")
+    assert Counter(map(type_of, rooms)) == mix
+    assert "in rooms " + ", ".join(f"{room} ({type_of(room)})" for room in rooms) + ".\n" in output
+
+
 def run(chart, exit_code, *options):
     command = [os.environ["PROGRAM"], "-", "--group", "New", "--today", DATES[TODAY]]
     command += ["--arrive", DATES[ARRIVAL], "--depart", DATES[DEPARTURE], *options]
@@ -100,3 +122,10 @@ assert answer.startswith("New may still fit") and "most crowded" in answer
 
 answer = run(season, 1, "--rooms", "41", "--one-floor")
 assert answer.startswith("New doesn't fit: no floor has 41 rooms.\n")
+
+typed_season = with_types(season)
+audit_mix(typed_season, {"quad": 10, "double": 8, "Haram view": 4, "triple": 6})
+audit_mix(typed_season, {"quad": 4, "double": 3}, "--one-floor")
+
+answer = run(typed_season, 1, "--rooms", "11 quad, 1 double", "--one-floor")
+assert answer.startswith("New doesn't fit: no floor has rooms for 11 quad, 1 double.\n")
