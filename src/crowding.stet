@@ -162,7 +162,19 @@ pub fn lacks_open_rooms(hotel: Hotel, request: Request) -> Bool {
     counts.increment((if request.group.is_one_floor { room.floor } else { 0 }, room.room_type))
   }
 
-  counts.all((place, _) => falls_short(counts, place.0, request))
+  lacks = counts.all((place, _) => falls_short(counts, place.0, request))
+  prove every floor: Size {
+    if lacks {
+      any want in request.wants {
+        open_rooms(hotel, request, floor, want.room_type, hotel.rooms.size).size < want.count
+      }
+    }
+  } by {
+    level = if request.group.is_one_floor { floor } else { 0 }
+    cases counts.has((level, request.wants[0].room_type))
+  }
+
+  lacks
 }
 
 // Nobody is turned away for a crowded night if some room changes would have let them in.

@@ -16,6 +16,10 @@ pub fn approve(before: Hotel, request: Request, rooms: [Size]) -> Plan? {
   if rooms.size != before.stays.size + request.room_count() { return none }
   if rooms.any(room => room >= before.rooms.size) { return none }
   for at, stay in before.stays {
+    invariant every i in 0..at {
+      safety.type_of(before, before.stays[i]) == before.rooms[rooms[i]].room_type
+    }
+
     if before.is_held(stay, request.today) and rooms[at] != stay.room { return none }
     if before.rooms[rooms[at]].room_type != before.type_of(stay) { return none }
   }
@@ -33,6 +37,10 @@ pub fn approve(before: Hotel, request: Request, rooms: [Size]) -> Plan? {
       }
     }
   })
+
+  prove every at, stay in before.stays {
+    before.rooms[stays[at].room].room_type == before.rooms[stay.room].room_type
+  }
 
   newcomers = stays[before.stays.size..]
   for want in request.wants {
