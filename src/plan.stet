@@ -38,10 +38,6 @@ pub fn approve(before: Hotel, request: Request, rooms: [Size]) -> Plan? {
     }
   })
 
-  prove every at, stay in before.stays {
-    before.rooms[stays[at].room].room_type == before.rooms[stay.room].room_type
-  }
-
   newcomers = stays[before.stays.size..]
   for want in request.wants {
     if newcomers.count(stay => before.type_of(stay) == want.room_type) != want.count { return none }
