@@ -54,6 +54,59 @@ Java doesn't fit: too few rooms are free on these nights.
 The exit code is 0 if the group fits, 1 if it can't, 2 for a mistake in the chart or the options,
 3 if the search reached its limit without an answer, and 4 if the output couldn't be written.
 
+## Types of room
+
+A room's type is in parentheses at the end of its margin, as in examples/types.txt:
+
+```
+room             |10 May|11 May|12 May|13 May|
+floor 1
+101 (quad)       |   [Ali##]   |      |      |
+102 (quad)       |      |   [Omar========]   |
+103 (double)     |      |      |      |      |
+104 (double)     |   [Huda########]   |      |
+floor 2
+201 (Haram view) |      |      |      |      |
+```
+
+On such a chart, `--rooms` takes a list of counts and types, with commas between them:
+
+```
+$ tmp/main examples/types.txt --today 10May --group Java --rooms "1 double, 1 quad" --arrive 10May --depart 13May
+room             |10 May|11 May|12 May|13 May|
+floor 1
+101 (quad)       |   [Ali##][Omar========]   |
+102 (quad)       |   {Java===============}   |
+103 (double)     |   {Java===============}   |
+104 (double)     |   [Huda########]   |      |
+floor 2
+201 (Haram view) |      |      |      |      |
+> Java fits, 10 May to 13 May, in rooms 102 (quad), 103 (double).
+> 1 move, the fewest possible:
+>   102 -> 101  11 May to 13 May  Omar
+```
+
+**There are no upgrades.** A stay moves only to a room of the type that it has now, and the group
+gets only the types that it asked for, even when that turns it away. Each type is counted apart:
+
+```
+$ tmp/main examples/types.txt --today 10May --group Java --rooms "2 quad, 1 double" --arrive 10May --depart 13May
+Java doesn't fit: too few rooms are free on these nights.
+  night of  type  free  wanted
+  10 May    quad     1       2
+  11 May    quad     1       2
+  12 May    quad     1       2
+```
+
+- If any room has a type, every room needs one. The corner of the row of dates has none.
+- A type can't be blank, or have a comma or a parenthesis. Types match whatever their case or
+  spacing, and are printed as the chart first spells them.
+- The room's name is what comes before its type, so `101 (quad)` and `101 (double)` are one room twice.
+- A plain number, a type that the chart lacks or a type that's given twice is refused. So is a list
+  on a chart without types.
+- `--one-floor` covers the whole mix. Another one-floor group may change floors to make way, with
+  each of its stays keeping its type, so stays of types that weren't asked for may move too.
+
 ## The chart
 
 - The first row has the dates, in cells of one width. A date is a day and any month's name, so
@@ -89,51 +142,56 @@ The exit code is 0 if the group fits, 1 if it can't, 2 for a mistake in the char
 ## The search
 
 It looks for the fewest moves, and says "the fewest possible" only if it has ruled out every shorter
-list. It stops after `--effort` million steps. The default of 1,000 takes about five seconds, and
-suits a hotel of up to some 1,000 rooms. A chart of 10,000 rooms needed `--effort 5000` and half a
-minute. A large hotel that's almost full of one-floor groups may stay undecided even then.
+list that keeps everyone's type. It stops after `--effort` million steps. The default of 1,000 takes
+about five seconds, and suits a hotel of up to some 1,000 rooms. A chart of 10,000 rooms needed
+`--effort 5000` and half a minute. A large hotel that's almost full of one-floor groups may stay
+undecided even then, and that's likelier if the group wants a type that's scarce.
 
 ## What's proved and what's tested
 
 **Proved, of any chart that's accepted.**
 - Under the dates, each line that has a `|` and isn't a comment is a room, on the floor whose heading
   is above it. Nothing else is a room, and only `floor` and one more word is a heading.
+- Either every margin has a type or none has, and two rooms are of one type exactly if the types in
+  their margins match. Finding the type in a margin is only tested.
 - Each bar in a room's row is one stay in that room, and there are no other stays. Its dates are the
   half cells where it opens and closes, counted from the row's first `|`. It has checked in exactly
   if it has a `#`, and is in a group exactly if it has braces.
 - No two stays share a room for a night, and no group that was read as marked is on two floors.
 
 **Proved, of the answer.**
-- The search is asked for the group, rooms, days and `--one-floor` that the parsed options give.
-- The nights that are found to have too few rooms are exactly the requested ones on which the stays
-  and the group outnumber the rooms. If there's such a night, no plan at all could keep the rules.
-- Nor could one if a one-floor group is found to want more rooms than any floor has.
-- Nor could one if stays that can't move leave the group too few rooms, or too few on any one floor
-  for a one-floor group. Such a group is always refused, however low `--effort` is.
+- The search is asked for the group, days, `--one-floor` and rooms of each type that the parsed
+  options give.
+- The nights and types that are found to have too few rooms are exactly the requested ones in which
+  the stays and the group outnumber the rooms. If there's any, no plan at all could keep the rules.
+- Nor could one if it's found that no floor has all the rooms that a one-floor group wants.
+- Nor could one if stays that can't move leave the group too few rooms of some type, or leave no one
+  floor with enough for a one-floor group. Such a group is always refused, however low `--effort` is.
 - Unless the output can't be written, it's exactly the report on the chart that was read and on what
   the search found. So no plan is printed without passing the checks below.
 
 **The plan is checked on every run,** by a check that's proved to let no other plan through. If this
 check or the next ever failed, the command would crash and print no chart.
-- Every stay is still there, with its own dates, in a single room.
+- Every stay is still there, with its own dates, in a single room of the type that it had.
 - A stay that has checked in, arrived before today or runs off the chart has the same room.
 - No two stays share a room for a night, and each one-floor group is on one floor.
-- The new group has exactly the number of rooms and the dates that it asked for.
+- The new group has exactly the number of rooms of each type, and the dates, that it asked for.
 
 **The text is checked on every run,** before a plan is printed.
-- The redrawn chart is read again, by the same reader. It has to have the same dates, floors and
-  rooms, and exactly the plan's stays, with their rooms, dates, names, braces, `#`s and marks.
+- The redrawn chart is read again, by the same reader. It has to have the same dates, floors,
+  rooms and types, and exactly the plan's stays, with their rooms, dates, names, braces, `#`s and marks.
 - The report has to have one line for each stay that changes rooms, and no other moves. Each is
   compared with a second wording of that move, ignoring case, spacing and invisible marks.
-- The report's first lines have to give the new group's rooms and dates, and the number of moves.
-  Each row's margin has to be as wide as it was, so rows that lined up under the dates still do.
+- The report's first lines have to give the new group's rooms, types and dates, and the number of
+  moves. Each row's margin has to be as wide as it was, so rows that lined up under the dates still do.
 
 The first two of those checks are proved to let no other text through. The third is only tested.
 
 **Only tested.**
-- Parsing the options, the dates and the cells' width. Splitting a heading into words. Reading the
-  names in bars, which bars are one group, and the `one floor:` lines. A slip here could pass the
-  check of the text too.
+- Parsing the options, each entry of `--rooms`, the dates and the cells' width. Splitting a heading
+  into words, and a margin into a name and a type. Which names match. Reading the names in bars,
+  which bars are one group, and the `one floor:` lines. A slip here could pass the check of the text too.
+- That a type is printed as it was first spelled, and that a malformed one is refused.
 - That a sound chart is accepted, and that the checks raise no false alarm.
 - That a heading with cells or more words, a crossed-out heading above a room, a comment with bars
   or a `>` line that's no report's is refused.
@@ -143,7 +201,11 @@ The first two of those checks are proved to let no other text through. The third
 - That the search misses nothing when it says "the fewest possible", or refuses a group that the
   counts above don't rule out. No proof or check on a run covers this.
   - It's compared with trying every arrangement on 1,500 hotels of up to six rooms, and on 200 of
-    those scattered among 1,000 rooms that are otherwise closed.
-  - Its final answers on 2,000 crowded hotels of 7 to 24 rooms are judged by two exact models.
-  - In 200 full hotels of 120 rooms, it mustn't rule out a plan of up to five moves that was hidden.
-- That it finds short plans in a large hotel. test/large.py audits its output for 1,000 rooms.
+    those scattered among 1,000 rooms that are otherwise closed. The same goes for 1,500 hotels of
+    up to nine rooms with types, and 300 of those with 40 more rooms of another type.
+  - Its final answers on 2,000 crowded hotels of 7 to 24 rooms, and on 2,000 more with types, are
+    judged by two exact models.
+  - In 200 full hotels of 120 rooms without types, it mustn't rule out a plan of up to five moves
+    that was hidden.
+- That it finds short plans in a large hotel. test/large.py audits its output for 1,000 rooms,
+  with and without types.
