@@ -1,7 +1,11 @@
 # Notes
 
 ## Open questions
-None.
+- What should `--max-moves` answer if the best plan found is over the cap, but the search ran out of
+  steps before it ruled out shorter ones? That's common from some 200 rooms up. The ticket asks for
+  exit 1 and the number that's needed, but that number isn't known, and the group might even fit. So
+  rule 6 is kept: the group is refused only if counting rules out the cap, and otherwise the exit code
+  is 3. Both answers give the moves of the plan that was found.
 
 ## Rules that must always hold
 1. Nobody loses a booking, has their dates changed or has to change rooms partway through a stay.
@@ -10,8 +14,9 @@ None.
 4. A group that's marked to stay on one floor is on one floor.
 5. The new group gets exactly the number of rooms of each type that it asked for, on the dates that
    it asked for, or nothing moves.
-6. A group is told that it can't fit only if no plan that keeps everyone's type would fit it. A
-   search that ran out of steps says so.
+6. A group is told that it can't fit only if no plan that keeps everyone's type would fit it. The
+   same goes for fitting within the cap, and for the moves that it's said to need. A search that ran
+   out of steps says so.
 7. The redrawn chart and the list of moves both show exactly the plan that was made.
 8. If a chart's rows line up under its dates, so do the redrawn chart's, and each bar stands under
    its stay's own dates.
@@ -20,6 +25,9 @@ None.
 10. No note is lost unless it has the form of a report's line.
 11. A redrawn chart can always be used for the next group.
 12. Nobody is ever moved to a room of another type.
+13. No plan is printed that has more moves than `--max-moves`.
+14. The cap doesn't change the search. Without one, or with one that the plan keeps to, the answer is
+    the same.
 
 ## Other rules
 - On a chart without types, all rooms are alike, so any stay may go to any room.
@@ -48,6 +56,8 @@ None.
 - If the new group's name doesn't fit its bar, every cell is widened. The cells gain more than
   the name needs if the redrawn chart would otherwise be refused for such a comment.
 - Each stay that changes rooms is one move. The moves are made together, so their order means nothing.
+- `--max-moves` has no upper limit. It's checked after the chart is read, as `--rooms` is.
+- If the search finds no plan at all, the answer doesn't mention the cap.
 - The report and error messages name a room without the spaces around it. Only the report's first
   line adds its type.
 - The `one floor:` line and the report begin at the left edge, even in an indented chart.
