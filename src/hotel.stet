@@ -31,7 +31,13 @@ pub type RoomCount = Int where it >= 1
 pub data Want { room_type: Size, count: RoomCount }
 
 // A new group asks for some rooms of each of some types, all on the same dates.
-pub data Request { group: Group, wants: List<Want>, span: Span, today: Size } where wants.size > 0
+pub data Request {
+  group: Group,
+  wants: List<Want>,
+  span: Span,
+  today: Size,
+  max_moves: Int? = none,
+} where wants.size > 0
 
 pub fn Request.room_count(self) -> Int { @wants.sum(want => want.count) }
 

@@ -12,6 +12,7 @@ pub data Inquiry {
   departure: Text,
   today: Text,
   is_one_floor: Bool,
+  max_moves: Text? = none,
 }
 
 pub data BadInquiry { message: Text }
@@ -51,7 +52,16 @@ pub fn Inquiry.to_request(self, hotel: Hotel) -> Request {
   }
 
   group = Group { name, is_one_floor: @is_one_floor }
-  Request { group, wants: wanted, span: Span { arrival, departure }, today }
+  max_moves = @max_moves.map(typed => read_cap(typed))
+  Request { group, wants: wanted, span: Span { arrival, departure }, today, max_moves }
+}
+
+fn read_cap(typed: Str) -> Int {
+  if typed.to_int() is some(cap) and cap >= 0 { return cap }
+
+  // No plan can exceed a number that's too large for an Int, or the largest Int either.
+  if not typed.is_empty() and typed.bytes.all(b => b.is_digit()) { return Int.max_value() }
+  fail BadInquiry { message: "--max-moves has to be a whole number, 0 or more" }
 }
 
 pub spec fn is_day(hotel: Hotel, day: Int, typed: Str) -> Bool {

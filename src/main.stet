@@ -26,6 +26,7 @@ data Options {
   arrive: Text,           // the day that it arrives
   depart: Text,           // the day that it leaves
   one_floor: Bool,        // keep all of its rooms on one floor
+  max_moves: Text?,       // the most stays that may change rooms, 0 or more. No cap by default
   effort: Effort = 1000,  // the search's limit, in millions of steps
 }
 
@@ -35,13 +36,14 @@ Options is cli.Cli {
   group as "--group NAME",
   rooms as "--rooms ROOMS",
   arrive as "--arrive DATE",
-  depart as "--depart DATE"
+  depart as "--depart DATE",
+  max_moves as "--max-moves N"
 }
 
 table exit_code(outcome: Outcome) -> u8 {
-  :fits(_, _)           => 0
-  :short(_) or :blocked => 1
-  :undecided            => 3
+  :fits(_, _)                              => 0
+  :short(_) or :blocked or :over_cap(_, _) => 1
+  :undecided or :maybe_over_cap(_, _)      => 3
 }
 
 fn Options.inquiry(self) -> Inquiry {
@@ -52,6 +54,7 @@ fn Options.inquiry(self) -> Inquiry {
     departure: @depart,
     today: @today,
     is_one_floor: @one_floor,
+    max_moves: @max_moves,
   }
 }
 

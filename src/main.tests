@@ -704,3 +704,162 @@ test "a mix gets its types, and its chart can be used for the next group" with s
     ) == CommandResult { stdout: second }
   })
 }
+
+const two_in_the_way = """
+  room |10 May|11 May|12 May|13 May|14 May|15 May|
+  floor 1
+  101  |   [Amin########]   |      |      |      |
+  102  |      |      |   [Omar=][Huda========]   |
+  103  |   [Zain#############################]   |
+
+  """
+
+const java_to_15 = "--group Java --arrive 10May --depart 15May"
+
+test "a cap that's high enough, however high, gets the plan with the fewest moves" with scenarios {
+  stdout = """
+    room |10 May|11 May|12 May|13 May|14 May|15 May|
+    floor 1
+    101  |   [Amin########][Omar=][Huda========]   |
+    102  |   \{Java=============================}   |
+    103  |   [Zain#############################]   |
+    > Java fits, 10 May to 15 May, in room 102.
+    > 2 moves, the fewest possible:
+    >   102 -> 101  12 May to 13 May  Omar
+    >   102 -> 101  13 May to 15 May  Huda
+
+    """
+  cap = each("2", "3", "99999999999999999999")
+  with_tool(() => {
+    expect ask_about(two_in_the_way, "{java_to_15} --max-moves {cap}") == CommandResult { stdout }
+  })
+}
+
+test "a group that's over the cap is told how many moves it needs" with scenarios {
+  stdout = """
+    Java doesn't fit within 1 move: it needs 2.
+    These nights are the most crowded.
+      night of  free  wanted
+      10 May       1       1
+      11 May       1       1
+      12 May       1       1
+      13 May       1       1
+      14 May       1       1
+
+    """
+  with_tool(() => {
+    expect ask_about(two_in_the_way, "{java_to_15} --max-moves 1")
+      == CommandResult { exit_code: 1, stdout }
+  })
+}
+
+test "each stay of a group that changes floors counts against the cap" with scenarios {
+  text = """
+    room |10 May|11 May|12 May|13 May|14 May|
+    floor 1
+    101  |      |      |   \{Kano========}   |
+    102  |   [Idris]   |   \{Kano========}   |
+    floor 2
+    201  |   [Ali#########]   |      |      |
+    202  |   [Sara#]   |      |      |      |
+    floor 3
+    301  |      |      |      |      |      |
+    one floor: \{Kano}
+
+    """
+  stdout = """
+    Java doesn't fit within 2 moves: it needs 3.
+    These nights are the most crowded.
+      night of  free  wanted
+      10 May       2       2
+
+    """
+  options = "--group Java --arrive 10May --depart 14May --one-floor --max-moves 2"
+  with_tool(() => {
+    expect ask_for_mix(text, "2", options) == CommandResult { exit_code: 1, stdout }
+  })
+}
+
+test "a cap of 0 lets in only a mix that moves nobody" with scenarios {
+  text = """
+    room         |10 May|11 May|12 May|13 May|
+    floor 1
+    101 (quad)   |   [Ali##]   |      |      |
+    102 (quad)   |      |   [Omar========]   |
+    103 (double) |      |      |      |      |
+    104 (double) |   [Huda########]   |      |
+
+    """
+  refused = """
+    Java doesn't fit within 0 moves: it needs 1.
+    These nights are the most crowded.
+      night of  type    free  wanted
+      10 May    double     1       1
+      10 May    quad       1       1
+      11 May    double     1       1
+      11 May    quad       1       1
+      12 May    quad       1       1
+
+    """
+  placed = """
+    room         |10 May|11 May|12 May|13 May|
+    floor 1
+    101 (quad)   |   [Ali##]   |      |      |
+    102 (quad)   |      |   [Omar========]   |
+    103 (double) |   \{Java===============}   |
+    104 (double) |   [Huda########]   |      |
+    > Java fits, 10 May to 13 May, in room 103 (double).
+    > Nobody has to move.
+
+    """
+  with_tool(() => {
+    expect ask_for_mix(text, "1 double, 1 quad", "{java_to_13} --max-moves 0")
+      == CommandResult { exit_code: 1, stdout: refused }
+    expect ask_for_mix(text, "1 double", "{java_to_13} --max-moves 0")
+      == CommandResult { stdout: placed }
+  })
+}
+
+test "a group that no moves would let in gets its usual refusal under a cap" with scenarios {
+  short = """
+    Java doesn't fit: too few rooms are free on these nights.
+      night of  free  wanted
+      10 May       1       2
+      11 May       1       2
+      12 May       1       2
+
+    """
+  blocked = """
+    Java doesn't fit: each night has enough free rooms, but stays that can't move
+    or groups that keep to one floor leave no way to join them up.
+    These nights are the most crowded.
+      night of  free  wanted
+      10 May       1       1
+      11 May       1       1
+      12 May       1       1
+      13 May       1       1
+      14 May       1       1
+
+    """
+  pinned = two_in_the_way.replace("Huda========", "Huda########")
+  with_tool(() => {
+    expect ask_for_mix(two_in_the_way, "2", "{java_to_13} --max-moves 0")
+      == CommandResult { exit_code: 1, stdout: short }
+    expect ask_about(pinned, "{java_to_15} --max-moves 0")
+      == CommandResult { exit_code: 1, stdout: blocked }
+  })
+}
+
+test "a cap has to be a whole number, 0 or more" with scenarios {
+  with_tool(() => {
+    for cap in ["few", "-1", "1.5", "''", "'2 moves'", "-99999999999999999999"] {
+      expect ask_about(two_in_the_way, "{java_to_15} --max-moves {cap}")
+        == refusal("--max-moves has to be a whole number, 0 or more")
+    }
+
+    forgotten = ask_about(two_in_the_way, "{java_to_15} --max-moves")
+    expect forgotten.exit_code == 2 and forgotten.stdout == ""
+    expect forgotten.stderr.contains("--max-moves")
+    expect run_command("--help").stdout.contains("--max-moves N")
+  })
+}

@@ -49,6 +49,20 @@ pub fn approve(before: Hotel, request: Request, rooms: [Size]) -> Plan? {
   Plan { hotel: after }
 }
 
+pub fn moved_stays(before: Hotel, after: Hotel) -> List<Size> {
+  require before.stays.size <= after.stays.size
+  claim every at: Size {
+    result.has(at) == (at < before.stays.size and after.stays[at].room != before.stays[at].room)
+  }
+
+  var moved = List<Size>()
+  for at, stay in before.stays {
+    if after.stays[at].room != stay.room { moved.push(at) }
+  }
+
+  moved
+}
+
 // Rules 1 to 5 and 12, for any hotel at all, and not only one that `approve` has built.
 pub spec fn is_solution(before: Hotel, request: Request, after: Hotel) -> Bool {
   is_faithful(before, request, after)

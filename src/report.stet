@@ -4,26 +4,38 @@ import ./chart { Chart }
 import ./crowding { Need }
 import ./drawing
 import ./hotel { Hotel, Request, Room, Span }
+import ./plan
 import ./readback
 import ./search { Outcome }
 
 pub fn render(original: Chart, request: Request, outcome: Outcome) -> Text {
-  claim if outcome is :fits(plan, _) {
-    readback.reads_as(result, plan.hotel)
-      and readback.lists_moves(result, original.hotel, plan.hotel)
+  claim if outcome is :fits(found, _) {
+    readback.reads_as(result, found.hotel)
+      and readback.lists_moves(result, original.hotel, found.hotel)
   }
 
   hotel = original.hotel
   name = request.group.name
   match outcome {
-    :fits(plan, is_fewest) => show_plan(original, request, plan.hotel, is_fewest)
+    :fits(found, is_fewest) => show_plan(original, request, found.hotel, is_fewest)
     :short(nights) =>
       "{name} doesn't fit: too few rooms are free on these nights.\n" + night_table(hotel, nights)
     :blocked => "{name} doesn't fit: {why_blocked(hotel, request)}\n" + fullest(hotel, request)
     :undecided =>
       "{name} may still fit: the search found no way within its limit. Try a higher --effort.\n"
         + fullest(hotel, request)
+    :over_cap(cap, moves) =>
+      "{name} doesn't fit within {in_moves(cap)}: it needs {moves}.\n" + fullest(hotel, request)
+    :maybe_over_cap(cap, moves) =>
+      "{name} may still fit within {in_moves(cap)}: the fewest that the search found is {moves}.\n"
+        + "Try a higher --effort or --max-moves.\n"
+        + fullest(hotel, request)
   }
+}
+
+// A number that may be typed as the next cap has no commas.
+fn in_moves(count: Int) -> Text {
+  if count == 1 { "1 move" } else { "{count} moves" }
 }
 
 fn show_plan(original: Chart, request: Request, planned: Hotel, is_fewest: Bool) -> Text {
@@ -50,7 +62,7 @@ fn success(before: Hotel, after: Hotel, request: Request, is_fewest: Bool) -> Te
   noun = if rooms.size == 1 { "room" } else { "rooms" }
   headline = "{request.group.name} fits, {dates_of(after, request.span)}, in {noun} {room_names}.\n"
 
-  moved = moved_stays(before, after).sorted_by(at => before.stays[at].span.arrival)
+  moved = plan.moved_stays(before, after).sorted_by(at => before.stays[at].span.arrival)
   if moved.is_empty() { return headline + "Nobody has to move.\n" }
 
   quality = if is_fewest { "the fewest possible" } else { "the fewest that the search found" }
@@ -64,20 +76,6 @@ fn with_type(hotel: Hotel, room: Room) -> Text {
   } else {
     room.name
   }
-}
-
-fn moved_stays(before: Hotel, after: Hotel) -> List<Size> {
-  require before.stays.size <= after.stays.size
-  claim every at: Size {
-    result.has(at) == (at < before.stays.size and after.stays[at].room != before.stays[at].room)
-  }
-
-  var moved = List<Size>()
-  for at, stay in before.stays {
-    if after.stays[at].room != stay.room { moved.push(at) }
-  }
-
-  moved
 }
 
 fn move_row(hotel: Hotel, at: Size, new_room: Size) -> List<Text> {

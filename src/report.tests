@@ -127,3 +127,14 @@ test "a plan is printed, and is dropped again, whatever the types are called" (s
   expect printed.contains("in rooms 102 ({unicode.trim(name)}), 103 (double).\n")
   expect chart.read(printed).lines == original.lines
 }
+
+test "a plan over the cap that may not be the best isn't called a refusal" {
+  original = chart.read(samples.season)
+  expect render(original, samples.request(2, 3, 7), :maybe_over_cap(1, 4)).lines() == [
+    "Java may still fit within 1 move: the fewest that the search found is 4.",
+    "Try a higher --effort or --max-moves.",
+    "These nights are the most crowded.",
+    "  night of  free  wanted",
+    "  15 May       2       2",
+  ]
+}

@@ -10,6 +10,8 @@ pub type Outcome =
   | short(nights: List<Need>)  // These nights have too few free rooms of these types.
   | blocked  // Each night has enough, but every way to join them up breaks a rule.
   | undecided  // The steps ran out first.
+  | over_cap(cap: Int, moves: Int)  // It needs this many moves, which is more than the cap.
+  | maybe_over_cap(cap: Int, moves: Int)  // The plan is over the cap, but may not be the shortest.
 
 pub fn fit(hotel: Hotel, request: Request, steps: Int) -> Outcome {
   require request.today <= request.span.arrival, request.span.departure < hotel.dates.size
@@ -30,5 +32,10 @@ pub fn fit(hotel: Hotel, request: Request, steps: Int) -> Outcome {
   proposal = strategy.propose(Board(hotel, request), steps)
   rooms = proposal.rooms else return if proposal.is_final { :blocked } else { :undecided }
   approved = plan.approve(hotel, request, rooms) else panic("the search broke one of the rules")
+  moves = plan.moved_stays(hotel, approved.hotel).size
+  if request.max_moves is some(cap) and moves > cap {
+    return if proposal.is_final { :over_cap(cap, moves) } else { :maybe_over_cap(cap, moves) }
+  }
+
   :fits(approved, proposal.is_final)
 }

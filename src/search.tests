@@ -79,6 +79,7 @@ test "a search that's cut short claims no more than it knows" {
         :fits(found, is_fewest) => if is_fewest { expect expected == moves_in(hotel, found) }
         :blocked | :short(_) => { expect expected is none }
         :undecided => undecided += 1
+        :over_cap(_, _) | :maybe_over_cap(_, _) => panic("there's no cap")
       }
     }
   }
@@ -169,6 +170,7 @@ test "in larger hotels too, a refusal is right and no plan beats the fewest poss
         searched_refusals += Int(not crowding.lacks_open_rooms(hotel, request))
       }
       :undecided => {}
+      :over_cap(_, _) | :maybe_over_cap(_, _) => panic("there's no cap")
     }
   }
 
@@ -269,6 +271,7 @@ test "in a full hotel of 120 rooms, a plan that was hidden is never ruled out" {
       }
       :blocked | :short(_) => panic("the group was refused, with seed {seed}")
       :undecided => {}
+      :over_cap(_, _) | :maybe_over_cap(_, _) => panic("there's no cap")
     }
   }
 
@@ -295,4 +298,54 @@ test "plenty of empty rooms of another type don't keep the search from a final a
       expect outcome is :blocked
     }
   }
+}
+
+fn capped(request: Request, cap: Int) -> Request { Request { ..request, max_moves: cap } }
+
+test "a cap refuses just the groups that need more moves, and changes no other answer" {
+  set_time_limit(120s)
+  has_types = each(false, true)
+  for seed in 0..300 {
+    (hotel, request) = puzzle(seed, has_types)
+    fewest = model.fewest_moves(hotel, request)
+    uncapped = fit(hotel, request, plenty)
+    for cap in 0..(fewest else 0) + 3 {
+      outcome = fit(hotel, capped(request, cap), plenty)
+      if fewest is some(moves) and moves > cap {
+        expect outcome == :over_cap(cap, moves)
+      } else {
+        expect outcome == uncapped
+      }
+    }
+  }
+}
+
+test "a search that's cut short keeps to the cap, and claims no more about it than it knows" {
+  set_time_limit(120s)
+  has_types = each(false, true)
+  var misses = 0
+  for seed in 0..300 {
+    (hotel, request) = puzzle(seed, has_types)
+    fewest = model.fewest_moves(hotel, request) else continue
+    for power in 6..16 {
+      uncapped = fit(hotel, request, 1 << power)
+      for cap in max(fewest - 2, 0)..=fewest {
+        outcome = fit(hotel, capped(request, cap), 1 << power)
+        if uncapped is :fits(found, is_fewest) and moves_in(hotel, found) > cap {
+          moves = moves_in(hotel, found)
+          if outcome == :maybe_over_cap(cap, moves) {
+            expect not is_fewest
+            misses += Int(fewest <= cap)
+          } else {
+            expect outcome == :over_cap(cap, moves) and fewest == moves
+          }
+        } else {
+          expect outcome == uncapped
+        }
+      }
+    }
+  }
+
+  // Some groups did fit within the cap, though the plan that was found didn't.
+  expect misses > 0
 }
