@@ -57,6 +57,8 @@
   the name needs if the redrawn chart would otherwise be refused for such a comment.
 - Each stay that changes rooms is one move. The moves are made together, so their order means nothing.
 - `--max-moves` has no upper limit. It's checked after the chart is read, as `--rooms` is.
+- Counting rules out a cap that's below the number of stays, on the group's nights, in the emptiest
+  rooms that it could take.
 - If the search finds no plan at all, the answer doesn't mention the cap.
 - The report and error messages name a room without the spaces around it. Only the report's first
   line adds its type.

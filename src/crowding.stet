@@ -177,6 +177,40 @@ pub fn lacks_open_rooms(hotel: Hotel, request: Request) -> Bool {
   lacks
 }
 
+// Every stay in the group's rooms on its nights has to move, so no plan has fewer moves than there
+// are such stays in the emptiest open rooms. None if too few rooms are open.
+pub fn least_moves(hotel: Hotel, request: Request) -> Int? {
+  var in_the_way = List.filled(hotel.rooms.size, 0), closed = Set<Size>()
+  for stay in hotel.stays {
+    if not stay.span.overlaps(request.span) { continue }
+    in_the_way[stay.room] += 1
+    if hotel.is_held(stay, request.today) { _ = closed.add(stay.room) }
+  }
+
+  // To a group that may be spread out, the whole hotel is one floor.
+  var costs = Map<(Size, Size), List<Int>>()
+  for at, room in hotel.rooms {
+    if closed.has(at) { continue }
+    floor = if request.group.is_one_floor { room.floor } else { 0 }
+    costs.get_or_insert((floor, room.room_type), []).push(in_the_way[at])
+  }
+
+  totals = List.filled_by(hotel.floors.size, floor => cheapest_mix(costs, floor, request))
+  totals.filter_map(total => total).min()
+}
+
+// The costs are of open rooms, by floor and type.
+fn cheapest_mix(costs: Map<(Size, Size), List<Int>>, floor: Size, request: Request) -> Int? {
+  var total = 0
+  for want in request.wants {
+    open = try costs.get((floor, want.room_type))
+    if open.size < want.count { return none }
+    total += open.sorted()[..want.count].sum()
+  }
+
+  total
+}
+
 // Nobody is turned away for a crowded night if some room changes would have let them in.
 pub proof fn short_night_rules_out_every_plan(
   hotel: Hotel,

@@ -43,3 +43,21 @@ test "one floor has to have the whole mix, in rooms that can be cleared" {
     expect lacks_open_rooms(hotel, request) == is_too_full
   }
 }
+
+test "the least moves are the stays in the emptiest open rooms, on one floor if need be" {
+  // From 13 to 17 May, rooms 103 and 202 are closed, 203 is free and the others have one stay each.
+  hotel = chart.read(samples.season).hotel
+  expect [1, 2, 3, 4, 5].map(count => least_moves(hotel, samples.request(count, 3, 7)))
+    == [some(0), some(1), some(2), some(3), none]
+  expect [1, 2, 3].map(count => least_moves(hotel, samples.request(count, 3, 7, true)))
+    == [some(0), some(1), none]
+
+  // On the night of 10 May, each floor has one free room, and the others are closed.
+  expect least_moves(hotel, samples.request(2, 0, 1, today: 1)) == 0
+  expect least_moves(hotel, samples.request(2, 0, 1, is_one_floor: true, today: 1)) is none
+}
+
+test "a free room of another type saves no move" {
+  hotel = chart.read(samples.types).hotel
+  expect least_moves(hotel, samples.for_mix(samples.request(1, 0, 3), [(1, 1), (1, 0)])) == 1
+}

@@ -41,9 +41,9 @@ Options is cli.Cli {
 }
 
 table exit_code(outcome: Outcome) -> u8 {
-  :fits(_, _)                              => 0
-  :short(_) or :blocked or :over_cap(_, _) => 1
-  :undecided or :maybe_over_cap(_, _)      => 3
+  :fits(_, _)                                 => 0
+  :short(_) or :blocked or :over_cap(_, _, _) => 1
+  :undecided or :maybe_over_cap(_, _)         => 3
 }
 
 fn Options.inquiry(self) -> Inquiry {

@@ -863,3 +863,18 @@ test "a cap has to be a whole number, 0 or more" with scenarios {
     expect run_command("--help").stdout.contains("--max-moves N")
   })
 }
+
+test "a group isn't told to search harder when too few rooms are free to keep to the cap"
+    with scenarios {
+  // The search can't try every way to pick from the 40 free rooms, so its answer isn't final.
+  var text = "room|10 May|11 May|12 May|\nfloor 1\n"
+  text.add("A10 |   [Ali==]   |      |\nB10 |      |   [Omar=]   |\n")
+  for at in 0..40 { text.add("C{at + 10} |      |      |      |\n") }
+  with_tool(() => {
+    expect ask_for_mix(text, "41", "{java} --effort 1 --max-moves 1").stdout
+      .contains("> 1 move, the fewest that the search found:\n")
+    answer = ask_for_mix(text, "41", "{java} --effort 1 --max-moves 0")
+    expect answer.exit_code == 1
+    expect answer.stdout.starts_with("Java doesn't fit within 0 moves: it needs 1.\n")
+  })
+}

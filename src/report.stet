@@ -24,8 +24,9 @@ pub fn render(original: Chart, request: Request, outcome: Outcome) -> Text {
     :undecided =>
       "{name} may still fit: the search found no way within its limit. Try a higher --effort.\n"
         + fullest(hotel, request)
-    :over_cap(cap, moves) =>
-      "{name} doesn't fit within {in_moves(cap)}: it needs {moves}.\n" + fullest(hotel, request)
+    :over_cap(cap, least, moves) =>
+      "{name} doesn't fit within {in_moves(cap)}: it needs {needed(least, moves)}.\n"
+        + fullest(hotel, request)
     :maybe_over_cap(cap, moves) =>
       "{name} may still fit within {in_moves(cap)}: the fewest that the search found is {moves}.\n"
         + "Try a higher --effort or --max-moves.\n"
@@ -36,6 +37,11 @@ pub fn render(original: Chart, request: Request, outcome: Outcome) -> Text {
 // A number that may be typed as the next cap has no commas.
 fn in_moves(count: Int) -> Text {
   if count == 1 { "1 move" } else { "{count} moves" }
+}
+
+fn needed(least: Int, moves: Int) -> Text {
+  if least == moves { return "{moves}" }
+  "at least {least}, and the fewest that the search found is {moves}"
 }
 
 fn show_plan(original: Chart, request: Request, planned: Hotel, is_fewest: Bool) -> Text {

@@ -138,3 +138,10 @@ test "a plan over the cap that may not be the best isn't called a refusal" {
     "  15 May       2       2",
   ]
 }
+
+test "a refusal gives both bounds if it isn't known how many moves the group needs" {
+  original = chart.read(samples.season)
+  expect render(original, samples.request(2, 3, 7), :over_cap(1000, 1200, 1500)).lines()[0]
+    == "Java doesn't fit within 1000 moves: "
+      + "it needs at least 1200, and the fewest that the search found is 1500."
+}

@@ -10,7 +10,7 @@ pub type Outcome =
   | short(nights: List<Need>)  // These nights have too few free rooms of these types.
   | blocked  // Each night has enough, but every way to join them up breaks a rule.
   | undecided  // The steps ran out first.
-  | over_cap(cap: Int, moves: Int)  // It needs this many moves, which is more than the cap.
+  | over_cap(cap: Int, least: Int, moves: Int)  // A plan has `moves`, and none has under `least`.
   | maybe_over_cap(cap: Int, moves: Int)  // The plan is over the cap, but may not be the shortest.
 
 pub fn fit(hotel: Hotel, request: Request, steps: Int) -> Outcome {
@@ -34,7 +34,11 @@ pub fn fit(hotel: Hotel, request: Request, steps: Int) -> Outcome {
   approved = plan.approve(hotel, request, rooms) else panic("the search broke one of the rules")
   moves = plan.moved_stays(hotel, approved.hotel).size
   if request.max_moves is some(cap) and moves > cap {
-    return if proposal.is_final { :over_cap(cap, moves) } else { :maybe_over_cap(cap, moves) }
+    if proposal.is_final { return :over_cap(cap, moves, moves) }
+
+    // In a large hotel the search is seldom final, but counting can still rule out a low cap.
+    least = crowding.least_moves(hotel, request) else panic("a plan has enough open rooms")
+    return if least > cap { :over_cap(cap, least, moves) } else { :maybe_over_cap(cap, moves) }
   }
 
   :fits(approved, proposal.is_final)

@@ -53,6 +53,12 @@ test "small hotels get the same answers as from trying everything" {
       expect outcome is :blocked
     }
 
+    least = crowding.least_moves(hotel, request)
+    expect (least is none) == crowding.lacks_open_rooms(hotel, request)
+    if expected is some(moves) {
+      expect least is some(counted) and counted <= moves and (counted == 0) == (moves == 0)
+    }
+
     // The models for larger hotels are held to the same answers.
     expect quick_model.can_fit(hotel, request) == (expected is not none)
     if expected is some(moves) {
@@ -79,7 +85,7 @@ test "a search that's cut short claims no more than it knows" {
         :fits(found, is_fewest) => if is_fewest { expect expected == moves_in(hotel, found) }
         :blocked | :short(_) => { expect expected is none }
         :undecided => undecided += 1
-        :over_cap(_, _) | :maybe_over_cap(_, _) => panic("there's no cap")
+        :over_cap(_, _, _) | :maybe_over_cap(_, _) => panic("there's no cap")
       }
     }
   }
@@ -163,6 +169,7 @@ test "in larger hotels too, a refusal is right and no plan beats the fewest poss
       :fits(found, is_fewest) => if is_fewest {
         moves = moves_in(hotel, found)
         expect not quick_model.can_fit_within(hotel, request, moves - 1)
+        expect crowding.least_moves(hotel, request) is some(least) and least <= moves
         most_moves = max(most_moves, moves)
       }
       :blocked | :short(_) => {
@@ -170,7 +177,7 @@ test "in larger hotels too, a refusal is right and no plan beats the fewest poss
         searched_refusals += Int(not crowding.lacks_open_rooms(hotel, request))
       }
       :undecided => {}
-      :over_cap(_, _) | :maybe_over_cap(_, _) => panic("there's no cap")
+      :over_cap(_, _, _) | :maybe_over_cap(_, _) => panic("there's no cap")
     }
   }
 
@@ -271,7 +278,7 @@ test "in a full hotel of 120 rooms, a plan that was hidden is never ruled out" {
       }
       :blocked | :short(_) => panic("the group was refused, with seed {seed}")
       :undecided => {}
-      :over_cap(_, _) | :maybe_over_cap(_, _) => panic("there's no cap")
+      :over_cap(_, _, _) | :maybe_over_cap(_, _) => panic("there's no cap")
     }
   }
 
@@ -312,7 +319,7 @@ test "a cap refuses just the groups that need more moves, and changes no other a
     for cap in 0..(fewest else 0) + 3 {
       outcome = fit(hotel, capped(request, cap), plenty)
       if fewest is some(moves) and moves > cap {
-        expect outcome == :over_cap(cap, moves)
+        expect outcome == :over_cap(cap, moves, moves)
       } else {
         expect outcome == uncapped
       }
@@ -323,7 +330,7 @@ test "a cap refuses just the groups that need more moves, and changes no other a
 test "a search that's cut short keeps to the cap, and claims no more about it than it knows" {
   set_time_limit(120s)
   has_types = each(false, true)
-  var misses = 0
+  var misses = 0, ranges = 0
   for seed in 0..300 {
     (hotel, request) = puzzle(seed, has_types)
     fewest = model.fewest_moves(hotel, request) else continue
@@ -337,7 +344,10 @@ test "a search that's cut short keeps to the cap, and claims no more about it th
             expect not is_fewest
             misses += Int(fewest <= cap)
           } else {
-            expect outcome == :over_cap(cap, moves) and fewest == moves
+            :over_cap(_, least, _) = outcome else panic("the plan is over the cap")
+            expect outcome == :over_cap(cap, least, moves) and cap < least <= fewest
+            if is_fewest { expect least == moves }
+            ranges += Int(least < moves)
           }
         } else {
           expect outcome == uncapped
@@ -348,4 +358,5 @@ test "a search that's cut short keeps to the cap, and claims no more about it th
 
   // Some groups did fit within the cap, though the plan that was found didn't.
   expect misses > 0
+  expect ranges > 0
 }
