@@ -29,6 +29,7 @@ pub fn Inquiry.to_request(self, hotel: Hotel) -> Request {
       and is_day(hotel, result.today, @today)
       and is_day(hotel, result.span.arrival, @arrival)
       and is_day(hotel, result.span.departure, @departure)
+      and is_cap(result.max_moves, @max_moves)
   }
 
   wanted = wants.read(hotel, @rooms) catch e { fail BadInquiry { message: e.message } }
@@ -54,6 +55,11 @@ pub fn Inquiry.to_request(self, hotel: Hotel) -> Request {
   group = Group { name, is_one_floor: @is_one_floor }
   max_moves = @max_moves.map(typed => read_cap(typed))
   Request { group, wants: wanted, span: Span { arrival, departure }, today, max_moves }
+}
+
+pub spec fn is_cap(cap: Int?, option: Text?) -> Bool {
+  typed = option else return cap is none
+  cap is some(moves) and moves >= 0 and moves == (typed.to_int() else Int.max_value())
 }
 
 fn read_cap(typed: Str) -> Int {

@@ -64,6 +64,7 @@ spec fn is_request_of(options: Options, hotel: Hotel, request: Request) -> Bool 
     and inquiry.is_day(hotel, request.today, options.today)
     and inquiry.is_day(hotel, request.span.arrival, options.arrive)
     and inquiry.is_day(hotel, request.span.departure, options.depart)
+    and inquiry.is_cap(request.max_moves, options.max_moves)
 }
 
 fn complain(code: u8, message: Str) -> u8 {

@@ -49,8 +49,15 @@ pub fn approve(before: Hotel, request: Request, rooms: [Size]) -> Plan? {
   Plan { hotel: after }
 }
 
+pub spec fn move_count(before: Hotel, planned: Hotel, end: Int) -> Int {
+  require 0 <= end <= before.stays.size <= planned.stays.size
+
+  range_list(0, end).count(at => planned.stays[at].room != before.stays[at].room)
+}
+
 pub fn moved_stays(before: Hotel, after: Hotel) -> List<Size> {
   require before.stays.size <= after.stays.size
+  claim result.size == move_count(before, after, before.stays.size)
   claim every at: Size {
     result.has(at) == (at < before.stays.size and after.stays[at].room != before.stays[at].room)
   }

@@ -2,6 +2,7 @@
 import ./chart { Chart }
 import ./hotel { Hotel, Request, Span, Stay }
 import ./names
+import ./plan
 import ./safety
 
 // All that a chart shows of a stay. A group's number depends on the order of its bars.
@@ -114,14 +115,8 @@ fn are_same_lines(a: [Text], b: [Text]) -> Bool {
 pub spec fn lists_moves(printed: Str, before: Hotel, planned: Hotel) -> Bool {
   lines = report_lines(printed)
   before.stays.size <= planned.stays.size
-    and lines.size == 2 + move_count(before, planned, before.stays.size)
+    and lines.size == 2 + plan.move_count(before, planned, before.stays.size)
     and has_each_move(lines[2..], before, planned, before.stays.size)
-}
-
-spec fn move_count(before: Hotel, planned: Hotel, end: Int) -> Int {
-  require 0 <= end <= before.stays.size <= planned.stays.size
-
-  range_list(0, end).count(at => planned.stays[at].room != before.stays[at].room)
 }
 
 spec fn has_each_move(lines: [Text], before: Hotel, planned: Hotel, end: Int) -> Bool {
@@ -155,7 +150,7 @@ fn headline(before: Hotel, request: Request, planned: Hotel) -> Text {
 
 fn move_lines(before: Hotel, planned: Hotel) -> List<Text> {
   require before.stays.size <= planned.stays.size
-  claim result.size == move_count(before, planned, before.stays.size)
+  claim result.size == plan.move_count(before, planned, before.stays.size)
   claim has_each_move(result, before, planned, before.stays.size)
 
   var lines = List<Text>()

@@ -25,6 +25,20 @@ pub fn fit(hotel: Hotel, request: Request, steps: Int) -> Outcome {
   // Nobody is told to search harder for rooms that can never be cleared, whatever the limit.
   claim if result is :undecided { crowding.has_enough_open_rooms(hotel, request) }
 
+  // No plan has more moves than the cap.
+  claim if result is :fits(found, _) and request.max_moves is some(cap) {
+    plan.move_count(hotel, found.hotel, hotel.stays.size) <= cap
+  }
+
+  // A plan is held back only for the cap that was given, and one with the moves that are quoted
+  // exists.
+  claim if result is :over_cap(cap, _, moves) | :maybe_over_cap(cap, moves) {
+    request.max_moves == cap and moves > cap and any after: Hotel {
+      plan.is_solution(hotel, request, after)
+        and plan.move_count(hotel, after, hotel.stays.size) == moves
+    }
+  }
+
   nights = crowding.short_nights(hotel, request)
   if not nights.is_empty() { return :short(nights) }
   if crowding.lacks_open_rooms(hotel, request) { return :blocked }
