@@ -117,6 +117,17 @@ answer = run(season, 0, "--rooms", "30", "--one-floor")
 audit(season, answer, 30)
 assert "{New}\n> New fits" in answer and "the fewest that the search found" in answer
 
+# That search isn't final, so a cap that's only just too low can't be ruled out.
+moves = answer.count(" -> ")
+capped = ["--rooms", "30", "--one-floor", "--max-moves"]
+assert run(season, 0, *capped, str(moves)) == answer
+found = f"the fewest that the search found is {moves}.\n"
+answer = run(season, 3, *capped, str(moves - 1))
+assert answer.startswith(f"New may still fit within {moves - 1} moves: {found}") and "|" not in answer
+answer = run(season, 1, *capped, "5")
+least = re.match(rf"New doesn't fit within 5 moves: it needs at least (\d+), and {found}", answer)
+assert 5 < int(least[1]) < moves and "|" not in answer
+
 answer = run(season, 3, "--rooms", "40", "--effort", "1")
 assert answer.startswith("New may still fit") and "most crowded" in answer
 
