@@ -51,8 +51,35 @@ Java doesn't fit: too few rooms are free on these nights.
   15 May       2       3
 ```
 
-The exit code is 0 if the group fits, 1 if it can't, 2 for a mistake in the chart or the options,
-3 if the search reached its limit without an answer, and 4 if the output couldn't be written.
+The exit code is 0 if the group fits, 1 if it can't or needs more moves than the cap, 2 for a mistake
+in the chart or the options, 3 if the search reached its limit without an answer, and 4 if the output
+couldn't be written.
+
+## A cap on moves
+
+`--max-moves N` is the most moves that you'll put up with, as a whole number, 0 or more. Each stay
+that changes rooms is one move, so a group that changes floors costs one for each of its stays. The
+new group's own rooms cost nothing. It works with `--one-floor` and with types.
+
+The search still looks for the fewest moves. If its plan keeps to the cap, or it finds none, the
+answer is the same as with no cap. Otherwise there's no chart:
+
+```
+$ tmp/main examples/season.txt --today 11May --group Java --rooms 2 --arrive 13May --depart 17May --one-floor --max-moves 1
+Java doesn't fit within 1 move: it needs 2.
+These nights are the most crowded.
+  night of  free  wanted
+  15 May       2       2
+```
+
+In a large hotel, the search often can't rule out a shorter plan than its own. If too many stays are
+in the way even in the emptiest rooms, the group is still refused, as in the first line below. If
+not, the answer is the second, with exit code 3. Either way, `--max-moves 7` would print the plan.
+
+```
+Java doesn't fit within 2 moves: it needs at least 3, and the fewest that the search found is 7.
+Java may still fit within 5 moves: the fewest that the search found is 7.
+```
 
 ## Types of room
 
@@ -160,8 +187,11 @@ undecided even then, and that's likelier if the group wants a type that's scarce
 - No two stays share a room for a night, and no group that was read as marked is on two floors.
 
 **Proved, of the answer.**
-- The search is asked for the group, days, `--one-floor` and rooms of each type that the parsed
+- The search is asked for the group, days, `--one-floor`, cap and rooms of each type that the parsed
   options give.
+- No plan is printed that has more moves than the cap.
+- A plan that was found is held back only if a cap was given and it has more moves. The number that's
+  passed to the report as found is that of a plan that keeps the rules.
 - The nights and types that are found to have too few rooms are exactly the requested ones in which
   the stays and the group outnumber the rooms. If there's any, no plan at all could keep the rules.
 - Nor could one if it's found that no floor has all the rooms that a one-floor group wants.
@@ -198,8 +228,11 @@ The first two of those checks are proved to let no other text through. The third
 - That comments and rulers which line up are widened with the dates, and that other ones, and
   margins, come back as written.
 - The exit codes, and what a refusal prints, including its table of nights.
-- That the search misses nothing when it says "the fewest possible", or refuses a group that the
-  counts above don't rule out. No proof or check on a run covers this.
+- That a cap changes no answer but a plan that's over it.
+- That a group needs at least the moves that counting gives. The count is compared with the fewest
+  moves on the small and crowded hotels below.
+- That the search misses nothing when it says "the fewest possible" or how many moves a group needs,
+  or refuses a group that the counts above don't rule out. No proof or check on a run covers this.
   - It's compared with trying every arrangement on 1,500 hotels of up to six rooms, and on 200 of
     those scattered among 1,000 rooms that are otherwise closed. The same goes for 1,500 hotels of
     up to nine rooms with types, and 300 of those with 40 more rooms of another type.
@@ -208,4 +241,4 @@ The first two of those checks are proved to let no other text through. The third
   - In 200 full hotels of 120 rooms without types, it mustn't rule out a plan of up to five moves
     that was hidden.
 - That it finds short plans in a large hotel. test/large.py audits its output for 1,000 rooms,
-  with and without types.
+  with and without types, and with a cap.
