@@ -232,7 +232,7 @@ The first two of those checks are proved to let no other text through. The third
 - That a group needs at least the moves that counting gives. The count is compared with the fewest
   moves on the small and crowded hotels below.
 - That the search misses nothing when it says "the fewest possible" or how many moves a group needs,
-  or refuses a group that the counts above don't rule out. No proof or check on a run covers this.
+  or refuses a group that the proved counts don't rule out. No proof or check on a run covers this.
   - It's compared with trying every arrangement on 1,500 hotels of up to six rooms, and on 200 of
     those scattered among 1,000 rooms that are otherwise closed. The same goes for 1,500 hotels of
     up to nine rooms with types, and 300 of those with 40 more rooms of another type.
