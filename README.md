@@ -190,15 +190,21 @@ undecided even then, and that's likelier if the group wants a type that's scarce
 - The search is asked for the group, days, `--one-floor`, cap and rooms of each type that the parsed
   options give.
 - No plan is printed that has more moves than the cap.
-- A plan that was found is held back only if a cap was given and it has more moves. The number that's
-  passed to the report as found is that of a plan that keeps the rules.
-- The nights and types that are found to have too few rooms are exactly the requested ones in which
-  the stays and the group outnumber the rooms. If there's any, no plan at all could keep the rules.
-- Nor could one if it's found that no floor has all the rooms that a one-floor group wants.
-- Nor could one if stays that can't move leave the group too few rooms of some type, or leave no one
-  floor with enough for a one-floor group. Such a group is always refused, however low `--effort` is.
+- An answer blames the cap only if you gave one and the search's count of moves is over it. A plan
+  with that many moves exists, and keeps the rules. That none is shorter is only tested.
+- A night is found to be short exactly if the group wants it, and the stays and the group together
+  outnumber that night's rooms of a type that it wants.
+- A group can't fit, whoever moves, in each of these cases:
+  - One of its nights is short.
+  - It keeps to one floor, and no floor has all the rooms that it wants.
+  - Too few rooms of some type are clear, on all of its nights, of stays that can't move. For a
+    one-floor group, no single floor has enough such rooms.
+- In those cases the group is always refused, however low `--effort` is.
 - Unless the output can't be written, it's exactly the report on the chart that was read and on what
   the search found. So no plan is printed without passing the checks below.
+
+It isn't proved that the search finds a plan when there is one, that its plan is short, or that it
+reaches an answer in any other case. REVIEWS.md has two small charts on which it gives up.
 
 **The plan is checked on every run,** by a check that's proved to let no other plan through. If this
 check or the next ever failed, the command would crash and print no chart.
@@ -228,7 +234,8 @@ The first two of those checks are proved to let no other text through. The third
 - That comments and rulers which line up are widened with the dates, and that other ones, and
   margins, come back as written.
 - The exit codes, and what a refusal prints, including its table of nights.
-- That a cap changes no answer but a plan that's over it.
+- That a plan which the search finds is printed unless it's over the cap, and that a cap changes no
+  other answer.
 - That a group needs at least the moves that counting gives. The count is compared with the fewest
   moves on the small and crowded hotels below.
 - That the search misses nothing when it says "the fewest possible" or how many moves a group needs,
