@@ -105,3 +105,97 @@ Each of these follows README.md or NOTES.md, and was seen. Each could hurt the d
 7. **A cap that plainly can't be met may get "may still fit".** Bug 2's request with `--max-moves 0`
    exits with 3, though no room is free for it. This is the rule that the cap goes unmentioned when
    the search finds no plan. NOTES.md already asks about the related case, where it finds a long one.
+
+## 2027-01-08, a second look, at 16c7c8d
+
+Two more bugs, both in the search. No plan that I audited broke a rule, and no refusal or "fewest
+possible" that I checked was false.
+
+**Tried.**
+- 2,955 requests in hotels of 24 to 200 rooms, where a separate exact solver found the best plan to
+  have 2 to 8 moves. Also 200,000 in hotels of 16 to 30 rooms, looking only for missed plans.
+- 60 seasons of 90 requests each, with `--today` advancing and each plan audited and fed back in.
+- The time that a given `--effort` takes, on 4,286 charts of many shapes. On 32 more, raising it
+  never gave a longer plan.
+- Groups of up to 326 rooms, or every free room, on charts of 1,000 rooms and up to 360 days.
+- Links, pipes, a folder, closed input and output, UTF-16, line endings, writing to the chart that's
+  being read, and options that are repeated, unquoted or cut short.
+
+### Bug 3: a plan of two moves is missed, with no marked group of one room
+
+This may share a cause with bug 1, but mending just the groups of one room would leave it.
+
+```
+room |20 Apr|21 Apr|22 Apr|23 Apr|24 Apr|25 Apr|26 Apr|27 Apr|28 Apr|
+floor 1
+101  |      |      |   [Ali=======================]   |      |      |
+102  |      |      |   [Omar======================]   |      |      |
+103  |      |      |   [Huda======================]   |      |      |
+104  |      |      |   [Sami========]   |      |      |      |      |
+floor 2
+201  |   [Musa###############]   |      |      |      |   [Nur=====]|
+202  |   [Isa################]   |      |      |      |   [Zaid====]|
+floor 3
+301  |      |      |   [Amin========]   |      |      |      |      |
+302  |      |      |   [Rana========]   |      |      |      |      |
+303  |      |      |   [Bilal=======]   |      |      |      |      |
+304  |      |      |   [Idris==============]   |      |      |      |
+305  |      |      |   [Yusuf=======]   |      |      |      |      |
+floor 4
+401  |   [Hana###############]{Kano========}   |      |      |      |
+402  |   [Adam###############]{Kano========}   |      |      |      |
+403  |      |      |   [Lina========]   |      |      |      |      |
+404  |      |      |   [Dina===============]   |      |      |      |
+one floor: {Kano}
+```
+
+**Input:** `--today 21Apr --group New --rooms 1 --arrive 23Apr --depart 28Apr`, with or without
+`--max-moves 2`.
+
+**Right answer:** exit 0, with two moves. Kano goes to 201 and 202, which are empty from 23 to 27 Apr,
+and New takes 401. README.md says that the default effort suits up to 1,000 rooms, and this hotel has
+15, with one marked group.
+
+**What it did:** after 4 s, exit 3, `New may still fit: the search found no way within its limit`.
+It finds the plan with `--effort 40000`.
+
+Every marked group on the generated charts had two rooms or more. It missed the best plan in 8 of
+the 2,955 requests, and in 33 of the 200,000. Mostly it exited with 3, but it also printed **34 moves
+where 8 would do** in 60 rooms, and 15 where 6 would do in 24.
+
+### Bug 4: the default effort takes minutes when marked groups have many stays
+
+This prints a season of 400 rooms. Each of ten agents has 38 of a floor's 40 rooms, for 30 parties
+of four nights, one after another.
+
+```python
+from datetime import date, timedelta
+print("room |" + "".join(f"{date(2027, 3, 1) + timedelta(day):%d %b}|" for day in range(121)))
+for floor in range(1, 11):
+    print("floor", floor)
+    bars = "   " + ("{" + f"Agent{floor}".ljust(26, "=") + "}") * 30 + "   |"
+    for room in range(40):
+        print(f"{floor * 100 + room:<5}|" + (bars if room < 38 else "      |" * 121))
+print("one floor:", *(f"{{Agent{floor}}}" for floor in range(1, 11)))
+```
+
+**Input:** `--today 1Mar --group New --rooms 3 --arrive 10Mar --depart 14Mar --one-floor`.
+
+**Right answer:** one in seconds. README.md allows that such a hotel may stay undecided, but says that
+the default effort "takes about five seconds". The group can't fit, since no two agents can share a
+floor, and each leaves only two rooms.
+
+**What it did:** printed nothing for **114 s**, and then exited with 3 and `Try a higher --effort`.
+With 58 of 60 rooms and 45 parties for each agent, it took **280 s**. The same machine runs out of
+steps on bug 3's chart in 4 s.
+
+### For the owner to decide
+
+Both were seen, and neither comes with a warning.
+
+8. **Of an option that's given twice, only the last counts.** On examples/types.txt,
+   `--rooms "1 double" --rooms "1 quad"` exits with 0, books only the quad, and moves Omar for it.
+   `--max-moves 0 --max-moves 9` printed a plan of two moves.
+9. **A stay that's over still ties its group to a floor.** Kano is marked, left 101 on 11 May, and
+   comes back on 13 May, as after a trip to Medina. On 12 May, a new group was refused that would
+   have fitted with Kano's second stay on floor 2.
