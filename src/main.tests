@@ -878,3 +878,79 @@ test "a group isn't told to search harder when too few rooms are free to keep to
     expect answer.stdout.starts_with("Java doesn't fit within 0 moves: it needs 1.\n")
   })
 }
+
+test "a guest who has checked in and extended his stay isn't moved" with scenarios {
+  text = """
+    room |10 May|11 May|12 May|13 May|14 May|
+    floor 1
+    101  |   [Ali##][Ali==]   |      |      |
+    102  |      |      |   [Huda########]   |
+
+    """
+  stdout = """
+    Java doesn't fit: each night has enough free rooms, but stays that can't move
+    or groups that keep to one floor leave no way to join them up.
+    These nights are the most crowded.
+      night of  free  wanted
+      11 May       1       1
+      12 May       1       1
+      13 May       1       1
+
+    """
+  options = "--today 10May --group Java --rooms 1 --arrive 11May --depart 14May"
+  with_tool(() => {
+    expect run_command("- {options}", input: text) == CommandResult { exit_code: 1, stdout }
+  })
+}
+
+test "a whole chain of bars keeps its room, and gains no #" with scenarios {
+  text = """
+    room |10 May|11 May|12 May|13 May|14 May|15 May|16 May|
+    floor 1
+    101  |   \{Kano=}\{Kano=}\{Kano=}   |      |      |      |
+    102  |      |      |      |   [Omar=]   |   [Sami=]   |
+
+    """
+  stdout = """
+    room |10 May|11 May|12 May|13 May|14 May|15 May|16 May|
+    floor 1
+    101  |   \{Kano=}\{Kano=}\{Kano=}[Omar=]   |   [Sami=]   |
+    102  |      |      |   \{Java======================}   |
+    > Java fits, 12 May to 16 May, in room 102.
+    > 2 moves, the fewest possible:
+    >   102 -> 101  13 May to 14 May  Omar
+    >   102 -> 101  15 May to 16 May  Sami
+
+    """
+  options = "--today 11May --group Java --rooms 1 --arrive 12May --depart 16May"
+  with_tool(() => {
+    expect run_command("- {options}", input: text) == CommandResult { stdout }
+  })
+}
+
+test "a bar doesn't continue one across a free night, or one of the other kind" with scenarios {
+  text = """
+    room |10 May|11 May|12 May|13 May|14 May|15 May|
+    floor 1
+    101  |   [Ali##]   |   [Ali==]   |      |      |
+    102  |   [Fez##]\{Fez==}   |      |      |      |
+    103  |      |      |      |   [Huda########]   |
+
+    """
+  stdout = """
+    room |10 May|11 May|12 May|13 May|14 May|15 May|
+    floor 1
+    101  |   [Ali##]\{Java======================}   |
+    102  |   [Fez##]\{Java======================}   |
+    103  |      |   \{Fez==}[Ali==][Huda########]   |
+    > Java fits, 11 May to 15 May, in rooms 101, 102.
+    > 2 moves, the fewest possible:
+    >   102 -> 103  11 May to 12 May  \{Fez}
+    >   101 -> 103  12 May to 13 May  Ali
+
+    """
+  options = "--today 10May --group Java --rooms 2 --arrive 11May --depart 15May"
+  with_tool(() => {
+    expect run_command("- {options}", input: text) == CommandResult { stdout }
+  })
+}
