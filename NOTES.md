@@ -28,6 +28,7 @@
 13. No plan is printed that has more moves than `--max-moves`.
 14. The cap doesn't change the search. Without one, or with one that the plan keeps to, the answer is
     the same.
+15. A bar that continues a stay which can't move always keeps its room.
 
 ## Other rules
 - On a chart without types, all rooms are alike, so any stay may go to any room.

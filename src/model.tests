@@ -1,5 +1,6 @@
 // A slow, plain answer from the spec's words: try every room of its type for every stay.
-import ./hotel { Hotel, Request }
+import ./hotel { Hotel, Request, Stay }
+import ./names
 
 pub data Booking {
   nights: List<Int>,
@@ -27,8 +28,7 @@ pub fn bookings_of(hotel: Hotel, request: Request) -> List<Booking> {
 
   for stay in hotel.stays {
     nights = nights_between(stay.span.arrival, stay.span.departure)
-    may_move =
-      not stay.is_checked_in and nights.all(night => request.today <= night < hotel.dates.size - 1)
+    may_move = is_movable(hotel, stay, request.today)
     floor_group: Int? = if stay.group is some(group) and hotel.groups[group].is_one_floor {
       group
     } else {
@@ -41,6 +41,22 @@ pub fn bookings_of(hotel: Hotel, request: Request) -> List<Booking> {
 
   bookings.sort_by(booking => (booking.may_move, booking.nights[0]))
   bookings
+}
+
+fn is_movable(hotel: Hotel, stay: Stay, today: Size) -> Bool {
+  nights = nights_between(stay.span.arrival, stay.span.departure)
+  if stay.is_checked_in or not nights.all(night => today <= night < hotel.dates.size - 1) {
+    return false
+  }
+
+  previous = hotel.stays.first_where(other => {
+    other.room == stay.room and other.span.departure == stay.span.arrival
+  }) else return true
+
+  name = names.key(stay.name)
+  is_same_kind = (previous.group is none) == (stay.group is none)
+  is_same_guest = is_same_kind and not name.is_empty() and name == names.key(previous.name)
+  not is_same_guest or is_movable(hotel, previous, today)
 }
 
 fn nights_between(arrival: Int, departure: Int) -> List<Int> {

@@ -70,7 +70,7 @@ pub fn moved_stays(before: Hotel, after: Hotel) -> List<Size> {
   moved
 }
 
-// Rules 1 to 5 and 12, for any hotel at all, and not only one that `approve` has built.
+// Rules 1 to 5, 12 and 15, for any hotel at all, and not only one that `approve` has built.
 pub spec fn is_solution(before: Hotel, request: Request, after: Hotel) -> Bool {
   is_faithful(before, request, after)
     and safety.no_night_shared(after.stays)
@@ -81,6 +81,7 @@ pub spec fn is_solution(before: Hotel, request: Request, after: Hotel) -> Bool {
 pub spec fn is_faithful(before: Hotel, request: Request, after: Hotel) -> Bool {
   keeps_bookings(before, after)
     and leaves_guests_in_house(before, after, request.today)
+    and leaves_held_stays(before, after, request.today)
     and keeps_types(before, after)
     and grants(request, before, after)
 }
@@ -102,6 +103,12 @@ spec fn leaves_guests_in_house(before: Hotel, after: Hotel, today: Int) -> Bool 
     if stay.is_checked_in or stay.span.arrival < today or stay.span.departure >= before.dates.size {
       after.stays.get(at)?.room == stay.room
     }
+  }
+}
+
+spec fn leaves_held_stays(before: Hotel, after: Hotel, today: Size) -> Bool {
+  every at, stay in before.stays {
+    if safety.is_held(before, stay, today) { after.stays.get(at)?.room == stay.room }
   }
 }
 

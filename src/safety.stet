@@ -1,5 +1,6 @@
 // The rules that every chart obeys, and quick tests that are proved to decide them.
 import ./hotel { Hotel, Stay }
+import ./names
 
 pub spec fn no_night_shared(stays: [Stay]) -> Bool {
   every i in 0..stays.size {
@@ -23,6 +24,28 @@ pub spec fn groups_together(hotel: Hotel) -> Bool {
       if is_marked(hotel, a) and a.group == b.group { floor_of(hotel, a) == floor_of(hotel, b) }
     }
   }
+}
+
+// A chart can't say whether two bars are one guest, so this is the rule that stands in for that.
+spec fn is_continuation(earlier: Stay, later: Stay) -> Bool {
+  later.room == earlier.room
+    and later.span.arrival == earlier.span.departure
+    and (later.group is none) == (earlier.group is none)
+    and names.key(later.name) == names.key(earlier.name)
+    and names.key(later.name) != ""
+}
+
+// Whether a stay has to keep its room. One that outlasts the chart does, since the chart doesn't
+// show which other rooms are free for the rest of it.
+pub spec fn is_held(hotel: Hotel, stay: Stay, today: Size) -> Bool {
+  decreases max(stay.span.arrival + 1, 0)
+
+  stay.is_checked_in
+    or stay.span.arrival < today
+    or stay.span.departure >= hotel.dates.size
+    or any earlier in hotel.stays {
+      is_continuation(earlier, stay) and is_held(hotel, earlier, today)
+    }
 }
 
 pub fn has_double_booking(stays: [Stay], room_count: Size) -> Bool {

@@ -73,6 +73,39 @@ test "small hotels get the same answers as from trying everything" {
   expect answers.has(0) and answers.has(7) and answers.has(none)
 }
 
+// Most stays that follow each other get one name, in some spelling, and the rest a blank one.
+fn with_extensions(take hotel: Hotel, edit rng: random.Rng) -> Hotel {
+  spellings = ["Al Noor", "al  noor", "AL\u{a0}Noor\u{200e}", "Al Noor", "", "\u{200e}"]
+  for edit stay in hotel.stays {
+    if stay.group is none { stay.name = spellings[rng.below(spellings.size)] }
+  }
+
+  // The rule doesn't depend on the order of the stays.
+  rng.shuffle(edit hotel.stays)
+  hotel
+}
+
+test "just the bars that continue a stay which can't move lose the right to move" {
+  set_time_limit(120s)
+  var changed = 0
+  for seed in 0..1000 {
+    var rng = random.new(seed)
+    (plain, request) = puzzle(seed, has_types: false)
+    hotel = with_extensions(plain, edit rng)
+    expected = model.fewest_moves(hotel, request)
+    outcome = fit(hotel, request, plenty)
+    if expected is some(moves) {
+      expect outcome is :fits(found, true) and moves_in(hotel, found) == moves
+    } else {
+      expect outcome is :blocked
+    }
+
+    changed += Int(expected != model.fewest_moves(plain, request))
+  }
+
+  expect changed >= 10
+}
+
 test "a search that's cut short claims no more than it knows" {
   set_time_limit(120s)
   has_types = each(false, true)
