@@ -152,6 +152,11 @@ Java doesn't fit: too few rooms are free on these nights.
 - A stay keeps its room if it's drawn with `#`, arrived before `--today`, or runs off the chart.
   So a longer chart, which shows where such a stay ends, may let in a group that was refused.
   Before the season starts, give the chart's first date as `--today`.
+- A bar continues another if it opens in the same room on the day that the other closes, their names
+  match and aren't blank, and both are in brackets or both in braces, as in `[Ali##][Ali==]`. A bar
+  that continues one which can't move can't move either, however long the chain. It gains no `#`.
+  **Two bars that could both move are still two stays, and may be parted.** To keep them together,
+  draw them as one.
 - Blank lines, rulers of `-` and `+`, and comments that begin with `#` are kept. A row that has
   bars can't be made a comment, since its stays would be lost. An empty row that begins with `#` is
   a comment, so a room's name can't begin with `#`.
@@ -209,7 +214,8 @@ reaches an answer in any other case. REVIEWS.md has two small charts on which it
 **The plan is checked on every run,** by a check that's proved to let no other plan through. If this
 check or the next ever failed, the command would crash and print no chart.
 - Every stay is still there, with its own dates, in a single room of the type that it had.
-- A stay that has checked in, arrived before today or runs off the chart has the same room.
+- A stay that has checked in, arrived before today or runs off the chart has the same room. So has
+  each bar in a chain that continues such a stay. Which names match is only tested.
 - No two stays share a room for a night, and each one-floor group is on one floor.
 - The new group has exactly the number of rooms of each type, and the dates, that it asked for.
 

@@ -5,6 +5,7 @@
 // in the way is bumped off the board, and waits for a choice of its own. A piece only ever takes a
 // room of its own type, so each type has its own loads.
 import ./hotel { Hotel, Request }
+import ./safety
 
 // It takes the nights `first..end`. A newcomer has no home, and only a one-floor group is a
 // `party`.
@@ -71,7 +72,8 @@ pub fn Board.new(hotel: Hotel, request: Request) -> Board {
     overloads: List.filled(type_count, 0),
   }
 
-  for stay in hotel.stays {
+  held = safety.find_held(hotel, request.today)
+  for at, stay in hotel.stays {
     party = hotel.one_floor_group(stay)
     piece = Piece {
       first: max(stay.span.arrival, 0),
@@ -81,7 +83,7 @@ pub fn Board.new(hotel: Hotel, request: Request) -> Board {
       party,
     }
 
-    board.add_at_home(piece, stay.room, hotel.is_held(stay, request.today))
+    board.add_at_home(piece, stay.room, held[at])
   }
 
   new_party: Size? = if request.group.is_one_floor { hotel.groups.size } else { none }

@@ -82,7 +82,7 @@ fn falls_short(counts: Map<(Size, Size), Int>, floor: Size, request: Request) ->
 // A room is open to the group if no stay that has to keep it is there on any of the group's nights.
 spec fn is_open(hotel: Hotel, request: Request, room: Int) -> Bool {
   every stay in hotel.stays {
-    if stay.room == room and hotel.is_held(stay, request.today) {
+    if stay.room == room and safety.is_held(hotel, stay, request.today) {
       not stay.span.overlaps(request.span)
     }
   }
@@ -117,19 +117,18 @@ pub spec fn has_enough_open_rooms(hotel: Hotel, request: Request) -> Bool {
 pub fn lacks_open_rooms(hotel: Hotel, request: Request) -> Bool {
   claim result == not has_enough_open_rooms(hotel, request)
 
+  held = safety.find_held(hotel, request.today)
   var closed = Set<Size>()
   for at, stay in hotel.stays {
     invariant every room: Size {
       closed.has(room) == any earlier in hotel.stays[..at] {
         earlier.room == room
-          and hotel.is_held(earlier, request.today)
+          and safety.is_held(hotel, earlier, request.today)
           and earlier.span.overlaps(request.span)
       }
     }
 
-    if hotel.is_held(stay, request.today) and stay.span.overlaps(request.span) {
-      _ = closed.add(stay.room)
-    }
+    if held[at] and stay.span.overlaps(request.span) { _ = closed.add(stay.room) }
   }
 
   // To a group that may be spread out, the whole hotel is one floor.
@@ -180,11 +179,12 @@ pub fn lacks_open_rooms(hotel: Hotel, request: Request) -> Bool {
 // Every stay in the group's rooms on its nights has to move, so no plan has fewer moves than there
 // are such stays in the emptiest open rooms. None if too few rooms are open.
 pub fn least_moves(hotel: Hotel, request: Request) -> Int? {
+  held = safety.find_held(hotel, request.today)
   var in_the_way = List.filled(hotel.rooms.size, 0), closed = Set<Size>()
-  for stay in hotel.stays {
+  for at, stay in hotel.stays {
     if not stay.span.overlaps(request.span) { continue }
     in_the_way[stay.room] += 1
-    if hotel.is_held(stay, request.today) { _ = closed.add(stay.room) }
+    if held[at] { _ = closed.add(stay.room) }
   }
 
   // To a group that may be spread out, the whole hotel is one floor.

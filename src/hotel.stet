@@ -60,12 +60,6 @@ pub fn Hotel.find_type(self, key: Str) -> Size? {
 
 pub fn Hotel.type_of(self, stay: Stay) -> Size { @rooms[stay.room].room_type }
 
-// Whether a stay has to keep its room. One that outlasts the chart does, since the chart doesn't
-// show which other rooms are free for the rest of it.
-pub fn Hotel.is_held(self, stay: Stay, today: Size) -> Bool {
-  stay.is_checked_in or stay.span.arrival < today or stay.span.departure >= @dates.size
-}
-
 // The group that a stay has to share a floor with.
 pub fn Hotel.one_floor_group(self, stay: Stay) -> Size? {
   group = try stay.group

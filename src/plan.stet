@@ -15,12 +15,17 @@ pub fn approve(before: Hotel, request: Request, rooms: [Size]) -> Plan? {
 
   if rooms.size != before.stays.size + request.room_count() { return none }
   if rooms.any(room => room >= before.rooms.size) { return none }
+  held = safety.find_held(before, request.today)
   for at, stay in before.stays {
     invariant every i in 0..at {
       safety.type_of(before, before.stays[i]) == before.rooms[rooms[i]].room_type
     }
 
-    if before.is_held(stay, request.today) and rooms[at] != stay.room { return none }
+    invariant every i in 0..at {
+      if held[i] { rooms[i] == before.stays[i].room }
+    }
+
+    if held[at] and rooms[at] != stay.room { return none }
     if before.rooms[rooms[at]].room_type != before.type_of(stay) { return none }
   }
 

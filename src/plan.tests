@@ -30,6 +30,17 @@ test "stays that have checked in or outlast the chart can't move" {
   expect not allows([(8, 5)], 2)
 }
 
+test "a bar that continues a stay which can't move can't move either" {
+  before = chart.read("""
+    room |10 May|11 May|12 May|13 May|
+    floor 1
+    101  |   [Ali==][ali==][ALI==]   |
+    102  |      |      |      |      |
+    """).hotel
+  expect approve(before, samples.request(1, 2, 3), [0, 0, 1, 0]) is not none
+  expect approve(before, samples.request(1, 2, 3, today: 1), [0, 0, 1, 0]) is none
+}
+
 test "a one-floor group can't be split" {
   expect allows([(1, 2)], 0)
   expect not allows([(1, 5)], 0)

@@ -48,6 +48,44 @@ pub spec fn is_held(hotel: Hotel, stay: Stay, today: Size) -> Bool {
     }
 }
 
+// For each stay, whether it has to keep its room.
+pub fn find_held(hotel: Hotel, today: Size) -> List<Bool> {
+  claim result.size == hotel.stays.size
+  claim every at, stay in hotel.stays { result[at] == is_held(hotel, stay, today) }
+
+  stays = hotel.stays
+  by_arrival = List.filled_by(stays.size, at => at).sorted_by(at => stays[at].span.arrival)
+  var held = List.filled(stays.size, false)
+  var held_by_room = List.filled(hotel.rooms.size, List<Size>())
+  for rank, at in by_arrival {
+    invariant every done in by_arrival[..rank] {
+      held[done] == is_held(hotel, stays[done], today)
+        and if held[done] { held_by_room[stays[done].room].has(done) }
+    }
+
+    invariant every ids in held_by_room {
+      every id in ids { id < stays.size and is_held(hotel, stays[id], today) }
+    }
+
+    stay = stays[at]
+    held[at] = stay.is_checked_in
+      or stay.span.arrival < today
+      or stay.span.departure >= hotel.dates.size
+      or held_by_room[stay.room].any(id => continues(stay, stays[id]))
+    if held[at] { held_by_room[stay.room].push(at) }
+  }
+
+  held
+}
+
+fn continues(later: Stay, earlier: Stay) -> Bool {
+  claim result == is_continuation(earlier, later)
+
+  if later.room != earlier.room or later.span.arrival != earlier.span.departure { return false }
+  key = names.key(later.name)
+  (later.group is none) == (earlier.group is none) and key != "" and key == names.key(earlier.name)
+}
+
 pub fn has_double_booking(stays: [Stay], room_count: Size) -> Bool {
   require every stay in stays { stay.room < room_count }
   claim result == not no_night_shared(stays)

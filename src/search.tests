@@ -73,11 +73,20 @@ test "small hotels get the same answers as from trying everything" {
   expect answers.has(0) and answers.has(7) and answers.has(none)
 }
 
-// Most stays that follow each other get one name, in some spelling, and the rest a blank one.
+// Redraws some stays as a bar for each night, of which only the first may have a #. The bars in
+// brackets get one name in several spellings, or a blank one.
 fn with_extensions(take hotel: Hotel, edit rng: random.Rng) -> Hotel {
   spellings = ["Al Noor", "al  noor", "AL\u{a0}Noor\u{200e}", "Al Noor", "", "\u{200e}"]
-  for edit stay in hotel.stays {
-    if stay.group is none { stay.name = spellings[rng.below(spellings.size)] }
+  for stay in replace(edit hotel.stays, []) {
+    length = if rng.below(3) == 0 { 1 } else { stay.span.nights() }
+    for arrival in stay.span.arrival..stay.span.departure by length {
+      hotel.stays.push(Stay {
+        ..stay,
+        name: if stay.group is none { spellings[rng.below(spellings.size)] } else { stay.name },
+        span: Span { arrival, departure: arrival + length },
+        is_checked_in: arrival == stay.span.arrival and rng.below(3) == 0,
+      })
+    }
   }
 
   // The rule doesn't depend on the order of the stays.
@@ -100,7 +109,8 @@ test "just the bars that continue a stay which can't move lose the right to move
       expect outcome is :blocked
     }
 
-    changed += Int(expected != model.fewest_moves(plain, request))
+    nameless = Hotel { ..hotel, stays: hotel.stays.map(stay => Stay { ..stay, name: "" }) }
+    changed += Int(expected != model.fewest_moves(nameless, request))
   }
 
   expect changed >= 10
