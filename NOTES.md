@@ -29,6 +29,7 @@
 14. The cap doesn't change the search. Without one, or with one that the plan keeps to, the answer is
     the same.
 15. A bar that continues a stay which can't move always keeps its room.
+16. `--effort` bounds the wait, however many stays the marked groups have.
 
 ## Other rules
 - On a chart without types, all rooms are alike, so any stay may go to any room.

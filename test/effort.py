@@ -56,10 +56,31 @@ def seconds_with_agents(effort, floors, rooms, parties, nights, agents, arrival,
     chart = chart_of([[row] * (rooms - 2) + ["", ""] for row in rows], parties * nights + 1, sum(names, []))
     options = ["--rooms", "3", "--one-floor", "--arrive", date(arrival), "--depart", date(departure)]
     seconds, exit_code, output = run(chart, effort, *options)
-    assert (exit_code, output[:15]) in [(1, "New doesn't fit"), (3, "New may still f")], output
+    assert (exit_code, output[:15]) in [(1, "New doesn't fit"), (3, "New may still f")], output[-200:]
     return seconds
 
 
+def check(effort, usual, **shape):
+    # Reading the chart takes the same time at any effort.
+    seconds = seconds_with_agents(effort, **shape) - seconds_with_agents(1, **shape)
+    assert seconds < SLOWEST_RATIO * usual, f"{seconds:.1f} s, where {usual:.1f} s is usual, for {shape}"
+
+
+def any_shape(rng):
+    """A marked group has from 1 to some 30,000 stays, of 1 to 150 nights."""
+    while True:
+        floors, rooms = rng.choice([3, 10, 100]), rng.choice([5, 10, 40, 100])
+        parties, nights = rng.choice([1, 10, 100, 300]), rng.choice([1, 4, 30, 150])
+        days = parties * nights
+        if days <= 360 and floors * rooms * days <= 120_000:
+            arrival = rng.randrange(days)
+            return dict(floors=floors, rooms=rooms, parties=parties, nights=nights,
+                        agents=min(rng.choice([1, 1, 2, 9]), parties),
+                        arrival=arrival, departure=rng.choice([arrival + 1, days]))
+
+
 usual = usual_seconds(1000)
-seconds = seconds_with_agents(1000, floors=10, rooms=40, parties=30, nights=4, agents=1, arrival=9, departure=13)
-assert seconds < SLOWEST_RATIO * usual, f"{seconds:.1f} s, where {usual:.1f} s is usual"
+for seed in range(40):
+    check(200, usual / 5, **any_shape(random.Random(seed)))
+
+check(1000, usual, floors=10, rooms=40, parties=30, nights=4, agents=1, arrival=9, departure=13)
