@@ -4,8 +4,13 @@
 // A choice puts a piece in a room or a one-floor group on a floor, and fixes it there. Whatever was
 // in the way is bumped off the board, and waits for a choice of its own. A piece only ever takes a
 // room of its own type, so each type has its own loads.
+import ./budget { Budget }
 import ./hotel { Hotel, Request }
 import ./safety
+
+// What a party's change of floors costs, as measured.
+const steps_per_member = 16
+const steps_per_member_night = 6
 
 // It takes the nights `first..end`. A newcomer has no home, and only a one-floor group is a
 // `party`.
@@ -153,10 +158,24 @@ pub fn Board.find_overload(self) -> Overload? {
 }
 
 // Nothing that the choice moves or bumps may be fixed.
-pub fn Board.choose(edit self, choice: Choice) {
+pub fn Board.choose(edit self, choice: Choice, edit budget: Budget) {
+  start = @checkpoint()
   match choice {
     :room(piece, room) => @choose_room(piece, room)
     :floor(party, floor) => @choose_floor(party, floor)
+  }
+
+  budget.steps -= @history[start..].sum(change => @steps_for(change))
+}
+
+// What it takes to make a change, and later to undo it.
+fn Board.steps_for(self, change: Change) -> Int {
+  match change {
+    :room(piece, _) | :fixed_piece(piece) => @pieces[piece].nights()
+    :floor(party, _) => @parties[party].members.sum(member => {
+      steps_per_member + steps_per_member_night * @pieces[member].nights()
+    })
+    :fixed_party(_) => 0
   }
 }
 
@@ -234,7 +253,9 @@ fn Board.set_room(edit self, id: Size, room: Size?) {
   if piece.room is some(left) {
     @paint(left, piece, none)
   } else {
-    @waiting.retain(other => other != id)
+    // An undo puts back the last to be bumped first, so a search from the end is short.
+    at = @waiting.find_last_where(other => other == id) else panic("a piece with no room waits")
+    @waiting.remove(at)
   }
 
   if room is some(entered) { @paint(entered, piece, id) } else { @waiting.push(id) }

@@ -6,23 +6,28 @@ fn example() -> Board {
   Board(chart.read(samples.season).hotel, samples.request(2, 3, 6, true))
 }
 
+fn Board.make(edit self, choice: Choice) {
+  var budget = Budget { steps: 0 }
+  @choose(choice, edit budget)
+}
+
 test "at first only the newcomers wait" {
   expect example().waiting == [10, 11] and example().moves == 0
 }
 
 test "taking a room bumps whoever is in the way" {
   var board = example()
-  board.choose(:floor(2, 1))
-  board.choose(:room(10, 3))
+  board.make(:floor(2, 1))
+  board.make(:room(10, 3))
   expect board.waiting == [11, 6] and board.moves == 1
   expect board.occupant(3, 5) == 10 and board.pieces[10].is_fixed
 }
 
 test "a floor is overloaded until a party leaves it, with all of its members" {
   var board = example()
-  board.choose(:floor(2, 0))
+  board.make(:floor(2, 0))
   expect board.find_overload() == Overload { room_type: 0, floor: 0, night: 4 }
-  board.choose(:floor(0, 1))
+  board.make(:floor(0, 1))
   expect board.find_overload() is none
   expect board.waiting == [10, 11, 1, 3] and board.moves == 2
 }
@@ -30,10 +35,10 @@ test "a floor is overloaded until a party leaves it, with all of its members" {
 test "undoing restores everything" {
   var board = example()
   start = board.checkpoint()
-  board.choose(:floor(2, 0))
-  board.choose(:floor(0, 1))
-  board.choose(:room(1, 3))
-  board.choose(:room(6, 0))
+  board.make(:floor(2, 0))
+  board.make(:floor(0, 1))
+  board.make(:room(1, 3))
+  board.make(:room(6, 0))
   board.undo_to(start)
   expect board == example()
 }

@@ -3,6 +3,7 @@
 // The choices that are offered leave out no plan: every way to finish the board agrees with one of
 // them. The scores only decide what's tried first.
 import ./board { Board, Choice, Overload, Piece }
+import ./budget { Budget }
 import ./estimates { Estimates }
 
 // Lower is better, and the earlier fields count first.
@@ -23,13 +24,6 @@ pub type Goal = no_overload | nobody_waiting
 // A sweep prefers rooms that are free on a piece's first night, so it only bumps later arrivals.
 // If no night is short, it can't get stuck, unless a party or a held future stay is in the way.
 pub data Guide { goal: Goal, estimates: read Estimates, is_sweep: Bool }
-
-// The steps that a search has left. A step is about the work of looking at one room on one night.
-pub data Budget { steps: Int }
-
-const steps_per_room = 8
-
-fn Budget.spend(edit self, rooms: Size, nights: Int) { @steps -= rooms * (nights + steps_per_room) }
 
 // The answers to the board's most pressing question, or none if it has reached the goal.
 pub fn next(board: Board, guide: Guide, edit budget: Budget) -> List<Offer>? {
@@ -90,6 +84,7 @@ fn relief(board: Board, overload: Overload, edit budget: Budget) -> List<Offer> 
   var offers = List<Offer>()
   for id, party in board.parties {
     if party.is_fixed or party.floor != overload.floor { continue }
+    budget.steps -= party.members.size
     if party.members.any(member => adds_to(overload, board.pieces[member])) {
       staying = Choice.floor(id, overload.floor)
       offers.append(floors_for(board, id, edit budget).filter(offer => offer.choice != staying))

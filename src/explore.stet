@@ -3,7 +3,8 @@
 // It's a limited discrepancy search. The first pass takes the best-looking choice every time, and
 // each later pass may stray further, until one passes over nothing or the steps run out.
 import ./board { Board, Choice }
-import ./choices { Budget, Goal, Guide, Offer }
+import ./budget { Budget }
+import ./choices { Goal, Guide, Offer }
 import ./estimates { Estimates }
 
 pub const no_bound = Int.max_value()
@@ -74,7 +75,7 @@ fn run_pass(
   var pass = Pass {}
   pass.descend(board, guide, leeway, edit findings, edit budget)
   while not pass.path.is_empty() and budget.steps > stop {
-    if pass.advance(edit board, findings.bound) is some(left) {
+    if pass.advance(edit board, findings.bound, edit budget) is some(left) {
       pass.descend(board, guide, left, edit findings, edit budget)
     }
   }
@@ -108,7 +109,7 @@ fn Pass.descend(
 }
 
 // Makes the last question's next choice and returns the leeway that's left, or drops the question.
-fn Pass.advance(edit self, edit board: Board, bound: Int) -> Size? {
+fn Pass.advance(edit self, edit board: Board, bound: Int, edit budget: Budget) -> Size? {
   edit frame = @path[@path.size - 1]
   board.undo_to(frame.checkpoint)
   while frame.tried < frame.offers.size {
@@ -117,7 +118,7 @@ fn Pass.advance(edit self, edit board: Board, bound: Int) -> Size? {
     frame.tried += 1
     if offer.moves >= bound { continue }
     if newcomer_room(board, offer) is some(room) { _ = @tried_for_newcomers.add(room) }
-    board.choose(offer.choice)
+    board.choose(offer.choice, edit budget)
     return frame.leeway - rank
   }
 

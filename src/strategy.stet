@@ -4,7 +4,8 @@
 // that there's none, but in a large hotel it gets lost. Opening one room at a time finds good plans
 // there. So each round does both, with more steps than the round before.
 import ./board { Board, Choice }
-import ./choices { Budget, Goal }
+import ./budget { Budget }
+import ./choices { Goal }
 import ./estimates { Estimates }
 import ./explore { Brief }
 
@@ -54,7 +55,7 @@ fn Planner.openings(edit self, board: Board) -> List<Choice?> {
 }
 
 fn Planner.one_at_a_time(edit self, take board: Board, opening: Choice?) {
-  if opening is some(choice) { board.choose(choice) }
+  if opening is some(choice) { board.choose(choice, edit @budget) }
   var estimates = @estimate(board)
   if not @reach(edit board, @brief(:no_overload), estimates) { return }
 
@@ -96,7 +97,7 @@ fn Planner.send_home(edit self, edit board: Board) {
 // Takes the board to the brief's goal, or returns false and leaves it as it was.
 fn Planner.reach(edit self, edit board: Board, brief: Brief, estimates: Estimates) -> Bool {
   best = explore.explore(edit board, brief, estimates, edit @budget).best else return false
-  for choice in best { board.choose(choice) }
+  for choice in best { board.choose(choice, edit @budget) }
   board.settle()
   true
 }
@@ -105,7 +106,7 @@ fn Planner.all_at_once(edit self, take board: Board) {
   estimates = @estimate(board)
   findings = explore.explore(edit board, @brief(:nobody_waiting), estimates, edit @budget)
   if findings.best is some(best) {
-    for choice in best { board.choose(choice) }
+    for choice in best { board.choose(choice, edit @budget) }
     @record(board)
   }
 
