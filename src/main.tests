@@ -954,3 +954,126 @@ test "a bar doesn't continue one across a free night, or one of the other kind" 
     expect run_command("- {options}", input: text) == CommandResult { stdout }
   })
 }
+
+test "a marked group of one room changes floors, if that's the only move needed" with scenarios {
+  text = """
+    room |20 Apr|21 Apr|22 Apr|23 Apr|24 Apr|25 Apr|26 Apr|27 Apr|28 Apr|29 Apr|
+    floor 1
+    101  |      |   [Ali=======================][Omar======================]   |
+    102  |      |   [Huda===============][Sami=============================]   |
+    103  |      |      |   [Musa===============][Nur==========================]|
+    104  |      |   [Isa=====================================][Zaid========]   |
+    floor 2
+    201  |   [Amin######################]\{Kano========}   |   [Rana===========]|
+    202  |   [Bilal###################################]   |   [Idris==========]|
+    203  |   [Yusuf###################################][Hana===============]   |
+    floor 3
+    301  |      |   [Adam=============================][Lina========]   |      |
+    302  |      |      |      |      |      |      |   [Dina========]   |      |
+    303  |      |   [Umar===============][Said========][Reem========]   |      |
+    304  |      |   [Taha======================]   |   [Aziz===============]   |
+    floor 4
+    401  |   [Badr######################][Saad======================]   |      |
+    402  |      |   [Fahd=============================][Maha==================]|
+    one floor: \{Kano}
+
+    """
+  stdout = """
+    room |20 Apr|21 Apr|22 Apr|23 Apr|24 Apr|25 Apr|26 Apr|27 Apr|28 Apr|29 Apr|
+    floor 1
+    101  |      |   [Ali=======================][Omar======================]   |
+    102  |      |   [Huda===============][Sami=============================]   |
+    103  |      |      |   [Musa===============][Nur==========================]|
+    104  |      |   [Isa=====================================][Zaid========]   |
+    floor 2
+    201  |   [Amin######################]\{New================}[Rana===========]|
+    202  |   [Bilal###################################]   |   [Idris==========]|
+    203  |   [Yusuf###################################][Hana===============]   |
+    floor 3
+    301  |      |   [Adam=============================][Lina========]   |      |
+    302  |      |      |      |      |   \{Kano========}[Dina========]   |      |
+    303  |      |   [Umar===============][Said========][Reem========]   |      |
+    304  |      |   [Taha======================]   |   [Aziz===============]   |
+    floor 4
+    401  |   [Badr######################][Saad======================]   |      |
+    402  |      |   [Fahd=============================][Maha==================]|
+    one floor: \{Kano}
+    > New fits, 24 Apr to 27 Apr, in room 201.
+    > 1 move, the fewest possible:
+    >   201 -> 302  24 Apr to 26 Apr  \{Kano}
+
+    """
+  options = "--today 21Apr --group New --rooms 1 --arrive 24Apr --depart 27Apr"
+  with_tool(() => {
+    expect run_command("- {options}", input: text) == CommandResult { stdout }
+  })
+}
+
+test "a marked group of two rooms changes floors, and a cap of 1 is told that it needs 2"
+    with scenarios {
+  text = """
+    room |20 Apr|21 Apr|22 Apr|23 Apr|24 Apr|25 Apr|26 Apr|27 Apr|28 Apr|
+    floor 1
+    101  |      |      |   [Ali=======================]   |      |      |
+    102  |      |      |   [Omar======================]   |      |      |
+    103  |      |      |   [Huda======================]   |      |      |
+    104  |      |      |   [Sami========]   |      |      |      |      |
+    floor 2
+    201  |   [Musa###############]   |      |      |      |   [Nur=====]|
+    202  |   [Isa################]   |      |   [Zaid==================]|
+    floor 3
+    301  |      |      |   [Amin========]   |      |      |      |      |
+    302  |      |      |   [Rana========]   |      |      |      |      |
+    303  |      |      |   [Bilal=======]   |      |      |      |      |
+    304  |      |      |   [Idris==============]   |      |      |      |
+    305  |      |      |   [Yusuf=======]   |      |      |      |      |
+    floor 4
+    401  |   [Hana###############]\{Kano========}   |      |      |      |
+    402  |   [Adam###############]\{Kano===============}   |   [Reem====]|
+    403  |      |      |   [Lina========]   |      |      |      |      |
+    404  |      |      |   [Dina===============]   |      |      |      |
+    one floor: \{Kano}
+
+    """
+  stdout = """
+    room |20 Apr|21 Apr|22 Apr|23 Apr|24 Apr|25 Apr|26 Apr|27 Apr|28 Apr|
+    floor 1
+    101  |      |      |   [Ali=======================]   |      |      |
+    102  |      |      |   [Omar======================]   |      |      |
+    103  |      |      |   [Huda======================]   |      |      |
+    104  |      |      |   [Sami========]   |      |      |      |      |
+    floor 2
+    201  |   [Musa###############]\{Kano===============}   |   [Nur=====]|
+    202  |   [Isa################]\{Kano========}[Zaid==================]|
+    floor 3
+    301  |      |      |   [Amin========]   |      |      |      |      |
+    302  |      |      |   [Rana========]   |      |      |      |      |
+    303  |      |      |   [Bilal=======]   |      |      |      |      |
+    304  |      |      |   [Idris==============]   |      |      |      |
+    305  |      |      |   [Yusuf=======]   |      |      |      |      |
+    floor 4
+    401  |   [Hana###############]\{New==============================}   |
+    402  |   [Adam###############]   |      |      |      |   [Reem====]|
+    403  |      |      |   [Lina========]   |      |      |      |      |
+    404  |      |      |   [Dina===============]   |      |      |      |
+    one floor: \{Kano}
+    > New fits, 23 Apr to 28 Apr, in room 401.
+    > 2 moves, the fewest possible:
+    >   401 -> 202  23 Apr to 25 Apr  \{Kano}
+    >   402 -> 201  23 Apr to 26 Apr  \{Kano}
+
+    """
+  over_cap = """
+    New doesn't fit within 1 move: it needs 2.
+    These nights are the most crowded.
+      night of  free  wanted
+      23 Apr       2       1
+
+    """
+  options = "--today 21Apr --group New --rooms 1 --arrive 23Apr --depart 28Apr"
+  with_tool(() => {
+    expect run_command("- {options}", input: text) == CommandResult { stdout }
+    expect run_command("- {options} --max-moves 1", input: text)
+      == CommandResult { exit_code: 1, stdout: over_cap }
+  })
+}
