@@ -30,6 +30,8 @@
     the same.
 15. A bar that continues a stay which can't move always keeps its room.
 16. `--effort` bounds the wait, however many stays the marked groups have.
+17. In a hotel of up to 200 rooms, at the default effort, a group that fits with one or two moves gets
+    a plan with the fewest moves.
 
 ## Other rules
 - On a chart without types, all rooms are alike, so any stay may go to any room.

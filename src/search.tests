@@ -1,5 +1,5 @@
 import random
-import ./hotel { Room, RoomType, Span, Stay, Want }
+import ./hotel { Group, Room, RoomType, Span, Stay, Want }
 import ./model
 import ./quick_model
 import ./samples
@@ -268,10 +268,10 @@ test "a small puzzle has the same answer when it's scattered over 1,000 rooms" {
 }
 
 // Fills every night of every room, apart from the request's nights in the first rooms of a floor.
-fn full_but_for(request: Request, floor: Size, edit rng: random.Rng) -> Hotel {
-  var hotel = samples.empty_chart(List.filled(10, 12), 10).hotel
+fn full_but_for(request: Request, floor: Size, floor_size: Size, edit rng: random.Rng) -> Hotel {
+  var hotel = samples.empty_chart(List.filled(10, floor_size), 10).hotel
   for room in 0..hotel.rooms.size {
-    if floor * 12 <= room < floor * 12 + request.room_count() {
+    if floor * floor_size <= room < floor * floor_size + request.room_count() {
       samples.book_nights(edit hotel, room, 0, request.span.arrival, edit rng)
       samples.book_nights(edit hotel, room, request.span.departure, 9, edit rng)
     } else {
@@ -304,7 +304,7 @@ test "in a full hotel of 120 rooms, a plan that was hidden is never ruled out" {
     var rng = random.new(seed)
     request = samples.request(1 + rng.below(3), 2, 5 + rng.below(3), rng.below(2) == 0)
     floor = Size(rng.below(10))
-    var hotel = full_but_for(request, floor, edit rng)
+    var hotel = full_but_for(request, floor, 12, edit rng)
 
     // Taking these moves back would let the group in.
     var gaps = List.filled_by(request.room_count(), at => Size(floor * 12 + at)), hidden_moves = 0
@@ -326,6 +326,59 @@ test "in a full hotel of 120 rooms, a plan that was hidden is never ruled out" {
   }
 
   expect final_answers >= 100 and hard_answers >= 5
+}
+
+// Marks the stays that have moved as one group, if they came from one floor and are on one now.
+fn mark_moved_stays(before: Hotel, edit hotel: Hotel) {
+  moved = plan.moved_stays(before, hotel).filter(at => hotel.stays[at].group is none)
+  floors = moved.map(at => {
+    (hotel.rooms[before.stays[at].room].floor, hotel.rooms[hotel.stays[at].room].floor)
+  })
+
+  if Set.of(floors).size != 1 { return }
+  for at in moved { hotel.stays[at].group = hotel.groups.size }
+  hotel.groups.push(Group { name: "Kano", is_one_floor: true })
+}
+
+test "in up to 200 rooms, a hidden plan of one or two moves is matched, for a group of any size" {
+  set_time_limit(120s)
+  var needed_two = 0
+  for seed in 0..300 {
+    var rng = random.new(seed)
+    floor_size: Size = [2, 6, 20][rng.below(3)]
+    is_one_floor = rng.below(2) == 0
+    largest = [2, if is_one_floor { floor_size } else { 5 * floor_size }][rng.below(2)]
+    request = samples.request(1 + rng.below(largest), 2, 5 + rng.below(3), is_one_floor)
+    floor = Size(rng.below(6))
+    solved = full_but_for(request, floor, floor_size, edit rng)
+
+    var hotel = copy solved
+    var gaps = List.filled_by(request.room_count(), at => Size(floor * floor_size + at))
+    for _ in 0..2 {
+      gaps.push(move_one_at_random(edit hotel, gaps, edit rng) else continue)
+    }
+
+    if rng.below(3) > 0 { mark_moved_stays(solved, edit hotel) }
+
+    // This is a hundredth of the default effort.
+    outcome = fit(hotel, request, 10_000_000)
+    expect outcome is :fits(found, true)
+      and moves_in(hotel, found) <= plan.moved_stays(solved, hotel).size
+    needed_two += Int(outcome is :fits(found, _) and moves_in(hotel, found) == 2)
+  }
+
+  expect needed_two >= 50
+}
+
+test "in a crowded hotel, a group that fits with up to two moves gets the fewest" {
+  set_time_limit(120s)
+  has_types = each(false, true)
+  for seed in 0..1000 {
+    (hotel, request) = larger_puzzle(seed, has_types)
+    fewest = [0, 1, 2].first_where(moves => quick_model.can_fit_within(hotel, request, moves))
+      else continue
+    expect fit(hotel, request, 1_000_000) is :fits(found, true) and moves_in(hotel, found) == fewest
+  }
 }
 
 test "plenty of empty rooms of another type don't keep the search from a final answer" {
