@@ -26,6 +26,8 @@ pub data Piece {
 
 pub fn Piece.nights(self) -> Size { @end - @first }
 
+pub fn Piece.overlaps(self, other: Piece) -> Bool { @first < other.end and other.first < @end }
+
 pub fn Piece.is_at_home(self) -> Bool { @home is not none and @room == @home }
 
 pub data Party { members: List<Size> = [], floor: Size? = none, is_fixed: Bool = false }

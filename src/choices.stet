@@ -235,7 +235,7 @@ fn wished_room(board: Board, id: Size) -> Size? {
 }
 
 // Any room on the same floor is nearer than one on another.
-fn distance(board: Board, wished: Size?, room: Size) -> Int {
+pub fn distance(board: Board, wished: Size?, room: Size) -> Int {
   other = wished else return 0
   is_same_floor = board.room_floors[other] == board.room_floors[room]
   (other - room).abs() + if is_same_floor { 0 } else { board.room_floors.size }

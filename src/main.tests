@@ -868,14 +868,23 @@ test "a group isn't told to search harder when too few rooms are free to keep to
     with scenarios {
   // The search can't try every way to pick from the 40 free rooms, so its answer isn't final.
   var text = "room|10 May|11 May|12 May|\nfloor 1\n"
-  text.add("A10 |   [Ali==]   |      |\nB10 |      |   [Omar=]   |\n")
+  for at in 10..14 {
+    text.add("A{at} |   [Ali==]   |      |\nB{at} |      |   [Omar=]   |\n")
+  }
+
   for at in 0..40 { text.add("C{at + 10} |      |      |      |\n") }
   with_tool(() => {
-    expect ask_for_mix(text, "41", "{java} --effort 1 --max-moves 1").stdout
-      .contains("> 1 move, the fewest that the search found:\n")
-    answer = ask_for_mix(text, "41", "{java} --effort 1 --max-moves 0")
+    expect ask_for_mix(text, "44", "{java} --effort 1 --max-moves 4").stdout
+      .contains("> 4 moves, the fewest that the search found:\n")
+    answer = ask_for_mix(text, "44", "{java} --effort 1 --max-moves 3")
     expect answer.exit_code == 1
-    expect answer.stdout.starts_with("Java doesn't fit within 0 moves: it needs 1.\n")
+    expect answer.stdout.starts_with("Java doesn't fit within 3 moves: it needs 4.\n")
+
+    // It does try every plan of up to two moves.
+    expect ask_for_mix(text, "41", "{java} --effort 1").stdout
+      .contains("> 1 move, the fewest possible:\n")
+    expect ask_for_mix(text, "43", "{java} --effort 1").stdout
+      .contains("> 3 moves, the fewest possible:\n")
   })
 }
 

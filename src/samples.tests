@@ -1,6 +1,7 @@
 // Charts and requests that several modules' tests share.
 import random
 import ./chart { Chart }
+import ./crowding
 import ./hotel { Group, Hotel, Request, RoomType, Span, Stay, Want }
 
 pub const season: Str = embed "../examples/season.txt"
@@ -132,5 +133,56 @@ pub fn book_nights(edit hotel: Hotel, room: Size, first: Int, end: Int, edit rng
     group: Size? = if is_tied { group_named(edit hotel, name, true) } else { none }
     hotel.stays.push(Stay { name, room, span, group, is_checked_in: rng.below(6) == 0 })
     day = span.departure
+  }
+}
+
+// A small hotel, and a request that no night is too full for.
+pub fn puzzle(seed: Int, has_types: Bool) -> (Hotel, Request) {
+  var rng = random.new(seed)
+  var sizes: List<Size> = [1 + rng.below(3), 1 + rng.below(2), rng.below(2)]
+
+  // Types leave a stay fewer rooms to try, so the hotel can be larger.
+  if has_types { sizes = sizes.map(size => size + 1) }
+  empty = empty_chart(sizes, 8).hotel
+  loop {
+    var hotel = book_at_random(empty, edit rng)
+    arrival = 1 + rng.below(3)
+    var asked = request(
+      1 + rng.below(3),
+      arrival,
+      arrival + 2 + rng.below(3),
+      rng.below(2) == 0,
+      rng.below(2),
+    )
+    if has_types {
+      hotel = with_types(hotel, 2 + rng.below(2), edit rng)
+      asked = with_any_mix(hotel, asked, edit rng)
+    }
+
+    if crowding.short_nights(hotel, asked).is_empty() { return (hotel, asked) }
+  }
+}
+
+// A crowded hotel of 7 to 24 rooms on 2 to 6 floors, and a request that no night is too full for.
+pub fn larger_puzzle(seed: Int, has_types: Bool) -> (Hotel, Request) {
+  var rng = random.new(seed)
+  loop {
+    floor_sizes: List<Size> = List.filled_by(2 + rng.below(5), _ => 1 + rng.below(6))
+    if not (7 <= floor_sizes.sum() <= 24) { continue }
+    var hotel = book_tightly(empty_chart(floor_sizes, 8).hotel, edit rng)
+    arrival = 1 + rng.below(3)
+    var asked = request(
+      1 + rng.below(3),
+      arrival,
+      arrival + 2 + rng.below(3),
+      rng.below(2) == 0,
+      rng.below(2),
+    )
+    if has_types {
+      hotel = with_types(hotel, 2 + rng.below(2), edit rng)
+      asked = with_any_mix(hotel, asked, edit rng)
+    }
+
+    if crowding.short_nights(hotel, asked).is_empty() { return (hotel, asked) }
   }
 }

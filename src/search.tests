@@ -12,39 +12,12 @@ fn moves_in(before: Hotel, found: Plan) -> Int {
   moves
 }
 
-// A small hotel, and a request that no night is too full for.
-fn puzzle(seed: Int, has_types: Bool) -> (Hotel, Request) {
-  var rng = random.new(seed)
-  var sizes: List<Size> = [1 + rng.below(3), 1 + rng.below(2), rng.below(2)]
-
-  // Types leave a stay fewer rooms to try, so the hotel can be larger.
-  if has_types { sizes = sizes.map(size => size + 1) }
-  empty = samples.empty_chart(sizes, 8).hotel
-  loop {
-    var hotel = samples.book_at_random(empty, edit rng)
-    arrival = 1 + rng.below(3)
-    var request = samples.request(
-      1 + rng.below(3),
-      arrival,
-      arrival + 2 + rng.below(3),
-      rng.below(2) == 0,
-      rng.below(2),
-    )
-    if has_types {
-      hotel = samples.with_types(hotel, 2 + rng.below(2), edit rng)
-      request = samples.with_any_mix(hotel, request, edit rng)
-    }
-
-    if crowding.short_nights(hotel, request).is_empty() { return (hotel, request) }
-  }
-}
-
 test "small hotels get the same answers as from trying everything" {
   set_time_limit(120s)
   has_types = each(false, true)
   var answers = Set<Int?>()
   for seed in 0..1500 {
-    (hotel, request) = puzzle(seed, has_types)
+    (hotel, request) = samples.puzzle(seed, has_types)
     expected = model.fewest_moves(hotel, request)
     outcome = fit(hotel, request, plenty)
     if expected is some(moves) {
@@ -99,7 +72,7 @@ test "just the bars that continue a stay which can't move lose the right to move
   var changed = 0
   for seed in 0..1000 {
     var rng = random.new(seed)
-    (plain, request) = puzzle(seed, has_types: false)
+    (plain, request) = samples.puzzle(seed, has_types: false)
     hotel = with_extensions(plain, edit rng)
     expected = model.fewest_moves(hotel, request)
     outcome = fit(hotel, request, plenty)
@@ -121,7 +94,7 @@ test "a search that's cut short claims no more than it knows" {
   has_types = each(false, true)
   var undecided = 0
   for seed in 0..300 {
-    (hotel, request) = puzzle(seed, has_types)
+    (hotel, request) = samples.puzzle(seed, has_types)
     expected = model.fewest_moves(hotel, request)
     for power in 0..18 {
       match fit(hotel, request, 1 << power) {
@@ -178,36 +151,12 @@ test "a large group that needs no moves is placed in few steps" {
   expect fit(hotel, samples.request(270, 1, 3), 1_000_000) is :fits(_, true)
 }
 
-// A crowded hotel of 7 to 24 rooms on 2 to 6 floors, and a request that no night is too full for.
-fn larger_puzzle(seed: Int, has_types: Bool) -> (Hotel, Request) {
-  var rng = random.new(seed)
-  loop {
-    floor_sizes: List<Size> = List.filled_by(2 + rng.below(5), _ => 1 + rng.below(6))
-    if not (7 <= floor_sizes.sum() <= 24) { continue }
-    var hotel = samples.book_tightly(samples.empty_chart(floor_sizes, 8).hotel, edit rng)
-    arrival = 1 + rng.below(3)
-    var request = samples.request(
-      1 + rng.below(3),
-      arrival,
-      arrival + 2 + rng.below(3),
-      rng.below(2) == 0,
-      rng.below(2),
-    )
-    if has_types {
-      hotel = samples.with_types(hotel, 2 + rng.below(2), edit rng)
-      request = samples.with_any_mix(hotel, request, edit rng)
-    }
-
-    if crowding.short_nights(hotel, request).is_empty() { return (hotel, request) }
-  }
-}
-
 test "in larger hotels too, a refusal is right and no plan beats the fewest possible" {
   set_time_limit(120s)
   has_types = each(false, true)
   var searched_refusals = 0, most_moves = 0
   for seed in 0..2000 {
-    (hotel, request) = larger_puzzle(seed, has_types)
+    (hotel, request) = samples.larger_puzzle(seed, has_types)
     match fit(hotel, request, 200_000) {
       :fits(found, is_fewest) => if is_fewest {
         moves = moves_in(hotel, found)
@@ -256,7 +205,7 @@ test "a small puzzle has the same answer when it's scattered over 1,000 rooms" {
   set_time_limit(120s)
   for seed in 0..200 {
     var rng = random.new(seed)
-    (small, request) = puzzle(seed, has_types: false)
+    (small, request) = samples.puzzle(seed, has_types: false)
     hotel = among_closed_rooms(small, edit rng)
     outcome = fit(hotel, request, plenty)
     if model.fewest_moves(small, request) is some(moves) {
@@ -374,7 +323,7 @@ test "in a crowded hotel, a group that fits with up to two moves gets the fewest
   set_time_limit(120s)
   has_types = each(false, true)
   for seed in 0..1000 {
-    (hotel, request) = larger_puzzle(seed, has_types)
+    (hotel, request) = samples.larger_puzzle(seed, has_types)
     fewest = [0, 1, 2].first_where(moves => quick_model.can_fit_within(hotel, request, moves))
       else continue
     expect fit(hotel, request, 1_000_000) is :fits(found, true) and moves_in(hotel, found) == fewest
@@ -384,7 +333,7 @@ test "in a crowded hotel, a group that fits with up to two moves gets the fewest
 test "plenty of empty rooms of another type don't keep the search from a final answer" {
   set_time_limit(120s)
   for seed in 0..300 {
-    var (hotel, request) = puzzle(seed, has_types: true)
+    var (hotel, request) = samples.puzzle(seed, has_types: true)
     request.group.is_one_floor = false
     expected = model.fewest_moves(hotel, request)
 
@@ -409,7 +358,7 @@ test "a cap refuses just the groups that need more moves, and changes no other a
   set_time_limit(120s)
   has_types = each(false, true)
   for seed in 0..300 {
-    (hotel, request) = puzzle(seed, has_types)
+    (hotel, request) = samples.puzzle(seed, has_types)
     fewest = model.fewest_moves(hotel, request)
     uncapped = fit(hotel, request, plenty)
     for cap in 0..(fewest else 0) + 3 {
@@ -428,7 +377,7 @@ test "a search that's cut short keeps to the cap, and claims no more about it th
   has_types = each(false, true)
   var misses = 0, ranges = 0
   for seed in 0..300 {
-    (hotel, request) = puzzle(seed, has_types)
+    (hotel, request) = samples.puzzle(seed, has_types)
     fewest = model.fewest_moves(hotel, request) else continue
     for power in 6..16 {
       uncapped = fit(hotel, request, 1 << power)

@@ -3,16 +3,26 @@
 // Searching for all of a group's rooms at once is the only way to know that a plan is the best, or
 // that there's none, but in a large hotel it gets lost. Opening one room at a time finds good plans
 // there. So each round does both, with more steps than the round before.
+//
+// The rounds go by guesses, which can hide even a single move. So if the first few leave the answer
+// open, every plan of up to two moves is tried.
 import ./board { Board, Choice }
 import ./budget { Budget }
 import ./choices { Goal }
 import ./estimates { Estimates }
 import ./explore { Brief }
+import ./few_moves
 
 // These were tuned on generated charts of 40 to 10,000 rooms.
 const first_allowance_per_room = 200
 const allowance_growth = 4
 const floors_to_compare = 4
+
+// The rounds go first, with this fraction of the steps, since they choose among equal plans better.
+const early_fraction = 64
+
+// At the default effort, this fraction of the steps lets few_moves finish in a hotel of 200 rooms.
+const exact_fraction = 4
 
 // A room for each piece. It's final if more steps couldn't have found anything better.
 pub data Proposal {
@@ -21,30 +31,53 @@ pub data Proposal {
   is_final: Bool = false,
 }
 
-// `allowance` is the steps that each small search gets in this round.
-type Planner { budget: Budget, allowance: Int, best: Proposal = Proposal {} }
+type Planner {
+  total_steps: Int,
+  budget: Budget,
+  allowance: Int,  // The steps that each small search gets in this round.
+  best: Proposal = Proposal {},
+  least_moves: Int = 0,  // No plan has fewer.
+}
 
 pub fn propose(board: Board, steps: Int) -> Proposal {
   // The first round has to leave steps for the last newcomer too.
   fair_share = steps / (8 * board.waiting.size)
   allowance = max(min(board.room_floors.size * first_allowance_per_room, fair_share), 1)
-  var planner = Planner { budget: Budget { steps }, allowance }
+  var planner = Planner { total_steps: steps, budget: Budget { steps }, allowance }
   openings = planner.openings(board)
-  while planner.budget.steps > 0 and not planner.best.is_final {
-    for rank, opening in openings {
-      if planner.budget.steps <= 0
-          or (rank >= floors_to_compare and planner.best.rooms is not none) {
-        break
-      }
+  planner.run_rounds(board, openings, steps - steps / early_fraction)
 
-      planner.one_at_a_time(board, opening)
+  // This gets its steps even if a round has taken all that there were.
+  if not planner.best.is_final { planner.try_few_moves(board, steps / exact_fraction) }
+  planner.run_rounds(board, openings, 0)
+  planner.best
+}
+
+// Begins no round once the budget is down to `reserve`.
+fn Planner.run_rounds(edit self, board: Board, openings: [Choice?], reserve: Int) {
+  while @budget.steps > reserve and not @best.is_final {
+    for rank, opening in openings {
+      if @budget.steps <= 0 or (rank >= floors_to_compare and @best.rooms is not none) { break }
+      @one_at_a_time(board, opening)
     }
 
-    planner.all_at_once(board)
-    planner.allowance = min(planner.allowance * allowance_growth, steps)
+    @all_at_once(board)
+    @allowance = min(@allowance * allowance_growth, @total_steps)
+  }
+}
+
+fn Planner.try_few_moves(edit self, board: Board, steps: Int) {
+  var share = Budget { steps }
+  match few_moves.find(board, @best.moves, edit share) {
+    :plan(rooms, moves) => @best = Proposal { rooms, moves, is_final: true }
+    :ruled_out => {
+      @least_moves = min(@best.moves, few_moves.most_moves + 1)
+      @best.is_final = @best.moves == @least_moves
+    }
+    :out_of_steps => {}
   }
 
-  planner.best
+  @budget.steps -= steps - share.steps
 }
 
 // A one-floor group starts by choosing a floor, and the likeliest come first.
@@ -110,7 +143,7 @@ fn Planner.all_at_once(edit self, take board: Board) {
     @record(board)
   }
 
-  @best.is_final = findings.is_complete or @best.moves == 0
+  @best.is_final = findings.is_complete or @best.moves == @least_moves
 }
 
 fn Planner.brief(self, goal: Goal) -> Brief {

@@ -1,0 +1,90 @@
+import random
+import ./chart
+import ./hotel { Hotel, Request, Span, Stay }
+import ./plan
+import ./quick_model
+import ./samples
+
+// The search's share of the default effort.
+const default_share = 250_000_000
+
+// The moves of the plan that's found, which has to keep every rule.
+fn fewest(hotel: Hotel, request: Request) -> Int? {
+  var budget = Budget { steps: default_share }
+  match find(Board(hotel, request), Int.max_value(), edit budget) {
+    :plan(rooms, moves) => {
+      approved = plan.approve(hotel, request, rooms) else panic("the plan breaks a rule")
+      if plan.moved_stays(hotel, approved.hotel).size != moves { panic("the count is wrong") }
+      moves
+    }
+    :ruled_out => none
+    :out_of_steps => panic("the steps ran out")
+  }
+}
+
+// A half-empty hotel, and a request for one or two more rooms than are free for all of its nights.
+// So a stay that moves may take a room that the group was counting on.
+fn roomy_puzzle(seed: Int, has_types: Bool) -> (Hotel, Request) {
+  var rng = random.new(seed)
+  var (hotel, request) = samples.puzzle(seed, has_types)
+  hotel.stays.retain(_ => rng.below(3) > 0)
+  taken =
+    Set.of(hotel.stays.filter(stay => stay.span.overlaps(request.span)).map(stay => stay.room))
+  for edit want in request.wants {
+    rooms = hotel.rooms.count(room => room.room_type == want.room_type)
+    free = rooms - taken.count(room => hotel.rooms[room].room_type == want.room_type)
+    want.count = free + 1 + rng.below(2)
+  }
+
+  (hotel, request)
+}
+
+type Kind = small | roomy | larger
+
+test "a plan is found just if the model has one of up to two moves, and it's as short" {
+  set_time_limit(120s)
+  has_types = each(false, true)
+  kind = each(Kind.all)
+  var answers = Set<Int?>()
+  for seed in 0..2000 {
+    (hotel, request) = match kind {
+      :small => samples.puzzle(seed, has_types)
+      :roomy => roomy_puzzle(seed, has_types)
+      :larger => samples.larger_puzzle(seed, has_types)
+    }
+
+    expected = [0, 1, 2].first_where(moves => quick_model.can_fit_within(hotel, request, moves))
+    expect fewest(hotel, request) == expected
+    _ = answers.add(expected)
+  }
+
+  expect answers.has(1) and answers.has(2) and answers.has(none)
+}
+
+test "a stay leaves its nearest room to another that has no choice" {
+  short = "|      |   [Ali==]   |      |"
+  long = "|      |   [Omar========]   |"
+  (first, second) = each((short, long), (long, short))
+  text = """
+    room |10 May|11 May|12 May|13 May|
+    floor 1
+    101  {first}
+    102  {second}
+    103  |   [Huda#]   |      |      |
+    104  |   [Sami#]   |   [Nur##]   |
+    """
+  expect fewest(chart.read(text).hotel, samples.request(2, 0, 2)) == 2
+}
+
+test "a default share is enough for 200 rooms in which every pair of stays nearly works" {
+  set_time_limit(120s)
+
+  // Any stay could go to any free room, but no two can share one.
+  var hotel = samples.empty_chart([100, 100], 4).hotel
+  for room in 0..134 {
+    span = Span { arrival: 1, departure: 2 }
+    hotel.stays.push(Stay { name: "", room, span, group: none, is_checked_in: false })
+  }
+
+  expect fewest(hotel, samples.request(67, 0, 3)) is none
+}
