@@ -1086,3 +1086,79 @@ test "a marked group of two rooms changes floors, and a cap of 1 is told that it
       == CommandResult { exit_code: 1, stdout: over_cap }
   })
 }
+
+test "a hotel of 12 rooms refuses a group if a gap between held stays can't be filled"
+    with scenarios {
+  text = """
+    room |20 Apr|21 Apr|22 Apr|23 Apr|24 Apr|25 Apr|26 Apr|27 Apr|28 Apr|29 Apr|
+    floor 1
+    101  |   [Ali#####################################]   |   [Omar===========]|
+    102  |   [Huda########]   |   [Sami====================================]   |
+    103  |   [Musa####################################][Nur===================]|
+    104  |      |      |      |   [Isa=====================================]   |
+    floor 2
+    201  |   [Zaid########][Amin===============][Rana======================]   |
+    202  |   [Bilal##############]   |      |   [Idris==============]   |      |
+    203  |   [Yusuf##############][Hana========][Adam===============]   |      |
+    204  |      |   [Lina===============]   |   [Dina======================]   |
+    floor 3
+    301  |      |   [Umar======================]   |   [Said===============]   |
+    302  |   [Reem########][Taha=============================]   |      |      |
+    303  |   [Aziz########]   |      |      |   [Badr========][Saad========]   |
+    304  |   [Fahd########][Maha===============][Hud=========][Lut=========]   |
+
+    """
+  stdout = """
+    New doesn't fit: each night has enough free rooms, but stays that can't move
+    or groups that keep to one floor leave no way to join them up.
+    These nights are the most crowded.
+      night of  free  wanted
+      25 Apr       1       1
+      26 Apr       1       1
+
+    """
+  options = "--today 21Apr --group New --rooms 1 --arrive 24Apr --depart 27Apr"
+  with_tool(() => {
+    expect run_command("- {options}", input: text) == CommandResult { exit_code: 1, stdout }
+  })
+}
+
+test "a hotel of 16 rooms refuses a group of two rooms that can't fit" with scenarios {
+  text = """
+    room |20 Apr|21 Apr|22 Apr|23 Apr|24 Apr|25 Apr|26 Apr|27 Apr|28 Apr|29 Apr|
+    floor 1
+    101  |      |   [s0=================][s1===============================]   |
+    102  |   [s2###############################][s3=================]   |      |
+    103  |   [s4##########]   |   [s5===============================]   |      |
+    104  |   [s6######################################]   |   [s7==========]   |
+    floor 2
+    201  |      |      |      |   [s8======================================]   |
+    202  |      |      |   [s9===============================][s10=========]   |
+    203  |   [s11##############################]   |      |   [s12============]|
+    204  |   [s13################][s14=======================]   |      |      |
+    floor 3
+    301  |   [s15################]   |      |   [s16================]   |      |
+    302  |      |      |   [s17=========]   |      |      |   [s18=========]   |
+    303  |      |      |   [s19=======================]   |      |      |      |
+    304  |   [s20#####################################][s21=========]   |      |
+    floor 4
+    401  |   [s22##############################][s23================]   |      |
+    402  |   [s24#####################################][s25================]   |
+    403  |      |      |   [s26=========][s27==============================]   |
+    404  |   [s28##############################][s29==========================]|
+
+    """
+  stdout = """
+    New doesn't fit: each night has enough free rooms, but stays that can't move
+    or groups that keep to one floor leave no way to join them up.
+    These nights are the most crowded.
+      night of  free  wanted
+      25 Apr       2       2
+      27 Apr       2       2
+
+    """
+  options = "--today 21Apr --group New --rooms 2 --arrive 25Apr --depart 28Apr"
+  with_tool(() => {
+    expect run_command("- {options}", input: text) == CommandResult { exit_code: 1, stdout }
+  })
+}
