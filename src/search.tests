@@ -176,6 +176,49 @@ test "in larger hotels too, a refusal is right and no plan beats the fewest poss
   expect searched_refusals >= 50 and most_moves >= 8
 }
 
+// 12 or 16 rooms with no marked groups, and a request for the last free rooms, up to three. Stays
+// are held at both ends of the chart, and in some hotels in between.
+fn busy_puzzle(seed: Int) -> (Hotel, Request) {
+  var rng = random.new(seed)
+  loop {
+    var hotel = samples.empty_chart(List.filled(3 + rng.below(2), 4), 10).hotel
+    pins_in_20 = rng.below(3)
+    for room in 0..hotel.rooms.size {
+      var day = rng.below(3)
+      while day < 9 {
+        span = Span { arrival: day, departure: min(day + 2 + rng.below(5), 9 + rng.below(2)) }
+        is_checked_in = rng.below(20) < pins_in_20
+        hotel.stays.push(Stay { name: "", room, span, group: none, is_checked_in })
+        day = span.departure + [0, 0, 1, 2][rng.below(4)]
+      }
+    }
+
+    arrival = 2 + rng.below(4)
+    nights = List.filled_by(2 + rng.below(3), at => arrival + at)
+    free = nights.map(night => crowding.free_rooms(hotel, 0, night)).min() else panic("no nights")
+    if free == 0 { continue }
+    departure = arrival + nights.size
+    return (hotel, samples.request(min(free, 3), arrival, departure, rng.below(3) == 0, today: 1))
+  }
+}
+
+test "in a busy hotel of 12 or 16 rooms, every request is decided, and rightly" {
+  set_time_limit(120s)
+  var searched_refusals = 0
+  for seed in 0..1000 {
+    (hotel, request) = busy_puzzle(seed)
+
+    // This is a thousandth of the default effort.
+    outcome = fit(hotel, request, 1_000_000)
+    if outcome is :fits(_, _) { continue }
+    expect outcome is :blocked
+    expect not quick_model.can_fit(hotel, request)
+    searched_refusals += Int(not crowding.lacks_open_rooms(hotel, request))
+  }
+
+  expect searched_refusals >= 30
+}
+
 // Scatters a hotel's floors among 25, and its rooms among 40 on each. The new rooms are closed, so
 // the answer is the same.
 fn among_closed_rooms(small: Hotel, edit rng: random.Rng) -> Hotel {
