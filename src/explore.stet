@@ -9,12 +9,12 @@ import ./estimates { Estimates }
 
 pub const no_bound = Int.max_value()
 
-// Any plan matters more than a better one, so until there is one, an allowance is multiplied by
-// this.
+// Any plan matters more than a better one, so until a patient search has one, its allowance is
+// multiplied by this.
 const patience = 16
 
 // Asks for a way to the goal with fewer than `bound` moves, in about `allowance` steps.
-pub data Brief { goal: Goal, bound: Int, allowance: Int }
+pub data Brief { goal: Goal, bound: Int, allowance: Int, is_patient: Bool = false }
 
 // If the search was complete, nothing beats `best`, or beats the bound if `best` is none.
 pub data Findings { best: List<Choice>? = none, bound: Int, is_complete: Bool = false }
@@ -45,7 +45,8 @@ pub fn explore(
 
   steps_at_start = budget.steps
   while not findings.is_complete {
-    allowance = brief.allowance * if findings.bound == no_bound { patience } else { 1 }
+    allowance = brief.allowance
+      * if brief.is_patient and findings.best is none { patience } else { 1 }
     steps = min(allowance - (steps_at_start - budget.steps), budget.steps)
     if steps <= 0 { break }
     run_pass(

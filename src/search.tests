@@ -208,8 +208,9 @@ test "in a busy hotel of 12 or 16 rooms, every request is decided, and rightly" 
   for seed in 0..1000 {
     (hotel, request) = busy_puzzle(seed)
 
-    // This is a thousandth of the default effort.
-    outcome = fit(hotel, request, 1_000_000)
+    // A twentieth of the default effort is enough, and most plans take far less.
+    if fit(hotel, request, 100_000) is :fits(_, _) { continue }
+    outcome = fit(hotel, request, 50_000_000)
     if outcome is :fits(_, _) { continue }
     expect outcome is :blocked
     expect not quick_model.can_fit(hotel, request)

@@ -5,13 +5,15 @@
 // there. So each round does both, with more steps than the round before.
 //
 // The rounds go by guesses, which can hide even a single move. So if the first few leave the answer
-// open, every plan of up to two moves is tried.
+// open, every plan of up to two moves is tried. And if there's still no plan, a search that ignores
+// the moves asks whether there's any at all.
 import ./board { Board, Choice }
 import ./budget { Budget }
 import ./choices { Goal }
 import ./estimates { Estimates }
 import ./explore { Brief }
 import ./few_moves
+import ./packing
 
 // These were tuned on generated charts of 40 to 10,000 rooms.
 const first_allowance_per_room = 200
@@ -23,6 +25,9 @@ const early_fraction = 64
 
 // At the default effort, this fraction of the steps lets few_moves finish in a hotel of 200 rooms.
 const exact_fraction = 4
+
+// In a larger hotel, packing would seldom finish, and would only add to the wait.
+const most_rooms_to_pack = 200
 
 // A room for each piece. It's final if more steps couldn't have found anything better.
 pub data Proposal {
@@ -36,7 +41,8 @@ type Planner {
   budget: Budget,
   allowance: Int,  // The steps that each small search gets in this round.
   best: Proposal = Proposal {},
-  least_moves: Int = 0,  // No plan has fewer.
+  has_good_plan: Bool = false,  // Packing's doesn't count, since it may be far too long.
+  least_moves: Int = 0,         // No plan has fewer.
 }
 
 pub fn propose(board: Board, steps: Int) -> Proposal {
@@ -47,8 +53,14 @@ pub fn propose(board: Board, steps: Int) -> Proposal {
   openings = planner.openings(board)
   planner.run_rounds(board, openings, steps - steps / early_fraction)
 
-  // This gets its steps even if a round has taken all that there were.
-  if not planner.best.is_final { planner.try_few_moves(board, steps / exact_fraction) }
+  // The exact searches have steps of their own, so they and the rounds can't starve each other.
+  var extra = Budget { steps: steps / exact_fraction }
+  if not planner.best.is_final { planner.try_few_moves(board, edit extra) }
+  is_open = planner.best.rooms is none and not planner.best.is_final
+  if is_open and board.room_types.size <= most_rooms_to_pack {
+    planner.try_packing(board, edit extra)
+  }
+
   planner.run_rounds(board, openings, 0)
   planner.best
 }
@@ -57,7 +69,7 @@ pub fn propose(board: Board, steps: Int) -> Proposal {
 fn Planner.run_rounds(edit self, board: Board, openings: [Choice?], reserve: Int) {
   while @budget.steps > reserve and not @best.is_final {
     for rank, opening in openings {
-      if @budget.steps <= 0 or (rank >= floors_to_compare and @best.rooms is not none) { break }
+      if @budget.steps <= 0 or (rank >= floors_to_compare and @has_good_plan) { break }
       @one_at_a_time(board, opening)
     }
 
@@ -66,9 +78,8 @@ fn Planner.run_rounds(edit self, board: Board, openings: [Choice?], reserve: Int
   }
 }
 
-fn Planner.try_few_moves(edit self, board: Board, steps: Int) {
-  var share = Budget { steps }
-  match few_moves.find(board, @best.moves, edit share) {
+fn Planner.try_few_moves(edit self, board: Board, edit extra: Budget) {
+  match few_moves.find(board, @best.moves, edit extra) {
     :plan(rooms, moves) => @best = Proposal { rooms, moves, is_final: true }
     :ruled_out => {
       @least_moves = min(@best.moves, few_moves.most_moves + 1)
@@ -76,8 +87,26 @@ fn Planner.try_few_moves(edit self, board: Board, steps: Int) {
     }
     :out_of_steps => {}
   }
+}
 
-  @budget.steps -= steps - share.steps
+fn Planner.try_packing(edit self, take board: Board, edit extra: Budget) {
+  match packing.pack(board, edit extra) {
+    :housed(rooms) => {
+      for id, room in rooms {
+        if board.pieces[id].party is some(party) and not board.parties[party].is_fixed {
+          board.choose(:floor(party, board.room_floors[room]), edit @budget)
+        }
+
+        if board.pieces[id].room != room { board.choose(:room(id, room), edit @budget) }
+      }
+
+      board.settle()
+      @send_home(edit board)
+      @best = proposal_of(board)
+    }
+    :impossible => @best.is_final = true
+    :out_of_steps => {}
+  }
 }
 
 // A one-floor group starts by choosing a floor, and the likeliest come first.
@@ -147,7 +176,7 @@ fn Planner.all_at_once(edit self, take board: Board) {
 }
 
 fn Planner.brief(self, goal: Goal) -> Brief {
-  Brief { goal, bound: @best.moves, allowance: @allowance }
+  Brief { goal, bound: @best.moves, allowance: @allowance, is_patient: not @has_good_plan }
 }
 
 fn Planner.estimate(edit self, board: Board) -> Estimates {
@@ -157,6 +186,11 @@ fn Planner.estimate(edit self, board: Board) -> Estimates {
 }
 
 fn Planner.record(edit self, board: Board) {
+  @best = proposal_of(board)
+  @has_good_plan = true
+}
+
+fn proposal_of(board: Board) -> Proposal {
   rooms = board.pieces.map(piece => piece.room else panic("nobody waits on a finished board"))
-  @best = Proposal { rooms, moves: board.moves }
+  Proposal { rooms, moves: board.moves }
 }

@@ -1,0 +1,35 @@
+import ./crowding
+import ./plan
+import ./quick_model
+import ./samples
+
+test "everyone is housed just if the model can house them, and no rule is broken" {
+  set_time_limit(120s)
+  has_types = each(false, true)
+  is_larger = each(false, true)
+  var searched_refusals = 0, undecided = 0
+  for seed in 0..500 {
+    (hotel, request) = if is_larger {
+      samples.larger_puzzle(seed, has_types)
+    } else {
+      samples.puzzle(seed, has_types)
+    }
+
+    board = Board(hotel, request)
+    var budget = Budget { steps: 10_000_000 }
+    match pack(board, edit budget) {
+      :housed(moved) => {
+        rooms = List.filled_by(board.pieces.size, id => moved.get(id) else hotel.stays[id].room)
+        expect plan.approve(hotel, request, rooms) is not none
+      }
+      :impossible => {
+        expect not quick_model.can_fit(hotel, request)
+        searched_refusals += Int(not crowding.lacks_open_rooms(hotel, request))
+      }
+      :out_of_steps => undecided += 1
+    }
+  }
+
+  // The larger hotels are full of marked groups, which can defeat a sweep.
+  expect searched_refusals >= 10 and undecided <= if is_larger { 5 } else { 0 }
+}
