@@ -84,7 +84,7 @@ fn relief(board: Board, overload: Overload, edit budget: Budget) -> List<Offer> 
   var offers = List<Offer>()
   for id, party in board.parties {
     if party.is_fixed or party.floor != overload.floor { continue }
-    budget.steps -= party.members.size
+    budget.spend_on_board(party.members.size)
     if party.members.any(member => adds_to(overload, board.pieces[member])) {
       staying = Choice.floor(id, overload.floor)
       offers.append(floors_for(board, id, edit budget).filter(offer => offer.choice != staying))

@@ -20,6 +20,10 @@ const first_allowance_per_room = 200
 const allowance_growth = 4
 const floors_to_compare = 4
 
+// The price of a step allows for the changes to the board that an ordinary season needs, so only
+// those beyond this fraction of the steps are charged on top.
+const prepaid_fraction = 2
+
 // The rounds go first, with this fraction of the steps, since they choose among equal plans better.
 const early_fraction = 64
 
@@ -49,7 +53,12 @@ pub fn propose(board: Board, steps: Int) -> Proposal {
   // The first round has to leave steps for the last newcomer too.
   fair_share = steps / (8 * board.waiting.size)
   allowance = max(min(board.room_floors.size * first_allowance_per_room, fair_share), 1)
-  var planner = Planner { total_steps: steps, budget: Budget { steps }, allowance }
+  var planner = Planner {
+    total_steps: steps,
+    budget: Budget { steps, prepaid: steps / prepaid_fraction },
+    allowance,
+  }
+
   openings = planner.openings(board)
   planner.run_rounds(board, openings, steps - steps / early_fraction)
 
