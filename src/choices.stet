@@ -25,8 +25,9 @@ pub type Goal = no_overload | nobody_waiting
 // If no night is short, it can't get stuck, unless a party or a held future stay is in the way.
 pub data Guide { goal: Goal, estimates: read Estimates, is_sweep: Bool }
 
-// The answers to the board's most pressing question, or none if it has reached the goal.
-pub fn next(board: Board, guide: Guide, edit budget: Budget) -> List<Offer>? {
+// The answers to the board's most pressing question, or none if it has reached the goal. Rooms that
+// would take the moves to `bound` are left out.
+pub fn next(board: Board, guide: Guide, bound: Int, edit budget: Budget) -> List<Offer>? {
   if board.find_overload() is some(overload) { return relief(board, overload, edit budget) }
 
   if guide.goal is :no_overload { return none }
@@ -46,7 +47,7 @@ pub fn next(board: Board, guide: Guide, edit budget: Budget) -> List<Offer>? {
     id
   }
 
-  rooms_for(board, guide, chosen, edit budget)
+  rooms_for(board, guide, chosen, bound, edit budget)
 }
 
 // A mix is housed one type at a time, with the hardest first. Otherwise a dead end in one type
@@ -168,7 +169,7 @@ fn fewest_bumps(board: Board, floor: Size, piece: Piece, count: Size) -> Int {
   bumps.sorted().first_items(count).sum()
 }
 
-fn rooms_for(board: Board, guide: Guide, id: Size, edit budget: Budget) -> List<Offer> {
+fn rooms_for(board: Board, guide: Guide, id: Size, bound: Int, edit budget: Budget) -> List<Offer> {
   piece = board.pieces[id]
   wished = wished_room(board, id)
   var offers = List<Offer>()
@@ -193,7 +194,7 @@ fn rooms_for(board: Board, guide: Guide, id: Size, edit budget: Budget) -> List<
         trouble += trouble_of_bumping(piece, bumped, guide.estimates.moves_for(board, bumped))
       })
 
-      if not is_open { continue }
+      if not is_open or moves >= bound { continue }
 
       breaks_sweep = guide.is_sweep and board.occupant(room, piece.first) is not none
       score = Score { overload, breaks_sweep, trouble, distance: distance(board, wished, room) }

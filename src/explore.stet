@@ -94,7 +94,7 @@ fn Pass.descend(
   edit findings: Findings,
   edit budget: Budget,
 ) {
-  var offers = choices.next(board, guide, edit budget) else {
+  var offers = choices.next(board, guide, findings.bound, edit budget) else {
     findings.best = @path.map(frame => frame.offers[frame.tried - 1].choice)
     findings.bound = board.moves
     return
