@@ -56,14 +56,17 @@ pub fn find_held(hotel: Hotel, today: Size) -> List<Bool> {
   stays = hotel.stays
   by_arrival = List.filled_by(stays.size, at => at).sorted_by(at => stays[at].span.arrival)
   var held = List.filled(stays.size, false)
-  var held_by_room = List.filled(hotel.rooms.size, List<Size>())
+  var held_until = Map<(Size, Int), List<Size>>()  // The held stays, by room and day of departure.
   for rank, at in by_arrival {
     invariant every done in by_arrival[..rank] {
       held[done] == is_held(hotel, stays[done], today)
-        and if held[done] { held_by_room[stays[done].room].has(done) }
+        and if held[done] {
+          held_until.get((stays[done].room, stays[done].span.departure)) is some(ids)
+            and ids.has(done)
+        }
     }
 
-    invariant every ids in held_by_room {
+    invariant every _, ids in held_until {
       every id in ids { id < stays.size and is_held(hotel, stays[id], today) }
     }
 
@@ -71,8 +74,11 @@ pub fn find_held(hotel: Hotel, today: Size) -> List<Bool> {
     held[at] = stay.is_checked_in
       or stay.span.arrival < today
       or stay.span.departure >= hotel.dates.size
-      or held_by_room[stay.room].any(id => continues(stay, stays[id]))
-    if held[at] { held_by_room[stay.room].push(at) }
+      or (held_until.get((stay.room, stay.span.arrival)) is some(ids)
+        and ids.any(id => continues(stay, stays[id])))
+    if held[at] {
+      held_until.get_or_insert((stay.room, stay.span.departure), []).push(at)
+    }
   }
 
   held
