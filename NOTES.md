@@ -1,11 +1,7 @@
 # Notes
 
 ## Open questions
-- What should `--max-moves` answer if the best plan found is over the cap, but the search ran out of
-  steps before it ruled out shorter ones? That's common from some 200 rooms up. The ticket asks for
-  exit 1 and the number that's needed, but that number isn't known, and the group might even fit. So
-  rule 6 is kept: the group is refused only if counting rules out the cap, and otherwise the exit code
-  is 3. Both answers give the moves of the plan that was found.
+None.
 
 ## Rules that must always hold
 1. Nobody loses a booking, has their dates changed or has to change rooms partway through a stay.
@@ -43,6 +39,8 @@
   a type may begin with a digit.
 - A one-floor group may change floors, if all of it moves, and each stay keeps its type.
 - A stay that arrives today may still move, unless it's drawn with `#`.
+- Which bars continue others is read afresh from each chart. So a stay that's moved to just after a
+  held bar of the same name is held from the next run on.
 - `#` also pins a future stay, or blocks a room that's closed. A bar in brackets needs no name.
 - The new group's dates have to be on the chart, and its name can't be another group's.
 - Names, months' and types' too, match whatever their case, their invisible marks or the kind and
@@ -63,6 +61,8 @@
 - `--max-moves` has no upper limit. It's checked after the chart is read, as `--rooms` is.
 - Counting rules out a cap that's below the number of stays, on the group's nights, in the emptiest
   rooms that it could take.
+- If the best plan found is over the cap, and the search can't rule out a shorter one, the group is
+  refused only if counting rules out the cap. Otherwise the exit code is 3.
 - If the search finds no plan at all, the answer doesn't mention the cap.
 - The report and error messages name a room without the spaces around it. Only the report's first
   line adds its type.

@@ -53,7 +53,8 @@ Java doesn't fit: too few rooms are free on these nights.
 
 The exit code is 0 if the group fits, 1 if it can't or needs more moves than the cap, 2 for a mistake
 in the chart or the options, 3 if the search reached its limit without an answer, and 4 if the output
-couldn't be written.
+couldn't be written. If an option is given more than once, only the last counts, so a mix of types
+has to be one `--rooms` list.
 
 ## A cap on moves
 
@@ -148,7 +149,8 @@ Java doesn't fit: too few rooms are free on these nights.
   in the left half of the day of departure. One that covers the first morning or the last afternoon
   runs off the chart.
 - `[Name===]` is a stay, and `[Name###]` has checked in. Bars in braces that have the same name are
-  one group's rooms, and `one floor:` lists the groups that keep to one floor.
+  one group's rooms, and `one floor:` lists the groups that keep to one floor. A stay that's over
+  still ties its marked group to its floor, even if the group has left and is coming back.
 - A stay keeps its room if it's drawn with `#`, arrived before `--today`, or runs off the chart.
   So a longer chart, which shows where such a stay ends, may let in a group that was refused.
   Before the season starts, give the chart's first date as `--today`.
@@ -174,10 +176,23 @@ Java doesn't fit: too few rooms are free on these nights.
 ## The search
 
 It looks for the fewest moves, and says "the fewest possible" only if it has ruled out every shorter
-list that keeps everyone's type. It stops after `--effort` million steps. The default of 1,000 takes
-about five seconds, and suits a hotel of up to some 1,000 rooms. A chart of 10,000 rooms needed
-`--effort 5000` and half a minute. A large hotel that's almost full of one-floor groups may stay
-undecided even then, and that's likelier if the group wants a type that's scarce.
+list that keeps everyone's type. In a hotel of up to 200 rooms, at the default effort, a group that
+fits with one or two moves always gets a plan with the fewest. If it needs more, a plan that's only
+"the fewest that the search found" can be much longer than the best.
+
+It stops after about `--effort` million steps, however many stays the marked groups have. The default
+of 1,000 takes about five seconds, or up to twice that if those groups fill the hotel. It suits up to
+some 1,000 rooms. A chart of 10,000 rooms needed `--effort 5000` and half a minute.
+
+**Which hotels may stay undecided.** No size of hotel is sure to be decided, but in one of up to 200
+rooms, a second search asks whether there's any plan at all.
+- Busy hotels of 12 or 16 rooms are nearly always decided. Of 90,000 generated requests, one wasn't.
+  Its chart had 30 days, with `#` on several future stays, and a higher effort didn't help. At 24
+  rooms it was 2 of 30,000, both with `--one-floor`.
+- From some 40 rooms up, about one request in a hundred stayed undecided in generated seasons. It's
+  likeliest in a hotel that's almost full of one-floor groups, or if the group wants a scarce type.
+- Above 200 rooms there's no second search, so a group that can't fit may stay undecided even with no
+  marked groups, unless the counts below rule it out.
 
 ## What's proved and what's tested
 
@@ -209,7 +224,7 @@ undecided even then, and that's likelier if the group wants a type that's scarce
   the search found. So no plan is printed without passing the checks below.
 
 It isn't proved that the search finds a plan when there is one, that its plan is short, or that it
-reaches an answer in any other case. REVIEWS.md has two small charts on which it gives up.
+reaches an answer in any other case.
 
 **The plan is checked on every run,** by a check that's proved to let no other plan through. If this
 check or the next ever failed, the command would crash and print no chart.
@@ -253,5 +268,10 @@ The first two of those checks are proved to let no other text through. The third
     judged by two exact models.
   - In 200 full hotels of 120 rooms without types, it mustn't rule out a plan of up to five moves
     that was hidden.
+- That a plan of one or two moves is never missed. That search is compared with an exact model on
+  12,000 hotels of up to 24 rooms, and has to match plans that were hidden in 300 of up to 200.
+- That small hotels are decided. Each of 1,000 requests in busy hotels of 12 or 16 rooms has to be,
+  and an exact model judges the refusals.
+- That `--effort` bounds the wait. test/effort.py times 41 charts that are full of marked groups.
 - That it finds short plans in a large hotel. test/large.py audits its output for 1,000 rooms,
   with and without types, and with a cap.

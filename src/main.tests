@@ -1162,3 +1162,26 @@ test "a hotel of 16 rooms refuses a group of two rooms that can't fit" with scen
     expect run_command("- {options}", input: text) == CommandResult { exit_code: 1, stdout }
   })
 }
+
+test "only the last of a repeated option counts" with scenarios {
+  with_tool(() => {
+    expect ask("--rooms 3 --rooms 2 --arrive 13May --depart 17May --one-floor")
+      == CommandResult { stdout: with_java }
+  })
+}
+
+test "a stay that's over still ties its marked group to a floor" with scenarios {
+  text = """
+    room |10 May|11 May|12 May|13 May|14 May|
+    floor 1
+    101  |   \{Kano=}   |      |   \{Kano=}   |
+    floor 2
+    201  |      |      |   [Ali##]   |      |
+
+    """
+  command = "- --today 12May --group Java --rooms 1 --arrive 12May --depart 14May"
+  with_tool(() => {
+    expect run_command(command, input: text).exit_code == 0
+    expect run_command(command, input: text + `one floor: {Kano}`).exit_code == 1
+  })
+}

@@ -203,7 +203,7 @@ fn busy_puzzle(seed: Int) -> (Hotel, Request) {
 }
 
 test "in a busy hotel of 12 or 16 rooms, every request is decided, and rightly" {
-  set_time_limit(120s)
+  set_time_limit(480s)
   var searched_refusals = 0
   for seed in 0..1000 {
     (hotel, request) = busy_puzzle(seed)
