@@ -60,7 +60,10 @@ def seconds_with_agents(effort, floors, rooms, parties, nights, agents, arrival,
     return seconds
 
 
-def check(effort, usual, **shape):
+def check(effort, **shape):
+    # A machine's speed drifts, so the usual time is taken afresh for each chart.
+    usual = usual_seconds(effort)
+
     # Reading the chart takes the same time at any effort.
     seconds = seconds_with_agents(effort, **shape) - seconds_with_agents(1, **shape)
     assert seconds < SLOWEST_RATIO * usual, f"{seconds:.1f} s, where {usual:.1f} s is usual, for {shape}"
@@ -79,8 +82,7 @@ def any_shape(rng):
                         arrival=arrival, departure=rng.choice([arrival + 1, days]))
 
 
-usual = usual_seconds(1000)
 for seed in range(40):
-    check(200, usual / 5, **any_shape(random.Random(seed)))
+    check(200, **any_shape(random.Random(seed)))
 
-check(1000, usual, floors=10, rooms=40, parties=30, nights=4, agents=1, arrival=9, departure=13)
+check(1000, floors=10, rooms=40, parties=30, nights=4, agents=1, arrival=9, departure=13)
