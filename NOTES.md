@@ -1,43 +1,35 @@
 # Notes
 
-## Open questions
-None.
-
 ## Rules that must always hold
-1. Nobody loses a booking, has their dates changed or has to change rooms partway through a stay.
-2. Guests who have checked in never move.
+1. Nobody loses a booking, has their dates changed, changes rooms partway through a stay or is moved
+   to a room of another type.
+2. A held stay keeps its room. A stay is held if it has checked in, arrived before today, runs off
+   the chart or continues a held stay.
 3. No room is given to two stays on one night. A departure and an arrival may share a day.
 4. A group that's marked to stay on one floor is on one floor.
 5. The new group gets exactly the number of rooms of each type that it asked for, on the dates that
    it asked for, or nothing moves.
-6. A group is told that it can't fit only if no plan that keeps everyone's type would fit it. The
-   same goes for fitting within the cap, and for the moves that it's said to need. A search that ran
-   out of steps says so.
-7. The redrawn chart and the list of moves both show exactly the plan that was made.
-8. If a chart's rows line up under its dates, so do the redrawn chart's, and each bar stands under
-   its stay's own dates.
-9. A comment or ruler that lined up with the dates still does in the redrawn chart, with the same
-   words under each date.
-10. No note is lost unless it has the form of a report's line.
-11. A redrawn chart can always be used for the next group.
-12. Nobody is ever moved to a room of another type.
-13. No plan is printed that has more moves than `--max-moves`.
-14. The cap doesn't change the search. Without one, or with one that the plan keeps to, the answer is
-    the same.
-15. A bar that continues a stay which can't move always keeps its room.
-16. `--effort` bounds the wait, however many stays the marked groups have.
-17. In a hotel of up to 200 rooms, at the default effort, a group that fits with one or two moves gets
-    a plan with the fewest moves.
+6. What a group is told is true of every plan that keeps rules 1 to 5: that it can't fit, that it
+   can't fit within the cap, or that it needs so many moves. A search that ran out of steps says so.
+7. No plan is printed that has more moves than `--max-moves`. The cap doesn't change the search, so
+   it changes the answer only if the best plan found is over it. The group is then refused if the
+   search or counting rules out the cap, and otherwise the exit code is 3.
+8. In a hotel of up to 200 rooms, at the default effort, a group that fits with one or two moves gets
+   a plan with the fewest moves.
+9. `--effort` bounds the wait, however many stays the marked groups have.
+10. The redrawn chart and the list of moves both show exactly the plan that was made.
+11. Whatever lined up under the dates still does in the redrawn chart. Each bar stands under its
+    stay's own dates, and a comment or a ruler has the same words under each date.
+12. No note is lost unless it has the form of a report's line.
+13. A redrawn chart can always be used for the next group.
 
 ## Other rules
-- On a chart without types, all rooms are alike, so any stay may go to any room.
 - A margin has a type if it has a `(` and ends with `)`, apart from spaces and invisible marks. The
   type begins at the last `(`, so `101 (east) (quad)` is the room `101 (east)`.
 - A chart is refused if a type is blank or has a comma or a parenthesis, even if no other room has a
   type. `101 (quad (big)` counts as a type with a parenthesis.
 - In a list for `--rooms`, any kind of space parts a count from its type. `2quad` is refused, since
   a type may begin with a digit.
-- A one-floor group may change floors, if all of it moves, and each stay keeps its type.
 - A stay that arrives today may still move, unless it's drawn with `#`.
 - Which bars continue others is read afresh from each chart. So a stay that's moved to just after a
   held bar of the same name is held from the next run on.
@@ -57,13 +49,9 @@ None.
   that ends the line, or stands where a row's last `|` would.
 - If the new group's name doesn't fit its bar, every cell is widened. The cells gain more than
   the name needs if the redrawn chart would otherwise be refused for such a comment.
-- Each stay that changes rooms is one move. The moves are made together, so their order means nothing.
-- `--max-moves` has no upper limit. It's checked after the chart is read, as `--rooms` is.
-- Counting rules out a cap that's below the number of stays, on the group's nights, in the emptiest
-  rooms that it could take.
-- If the best plan found is over the cap, and the search can't rule out a shorter one, the group is
-  refused only if counting rules out the cap. Otherwise the exit code is 3.
-- If the search finds no plan at all, the answer doesn't mention the cap.
+- The moves are made together, so their order means nothing.
+- `--max-moves` has no upper limit, and is checked after the chart is read. Counting rules out a cap
+  that's below the number of stays, on the group's nights, in the emptiest rooms that it could take.
 - The report and error messages name a room without the spaces around it. Only the report's first
   line adds its type.
 - The `one floor:` line and the report begin at the left edge, even in an indented chart.

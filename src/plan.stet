@@ -75,7 +75,9 @@ pub fn moved_stays(before: Hotel, after: Hotel) -> List<Size> {
   moved
 }
 
-// Rules 1 to 5, 12 and 15, for any hotel at all, and not only one that `approve` has built.
+// Whether `after` is a right answer, for any hotel at all, and not only one that `approve` has
+// built. Every stay keeps its dates and its type of room, held stays keep their rooms, and the new
+// group has what it asked for. No room has two stays on a night, and no one-floor group is split.
 pub spec fn is_solution(before: Hotel, request: Request, after: Hotel) -> Bool {
   is_faithful(before, request, after)
     and safety.no_night_shared(after.stays)
