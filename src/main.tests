@@ -6,12 +6,22 @@ fn with_tool(scene: fn()) {
   scenarios.run(main, autostart: false, files: [("season.txt", samples.season)], scene)
 }
 
-fn ask(options: Str) -> CommandResult {
-  run_command("season.txt --today 11May --group Java {options}")
+// Runs the command with a chart as its standard input, and just these options.
+fn ask(chart_text: Str, options: Str) -> CommandResult {
+  run_command("- {options}", input: chart_text)
 }
 
 fn refusal(message: Str) -> CommandResult {
   CommandResult { exit_code: 2, stderr: "untangle: {message}\n" }
+}
+
+// The answer when no night is short but no plan exists. `nights` is its table of crowded nights.
+fn blocked(group: Str, nights: Str) -> CommandResult {
+  stdout = "{group} doesn't fit: each night has enough free rooms, but stays that can't move\n"
+    + "or groups that keep to one floor leave no way to join them up.\n"
+    + "These nights are the most crowded.\n"
+    + nights.lines().map(line => "  {line}\n").join("")
+  CommandResult { exit_code: 1, stdout }
 }
 
 const with_java = """
@@ -34,18 +44,15 @@ const with_java = """
   """
 
 test "a group that fits gets a redrawn chart and a list of moves" with scenarios {
+  options = "--today 11May --group Java --rooms 2 --arrive 13May --depart 17May --one-floor"
   with_tool(() => {
-    expect ask("--rooms 2 --arrive 13May --depart 17May --one-floor")
-      == CommandResult { stdout: with_java }
+    expect run_command("season.txt {options}") == CommandResult { stdout: with_java }
   })
 }
 
 test "one run's output is the next one's chart" with scenarios {
   with_tool(() => {
-    answer = run_command(
-      "- --today 11May --group Fez --rooms 1 --arrive 12May --depart 15May",
-      input: with_java,
-    )
+    answer = ask(with_java, "--today 11May --group Fez --rooms 1 --arrive 12May --depart 15May")
     expect answer.exit_code == 0
     expect answer.stdout.contains(`202  |   {Izmir#######}{Fez================}[Zainab=========]|`)
     expect answer.stdout.lines().last_items(3) == [
@@ -64,45 +71,46 @@ test "a group that's too large is shown the crowded nights" with scenarios {
       15 May       2       3
 
     """
+  options = "--today 11May --group Java --arrive 11May --depart 17May"
   with_tool(() => {
-    expect ask("--rooms 3 --arrive 11May --depart 17May") == CommandResult { exit_code: 1, stdout }
-    expect ask("--rooms {Int.max_value()} --arrive 11May --depart 17May").exit_code == 1
+    expect ask(samples.season, "{options} --rooms 3") == CommandResult { exit_code: 1, stdout }
+    expect ask(samples.season, "{options} --rooms {Int.max_value()}").exit_code == 1
   })
 }
 
 test "a group that the rules keep out is shown the fullest nights" with scenarios {
-  stdout = """
-    Java doesn't fit: each night has enough free rooms, but stays that can't move
-    or groups that keep to one floor leave no way to join them up.
-    These nights are the most crowded.
-      night of  free  wanted
-      15 May       2       2
-
+  nights = """
+    night of  free  wanted
+    15 May       2       2
     """
+  options = "--today 11May --group Java --one-floor"
   with_tool(() => {
-    expect ask("--rooms 2 --arrive 12May --depart 16May --one-floor")
-      == CommandResult { exit_code: 1, stdout }
-    expect ask("--rooms 4 --arrive 13May --depart 14May --one-floor").stdout
+    expect ask(samples.season, "{options} --rooms 2 --arrive 12May --depart 16May")
+      == blocked("Java", nights)
+    expect ask(samples.season, "{options} --rooms 4 --arrive 13May --depart 14May").stdout
       .starts_with("Java doesn't fit: no floor has 4 rooms.\n")
   })
 }
 
 test "dates that don't suit the chart are refused" with scenarios {
+  options = "--today 11May --group Java --rooms 1"
   with_tool(() => {
-    expect ask("--rooms 1 --arrive 10May --depart 12May") == refusal("--arrive is before --today")
-    expect ask("--rooms 1 --arrive 12May --depart 12May")
+    expect ask(samples.season, "{options} --arrive 10May --depart 12May")
+      == refusal("--arrive is before --today")
+    expect ask(samples.season, "{options} --arrive 12May --depart 12May")
       == refusal("--depart has to be after --arrive")
-    expect ask("--rooms 1 --arrive 12May --depart 18May")
+    expect ask(samples.season, "{options} --arrive 12May --depart 18May")
       == refusal("--depart 18May isn't a date on the chart, which runs from 10 May to 17 May")
   })
 }
 
 test "a name that couldn't be read back is refused" with scenarios {
-  command = "season.txt --today 11May --rooms 1 --arrive 12May --depart 13May --group"
+  options = "--today 11May --rooms 1 --arrive 12May --depart 13May"
   with_tool(() => {
-    expect run_command("{command} KANO") == refusal("the chart already has a group named KANO")
+    expect ask(samples.season, "{options} --group KANO")
+      == refusal("the chart already has a group named KANO")
     for name in ["' '", "'a]b'", "'No#1'", "'a\nb'"] {
-      expect run_command("{command} {name}")
+      expect ask(samples.season, "{options} --group {name}")
         == refusal(`--group needs a name, without any of [ ] { } | = #`)
     }
   })
@@ -113,17 +121,11 @@ test "a chart that can't be read is refused" with scenarios {
   with_tool(() => {
     expect run_command("x {options}") == refusal("\"x\": no such file or folder")
     expect run_command("- {options}", input: [0xff]) == refusal("the chart isn't UTF-8")
-    expect run_command("- {options}") == refusal("there's no row of dates")
-    expect run_command("- {options}", input: samples.season.replace("102", "101"))
+    expect ask("", options) == refusal("there's no row of dates")
+    expect ask(samples.season.replace("102", "101"), options)
       == refusal("line 5: room 101 is on the chart twice")
   })
 }
-
-fn ask_about(text: Str, options: Str) -> CommandResult {
-  run_command("- --today 10May --rooms 1 {options}", input: text)
-}
-
-const java = "--group Java --arrive 10May --depart 12May"
 
 test "a blank corner keeps the dates over their cells" with scenarios {
   text = """
@@ -143,7 +145,8 @@ test "a blank corner keeps the dates over their cells" with scenarios {
     >   102 -> 101  11 May to 12 May  Omar
 
     """
-  with_tool(() => { expect ask_about(text, java) == CommandResult { stdout } })
+  options = "--today 10May --group Java --rooms 1 --arrive 10May --depart 12May"
+  with_tool(() => { expect ask(text, options) == CommandResult { stdout } })
 }
 
 test "room numbers stay lined up on the right, and the report names them without spaces"
@@ -167,7 +170,8 @@ test "room numbers stay lined up on the right, and the report names them without
     >   1001 -> 901  11 May to 12 May  Omar
 
     """
-  with_tool(() => { expect ask_about(text, java) == CommandResult { stdout } })
+  options = "--today 10May --group Java --rooms 1 --arrive 10May --depart 12May"
+  with_tool(() => { expect ask(text, options) == CommandResult { stdout } })
 }
 
 test "an indented chart stays indented, and its marks and report begin at the left edge"
@@ -192,9 +196,8 @@ test "an indented chart stays indented, and its marks and report begin at the le
     >   102 -> 101  11 May to 12 May  Omar
 
     """
-  with_tool(() => {
-    expect ask_about(text, "{java} --one-floor") == CommandResult { stdout }
-  })
+  options = "--today 10May --group Java --rooms 1 --arrive 10May --depart 12May --one-floor"
+  with_tool(() => { expect ask(text, options) == CommandResult { stdout } })
 }
 
 test "margins are kept when the cells widen" with scenarios {
@@ -212,10 +215,8 @@ test "margins are kept when the cells widen" with scenarios {
     > Nobody has to move.
 
     """
-  with_tool(() => {
-    expect ask_about(text, "--group Surabaya --arrive 10May --depart 11May")
-      == CommandResult { stdout }
-  })
+  options = "--today 10May --group Surabaya --rooms 1 --arrive 10May --depart 11May"
+  with_tool(() => { expect ask(text, options) == CommandResult { stdout } })
 }
 
 test "margins are kept when one run's output is the next one's chart" with scenarios {
@@ -237,9 +238,8 @@ test "margins are kept when one run's output is the next one's chart" with scena
     > Nobody has to move.
 
     """
-  with_tool(() => {
-    expect ask_about(text, "--group Kano --arrive 11May --depart 12May") == CommandResult { stdout }
-  })
+  options = "--today 10May --group Kano --rooms 1 --arrive 11May --depart 12May"
+  with_tool(() => { expect ask(text, options) == CommandResult { stdout } })
 }
 
 test "margins keep their no-break spaces" with scenarios {
@@ -260,7 +260,8 @@ test "margins keep their no-break spaces" with scenarios {
     >   102 -> 101  11 May to 12 May  Omar
 
     """
-  with_tool(() => { expect ask_about(text, java) == CommandResult { stdout } })
+  options = "--today 10May --group Java --rooms 1 --arrive 10May --depart 12May"
+  with_tool(() => { expect ask(text, options) == CommandResult { stdout } })
 }
 
 test "a room is the same room however it's indented" with scenarios {
@@ -271,19 +272,20 @@ test "a room is the same room however it's indented" with scenarios {
       101 |      |   [Omar=]   |
 
     """
+  options = "--today 10May --group Java --rooms 1 --arrive 10May --depart 12May"
   with_tool(() => {
-    expect ask_about(text, java) == refusal("line 4: room 101 is on the chart twice")
+    expect ask(text, options) == refusal("line 4: room 101 is on the chart twice")
   })
 }
 
 test "a chart that gives a room to two stays on one night is refused" with scenarios {
   heading = "room|   10 May   |   11 May   |\nfloor 1\n"
-  options = "--group Java --arrive 10May --depart 11May"
   flaw = "two bars run off the same edge of the chart, so they share a night"
+  options = "--today 10May --group Java --rooms 1 --arrive 10May --depart 11May"
   with_tool(() => {
-    expect ask_about(heading + "101 |[A][B]      |            |", options)
+    expect ask(heading + "101 |[A][B]      |            |", options)
       == refusal("line 3: room 101, 10 May: {flaw}")
-    expect ask_about(heading + "101 |            |      [A][B]|", options)
+    expect ask(heading + "101 |            |      [A][B]|", options)
       == refusal("line 3: room 101, 11 May: {flaw}")
   })
 }
@@ -300,10 +302,11 @@ test "a line that somebody has pointed at with > isn't dropped as an old report"
 
     """
   flaw = "only a report's lines begin with >, so remove it, or make the line a # comment"
+  options = "--today 10May --group Java --rooms 1 --arrive 10May --depart 12May"
   with_tool(() => {
-    expect ask_about(text.replace("floor 2", "> floor 2"), java) == refusal("line 5: {flaw}")
-    expect ask_about(text.replace("one floor", "> one floor"), java) == refusal("line 7: {flaw}")
-    expect ask_about(text + "> 101 has no hot water", java) == refusal("line 8: {flaw}")
+    expect ask(text.replace("floor 2", "> floor 2"), options) == refusal("line 5: {flaw}")
+    expect ask(text.replace("one floor", "> one floor"), options) == refusal("line 7: {flaw}")
+    expect ask(text + "> 101 has no hot water", options) == refusal("line 8: {flaw}")
   })
 }
 
@@ -315,8 +318,9 @@ test "a row with bars isn't taken for a comment because it has a note after it" 
     #102 |   [Omar========]   | leak
 
     """
+  options = "--today 10May --group Java --rooms 1 --arrive 10May --depart 12May"
   with_tool(() => {
-    expect ask_about(text, java)
+    expect ask(text, options)
       == refusal("line 4: a row with bars can't begin with #, which makes it a comment")
   })
 }
@@ -329,9 +333,10 @@ test "a group isn't told to search harder when too few rooms could ever be clear
     text.add("C{at + 10} |      |      |      |\nD{at + 10} |      |      |      |\n")
   }
 
+  options = "--today 10May --group Java --arrive 10May --depart 12May"
   with_tool(() => {
-    expect run_command("- --today 10May {java} --rooms 30", input: text).exit_code == 0
-    answer = run_command("- --today 10May {java} --rooms 31 --effort 1", input: text)
+    expect ask(text, "{options} --rooms 30").exit_code == 0
+    answer = ask(text, "{options} --rooms 31 --effort 1")
     expect answer.exit_code == 1
     expect answer.stdout.starts_with("Java doesn't fit: each night has enough free rooms, but")
   })
@@ -342,34 +347,31 @@ test "a month is the same month whatever its spacing or invisible marks" with sc
     "room|8 Dhu\u{a0}Hijja\u{200f}|\u{200e}9 Dhu Hijja|\nfloor 1\n101 |           |           |"
   options = "--today '8 Dhu Hijja' --arrive '8 Dhu  Hijja' --depart '9 Dhu Hijja'"
   with_tool(() => {
-    expect run_command("- --group Java --rooms 1 {options}", input: text).exit_code == 0
+    expect ask(text, "--group Java --rooms 1 {options}").exit_code == 0
   })
 }
 
 test "an invisible mark doesn't reopen a room that was crossed out" with scenarios {
   text = "room|10 May|11 May|12 May|\nfloor 1\n\u{200f}#101|      |      |      |"
+  options = "--today 10May --group Java --rooms 1 --arrive 10May --depart 12May"
   with_tool(() => {
-    expect ask_about(text, java)
+    expect ask(text, options)
       == refusal("line 3: `\\xe2\\x80\\x8f#101` isn't a room, so its line can't have cells")
   })
 }
 
-fn ask_for_one_floor(text: Str) -> CommandResult {
-  run_command("- --today 10May {java} --rooms 2 --one-floor", input: text)
-}
-
 test "a heading and a note aren't mistaken for each other" with scenarios {
   above = "room |10 May|11 May|12 May|\nfloor 1\n101  |      |      |      |\n"
+  options = "--today 10May --group Java --rooms 2 --arrive 10May --depart 12May --one-floor"
   with_tool(() => {
-    expect ask_for_one_floor(above + "# floor 2\n201  |      |      |      |\n") == refusal(
+    expect ask(above + "# floor 2\n201  |      |      |      |\n", options) == refusal(
       "line 4: this comment looks like the heading of the rooms below it, "
         + "so remove the #, or add a word to make it a note"
     )
-    expect ask_for_one_floor(above + "Floor 1 lift is broken\n102  |      |      |      |\n")
-      == refusal(
-        "line 4: a heading is `floor` and one word, "
-          + "so write it like `floor 3-east`, or make the line a # comment"
-      )
+    expect ask(above + "Floor 1 lift is broken\n102  |      |      |      |\n", options) == refusal(
+      "line 4: a heading is `floor` and one word, "
+        + "so write it like `floor 3-east`, or make the line a # comment"
+    )
   })
 }
 
@@ -404,7 +406,8 @@ test "a note about a floor is a comment, and so is a whole floor that's crossed 
     > Nobody has to move.
 
     """
-  with_tool(() => { expect ask_for_one_floor(text) == CommandResult { stdout } })
+  options = "--today 10May --group Java --rooms 2 --arrive 10May --depart 12May --one-floor"
+  with_tool(() => { expect ask(text, options) == CommandResult { stdout } })
 }
 
 test "weekdays, a ruler and a crossed-out room widen with the dates" with scenarios {
@@ -428,10 +431,8 @@ test "weekdays, a ruler and a crossed-out room widen with the dates" with scenar
     > Nobody has to move.
 
     """
-  with_tool(() => {
-    expect ask_about(text, "--group Surabaya --arrive 12May --depart 13May")
-      == CommandResult { stdout }
-  })
+  options = "--today 10May --group Surabaya --rooms 1 --arrive 12May --depart 13May"
+  with_tool(() => { expect ask(text, options) == CommandResult { stdout } })
 }
 
 test "a comment widens above the dates too, but only if it lines up with all of them"
@@ -458,10 +459,8 @@ test "a comment widens above the dates too, but only if it lines up with all of 
     > Nobody has to move.
 
     """
-  with_tool(() => {
-    expect ask_about(text, "--group Bandung --arrive 10May --depart 11May")
-      == CommandResult { stdout }
-  })
+  options = "--today 10May --group Bandung --rooms 1 --arrive 10May --depart 11May"
+  with_tool(() => { expect ask(text, options) == CommandResult { stdout } })
 }
 
 test "widening doesn't make a note look like a crossed-out row with bars" with scenarios {
@@ -482,18 +481,17 @@ test "widening doesn't make a note look like a crossed-out row with bars" with s
     > Nobody has to move.
 
     """
-  with_tool(() => {
-    expect ask_about(text, "--group Surabaya --arrive 10May --depart 11May")
-      == CommandResult { stdout }
-  })
+  options = "--today 10May --group Surabaya --rooms 1 --arrive 10May --depart 11May"
+  with_tool(() => { expect ask(text, options) == CommandResult { stdout } })
 }
 
 test "a note isn't dropped for having a few of a report's words" with scenarios {
   text = "room |10 May|11 May|12 May|\nfloor 1\n101  |      |      |      |\n"
   flaw = "only a report's lines begin with >, so remove it, or make the line a # comment"
+  options = "--today 10May --group Java --rooms 1 --arrive 10May --depart 12May"
   with_tool(() => {
-    expect ask_about(text + "> airport -> hotel bus at 9\n", java) == refusal("line 4: {flaw}")
-    expect ask_about(text + "> Nobody has to move.\n> Nobody has to move before noon\n", java)
+    expect ask(text + "> airport -> hotel bus at 9\n", options) == refusal("line 4: {flaw}")
+    expect ask(text + "> Nobody has to move.\n> Nobody has to move before noon\n", options)
       == refusal("line 5: {flaw}")
   })
 }
@@ -519,25 +517,21 @@ test "an old report is dropped even if its rooms and dates have left the chart" 
     > Nobody has to move.
 
     """
-  with_tool(() => { expect ask_about(text, java) == CommandResult { stdout } })
+  options = "--today 10May --group Java --rooms 1 --arrive 10May --depart 12May"
+  with_tool(() => { expect ask(text, options) == CommandResult { stdout } })
 }
-
-fn ask_for_mix(text: Str, rooms: Str, options: Str) -> CommandResult {
-  run_command("- --today 10May --rooms '{rooms}' {options}", input: text)
-}
-
-const java_to_13 = "--group Java --arrive 10May --depart 13May"
 
 test "types have to be on every room and in the request, or in neither" with scenarios {
+  options = "--today 10May --group Java --arrive 10May --depart 13May"
   with_tool(() => {
     lacking = samples.types.replace("103 (double)", "103         ")
-    expect ask_for_mix(lacking, "1 double, 1 quad", java_to_13)
+    expect ask(lacking, "{options} --rooms '1 double, 1 quad'")
       == refusal("line 5: room 103 needs a type, since other rooms have one")
-    expect ask_for_mix(samples.types, "2", java_to_13) == refusal(
+    expect ask(samples.types, "{options} --rooms 2") == refusal(
       "--rooms needs a count of at least 1 and then a type, with a comma before each further count. "
         + "The chart's types are: quad, double, Haram view"
     )
-    expect ask_for_mix(samples.season, "2 quad", java_to_13)
+    expect ask(samples.season, "{options} --rooms '2 quad'")
       == refusal("--rooms has to be an integer (see --help)")
   })
 }
@@ -563,11 +557,12 @@ test "a mix is shown just the nights and types that are short" with scenarios {
       12 May    quad       1       2
 
     """
+  options = "--today 10May --group Java --arrive 10May"
   with_tool(() => {
-    expect ask_for_mix(text, "2 quad, 1 triple, 1 double", java_to_13)
+    expect ask(text, "{options} --rooms '2 quad, 1 triple, 1 double' --depart 13May")
       == CommandResult { exit_code: 1, stdout }
     huge = "{Int.max_value()} quad, {Int.max_value()} double"
-    expect ask_for_mix(text, huge, "{java} --one-floor").exit_code == 1
+    expect ask(text, "{options} --rooms '{huge}' --depart 12May --one-floor").exit_code == 1
   })
 }
 
@@ -592,10 +587,11 @@ test "a one-floor group is told if no floor has its whole mix" with scenarios {
       11 May    double     1       1
 
     """
+  options = "--today 10May --group Java --arrive 10May --depart 12May --one-floor"
   with_tool(() => {
-    expect ask_for_mix(text, "2 quad, 1 double", "{java} --one-floor")
+    expect ask(text, "{options} --rooms '2 quad, 1 double'")
       == CommandResult { exit_code: 1, stdout }
-    expect ask_for_mix(text, "1 DOUBLE,2 Quad", "{java} --one-floor").stdout
+    expect ask(text, "{options} --rooms '1 DOUBLE,2 Quad'").stdout
       .starts_with("Java doesn't fit: no floor has rooms for 1 double, 2 quad.\n")
   })
 }
@@ -612,19 +608,14 @@ test "free rooms of another type don't let a group in" with scenarios {
     one floor: \{Kano}
 
     """
-  stdout = """
-    Java doesn't fit: each night has enough free rooms, but stays that can't move
-    or groups that keep to one floor leave no way to join them up.
-    These nights are the most crowded.
-      night of  type    free  wanted
-      10 May    double     1       1
-      11 May    double     1       1
-      12 May    double     1       1
-
+  nights = """
+    night of  type    free  wanted
+    10 May    double     1       1
+    11 May    double     1       1
+    12 May    double     1       1
     """
-  with_tool(() => {
-    expect ask_for_mix(text, "1 double", java_to_13) == CommandResult { exit_code: 1, stdout }
-  })
+  options = "--today 10May --group Java --rooms '1 double' --arrive 10May --depart 13May"
+  with_tool(() => { expect ask(text, options) == blocked("Java", nights) })
 }
 
 test "a one-floor group changes floors, and each of its stays keeps its type" with scenarios {
@@ -661,9 +652,8 @@ test "a one-floor group changes floors, and each of its stays keeps its type" wi
     >   202 -> 102  12 May to 13 May  Omar
 
     """
-  with_tool(() => {
-    expect ask_for_mix(text, "1 quad", java) == CommandResult { stdout }
-  })
+  options = "--today 10May --group Java --rooms '1 quad' --arrive 10May --depart 12May"
+  with_tool(() => { expect ask(text, options) == CommandResult { stdout } })
 }
 
 test "a mix gets its types, and its chart can be used for the next group" with scenarios {
@@ -694,14 +684,12 @@ test "a mix gets its types, and its chart can be used for the next group" with s
     > Nobody has to move.
 
     """
+  options = "--today 10May --depart 13May"
   with_tool(() => {
-    expect ask_for_mix(samples.types, "1 double, 1 quad", java_to_13)
+    expect ask(samples.types, "{options} --group Java --rooms '1 double, 1 quad' --arrive 10May")
       == CommandResult { stdout: first }
-    expect ask_for_mix(
-      first,
-      "1 haram  VIEW,1 Double",
-      "--group Kano --arrive 12May --depart 13May",
-    ) == CommandResult { stdout: second }
+    expect ask(first, "{options} --group Kano --rooms '1 haram  VIEW,1 Double' --arrive 12May")
+      == CommandResult { stdout: second }
   })
 }
 
@@ -713,8 +701,6 @@ const two_in_the_way = """
   103  |   [Zain#############################]   |
 
   """
-
-const java_to_15 = "--group Java --arrive 10May --depart 15May"
 
 test "a cap that's high enough, however high, gets the plan with the fewest moves" with scenarios {
   stdout = """
@@ -730,8 +716,9 @@ test "a cap that's high enough, however high, gets the plan with the fewest move
 
     """
   cap = each("2", "3", "99999999999999999999")
+  options = "--today 10May --group Java --rooms 1 --arrive 10May --depart 15May"
   with_tool(() => {
-    expect ask_about(two_in_the_way, "{java_to_15} --max-moves {cap}") == CommandResult { stdout }
+    expect ask(two_in_the_way, "{options} --max-moves {cap}") == CommandResult { stdout }
   })
 }
 
@@ -747,9 +734,9 @@ test "a group that's over the cap is told how many moves it needs" with scenario
       14 May       1       1
 
     """
+  options = "--today 10May --group Java --rooms 1 --arrive 10May --depart 15May --max-moves 1"
   with_tool(() => {
-    expect ask_about(two_in_the_way, "{java_to_15} --max-moves 1")
-      == CommandResult { exit_code: 1, stdout }
+    expect ask(two_in_the_way, options) == CommandResult { exit_code: 1, stdout }
   })
 }
 
@@ -774,9 +761,9 @@ test "each stay of a group that changes floors counts against the cap" with scen
       10 May       2       2
 
     """
-  options = "--group Java --arrive 10May --depart 14May --one-floor --max-moves 2"
+  options = "--today 10May --group Java --rooms 2 --arrive 10May --depart 14May --one-floor"
   with_tool(() => {
-    expect ask_for_mix(text, "2", options) == CommandResult { exit_code: 1, stdout }
+    expect ask(text, "{options} --max-moves 2") == CommandResult { exit_code: 1, stdout }
   })
 }
 
@@ -812,11 +799,11 @@ test "a cap of 0 lets in only a mix that moves nobody" with scenarios {
     > Nobody has to move.
 
     """
+  options = "--today 10May --group Java --arrive 10May --depart 13May --max-moves 0"
   with_tool(() => {
-    expect ask_for_mix(text, "1 double, 1 quad", "{java_to_13} --max-moves 0")
+    expect ask(text, "{options} --rooms '1 double, 1 quad'")
       == CommandResult { exit_code: 1, stdout: refused }
-    expect ask_for_mix(text, "1 double", "{java_to_13} --max-moves 0")
-      == CommandResult { stdout: placed }
+    expect ask(text, "{options} --rooms '1 double'") == CommandResult { stdout: placed }
   })
 }
 
@@ -829,35 +816,32 @@ test "a group that no moves would let in gets its usual refusal under a cap" wit
       12 May       1       2
 
     """
-  blocked = """
-    Java doesn't fit: each night has enough free rooms, but stays that can't move
-    or groups that keep to one floor leave no way to join them up.
-    These nights are the most crowded.
-      night of  free  wanted
-      10 May       1       1
-      11 May       1       1
-      12 May       1       1
-      13 May       1       1
-      14 May       1       1
-
+  nights = """
+    night of  free  wanted
+    10 May       1       1
+    11 May       1       1
+    12 May       1       1
+    13 May       1       1
+    14 May       1       1
     """
   pinned = two_in_the_way.replace("Huda========", "Huda########")
+  options = "--today 10May --group Java --arrive 10May --max-moves 0"
   with_tool(() => {
-    expect ask_for_mix(two_in_the_way, "2", "{java_to_13} --max-moves 0")
+    expect ask(two_in_the_way, "{options} --rooms 2 --depart 13May")
       == CommandResult { exit_code: 1, stdout: short }
-    expect ask_about(pinned, "{java_to_15} --max-moves 0")
-      == CommandResult { exit_code: 1, stdout: blocked }
+    expect ask(pinned, "{options} --rooms 1 --depart 15May") == blocked("Java", nights)
   })
 }
 
 test "a cap has to be a whole number, 0 or more" with scenarios {
+  options = "--today 10May --group Java --rooms 1 --arrive 10May --depart 15May"
   with_tool(() => {
     for cap in ["few", "-1", "1.5", "''", "'2 moves'", "-99999999999999999999"] {
-      expect ask_about(two_in_the_way, "{java_to_15} --max-moves {cap}")
+      expect ask(two_in_the_way, "{options} --max-moves {cap}")
         == refusal("--max-moves has to be a whole number, 0 or more")
     }
 
-    forgotten = ask_about(two_in_the_way, "{java_to_15} --max-moves")
+    forgotten = ask(two_in_the_way, "{options} --max-moves")
     expect forgotten.exit_code == 2 and forgotten.stdout == ""
     expect forgotten.stderr.contains("--max-moves")
     expect run_command("--help").stdout.contains("--max-moves N")
@@ -873,18 +857,17 @@ test "a group isn't told to search harder when too few rooms are free to keep to
   }
 
   for at in 0..40 { text.add("C{at + 10} |      |      |      |\n") }
+  options = "--today 10May --group Java --arrive 10May --depart 12May --effort 1"
   with_tool(() => {
-    expect ask_for_mix(text, "44", "{java} --effort 1 --max-moves 4").stdout
+    expect ask(text, "{options} --rooms 44 --max-moves 4").stdout
       .contains("> 4 moves, the fewest that the search found:\n")
-    answer = ask_for_mix(text, "44", "{java} --effort 1 --max-moves 3")
+    answer = ask(text, "{options} --rooms 44 --max-moves 3")
     expect answer.exit_code == 1
     expect answer.stdout.starts_with("Java doesn't fit within 3 moves: it needs 4.\n")
 
     // It does try every plan of up to two moves.
-    expect ask_for_mix(text, "41", "{java} --effort 1").stdout
-      .contains("> 1 move, the fewest possible:\n")
-    expect ask_for_mix(text, "43", "{java} --effort 1").stdout
-      .contains("> 3 moves, the fewest possible:\n")
+    expect ask(text, "{options} --rooms 41").stdout.contains("> 1 move, the fewest possible:\n")
+    expect ask(text, "{options} --rooms 43").stdout.contains("> 3 moves, the fewest possible:\n")
   })
 }
 
@@ -896,20 +879,14 @@ test "a guest who has checked in and extended his stay isn't moved" with scenari
     102  |      |      |   [Huda########]   |
 
     """
-  stdout = """
-    Java doesn't fit: each night has enough free rooms, but stays that can't move
-    or groups that keep to one floor leave no way to join them up.
-    These nights are the most crowded.
-      night of  free  wanted
-      11 May       1       1
-      12 May       1       1
-      13 May       1       1
-
+  nights = """
+    night of  free  wanted
+    11 May       1       1
+    12 May       1       1
+    13 May       1       1
     """
   options = "--today 10May --group Java --rooms 1 --arrive 11May --depart 14May"
-  with_tool(() => {
-    expect run_command("- {options}", input: text) == CommandResult { exit_code: 1, stdout }
-  })
+  with_tool(() => { expect ask(text, options) == blocked("Java", nights) })
 }
 
 test "a whole chain of bars keeps its room, and gains no #" with scenarios {
@@ -932,9 +909,7 @@ test "a whole chain of bars keeps its room, and gains no #" with scenarios {
 
     """
   options = "--today 11May --group Java --rooms 1 --arrive 12May --depart 16May"
-  with_tool(() => {
-    expect run_command("- {options}", input: text) == CommandResult { stdout }
-  })
+  with_tool(() => { expect ask(text, options) == CommandResult { stdout } })
 }
 
 test "a bar doesn't continue one across a free night, or one of the other kind" with scenarios {
@@ -959,9 +934,7 @@ test "a bar doesn't continue one across a free night, or one of the other kind" 
 
     """
   options = "--today 10May --group Java --rooms 2 --arrive 11May --depart 15May"
-  with_tool(() => {
-    expect run_command("- {options}", input: text) == CommandResult { stdout }
-  })
+  with_tool(() => { expect ask(text, options) == CommandResult { stdout } })
 }
 
 test "a marked group of one room changes floors, if that's the only move needed" with scenarios {
@@ -1013,9 +986,7 @@ test "a marked group of one room changes floors, if that's the only move needed"
 
     """
   options = "--today 21Apr --group New --rooms 1 --arrive 24Apr --depart 27Apr"
-  with_tool(() => {
-    expect run_command("- {options}", input: text) == CommandResult { stdout }
-  })
+  with_tool(() => { expect ask(text, options) == CommandResult { stdout } })
 }
 
 test "a marked group of two rooms changes floors, and a cap of 1 is told that it needs 2"
@@ -1081,9 +1052,8 @@ test "a marked group of two rooms changes floors, and a cap of 1 is told that it
     """
   options = "--today 21Apr --group New --rooms 1 --arrive 23Apr --depart 28Apr"
   with_tool(() => {
-    expect run_command("- {options}", input: text) == CommandResult { stdout }
-    expect run_command("- {options} --max-moves 1", input: text)
-      == CommandResult { exit_code: 1, stdout: over_cap }
+    expect ask(text, options) == CommandResult { stdout }
+    expect ask(text, "{options} --max-moves 1") == CommandResult { exit_code: 1, stdout: over_cap }
   })
 }
 
@@ -1108,19 +1078,13 @@ test "a hotel of 12 rooms refuses a group if a gap between held stays can't be f
     304  |   [Fahd########][Maha===============][Hud=========][Lut=========]   |
 
     """
-  stdout = """
-    New doesn't fit: each night has enough free rooms, but stays that can't move
-    or groups that keep to one floor leave no way to join them up.
-    These nights are the most crowded.
-      night of  free  wanted
-      25 Apr       1       1
-      26 Apr       1       1
-
+  nights = """
+    night of  free  wanted
+    25 Apr       1       1
+    26 Apr       1       1
     """
   options = "--today 21Apr --group New --rooms 1 --arrive 24Apr --depart 27Apr"
-  with_tool(() => {
-    expect run_command("- {options}", input: text) == CommandResult { exit_code: 1, stdout }
-  })
+  with_tool(() => { expect ask(text, options) == blocked("New", nights) })
 }
 
 test "a hotel of 16 rooms refuses a group of two rooms that can't fit" with scenarios {
@@ -1148,25 +1112,19 @@ test "a hotel of 16 rooms refuses a group of two rooms that can't fit" with scen
     404  |   [s28##############################][s29==========================]|
 
     """
-  stdout = """
-    New doesn't fit: each night has enough free rooms, but stays that can't move
-    or groups that keep to one floor leave no way to join them up.
-    These nights are the most crowded.
-      night of  free  wanted
-      25 Apr       2       2
-      27 Apr       2       2
-
+  nights = """
+    night of  free  wanted
+    25 Apr       2       2
+    27 Apr       2       2
     """
   options = "--today 21Apr --group New --rooms 2 --arrive 25Apr --depart 28Apr"
-  with_tool(() => {
-    expect run_command("- {options}", input: text) == CommandResult { exit_code: 1, stdout }
-  })
+  with_tool(() => { expect ask(text, options) == blocked("New", nights) })
 }
 
 test "only the last of a repeated option counts" with scenarios {
+  options = "--today 11May --group Java --rooms 3 --arrive 13May --depart 17May --one-floor"
   with_tool(() => {
-    expect ask("--rooms 3 --rooms 2 --arrive 13May --depart 17May --one-floor")
-      == CommandResult { stdout: with_java }
+    expect ask(samples.season, "{options} --rooms 2") == CommandResult { stdout: with_java }
   })
 }
 
@@ -1179,9 +1137,9 @@ test "a stay that's over still ties its marked group to a floor" with scenarios 
     201  |      |      |   [Ali##]   |      |
 
     """
-  command = "- --today 12May --group Java --rooms 1 --arrive 12May --depart 14May"
+  options = "--today 12May --group Java --rooms 1 --arrive 12May --depart 14May"
   with_tool(() => {
-    expect run_command(command, input: text).exit_code == 0
-    expect run_command(command, input: text + `one floor: {Kano}`).exit_code == 1
+    expect ask(text, options).exit_code == 0
+    expect ask(text + `one floor: {Kano}`, options).exit_code == 1
   })
 }
