@@ -1,17 +1,18 @@
-// These tests run the real main on a simulated machine.
+// These tests run the real main on a simulated machine. This file has the helpers and the main job,
+// and command/ has a file for each other subject.
 import server/scenarios { CommandResult, run_command }
 import ./samples
 
-fn with_tool(scene: fn()) {
+pub fn with_tool(scene: fn()) {
   scenarios.run(main, autostart: false, files: [("season.txt", samples.season)], scene)
 }
 
 // Runs the command with a chart as its standard input, and just these options.
-fn ask(chart_text: Str, options: Str) -> CommandResult {
+pub fn ask(chart_text: Str, options: Str) -> CommandResult {
   run_command("- {options}", input: chart_text)
 }
 
-fn refusal(message: Str) -> CommandResult {
+pub fn refusal(message: Str) -> CommandResult {
   CommandResult { exit_code: 2, stderr: "untangle: {message}\n" }
 }
 
@@ -127,157 +128,6 @@ test "a chart that can't be read is refused" with scenarios {
   })
 }
 
-test "a blank corner keeps the dates over their cells" with scenarios {
-  text = """
-          |10 May|11 May|12 May|
-    floor 1
-    101   |   [Ali##]   |      |
-    102   |      |   [Omar=]   |
-
-    """
-  stdout = """
-          |10 May|11 May|12 May|
-    floor 1
-    101   |   [Ali##][Omar=]   |
-    102   |   \{Java========}   |
-    > Java fits, 10 May to 12 May, in room 102.
-    > 1 move, the fewest possible:
-    >   102 -> 101  11 May to 12 May  Omar
-
-    """
-  options = "--today 10May --group Java --rooms 1 --arrive 10May --depart 12May"
-  with_tool(() => { expect ask(text, options) == CommandResult { stdout } })
-}
-
-test "room numbers stay lined up on the right, and the report names them without spaces"
-    with scenarios {
-  text = """
-    room |10 May|11 May|12 May|
-    floor 9
-     901 |   [Ali##]   |      |
-    floor 10
-    1001 |      |   [Omar=]   |
-
-    """
-  stdout = """
-    room |10 May|11 May|12 May|
-    floor 9
-     901 |   [Ali##][Omar=]   |
-    floor 10
-    1001 |   \{Java========}   |
-    > Java fits, 10 May to 12 May, in room 1001.
-    > 1 move, the fewest possible:
-    >   1001 -> 901  11 May to 12 May  Omar
-
-    """
-  options = "--today 10May --group Java --rooms 1 --arrive 10May --depart 12May"
-  with_tool(() => { expect ask(text, options) == CommandResult { stdout } })
-}
-
-test "an indented chart stays indented, and its marks and report begin at the left edge"
-    with scenarios {
-  text = """
-      # east wing
-      room |10 May|11 May|12 May|
-      floor 1
-      101  |   [Ali##]   |      |
-      102  |      |   [Omar=]   |
-
-    """
-  stdout = """
-      # east wing
-      room |10 May|11 May|12 May|
-      floor 1
-      101  |   [Ali##][Omar=]   |
-      102  |   \{Java========}   |
-    one floor: \{Java}
-    > Java fits, 10 May to 12 May, in room 102.
-    > 1 move, the fewest possible:
-    >   102 -> 101  11 May to 12 May  Omar
-
-    """
-  options = "--today 10May --group Java --rooms 1 --arrive 10May --depart 12May --one-floor"
-  with_tool(() => { expect ask(text, options) == CommandResult { stdout } })
-}
-
-test "margins are kept when the cells widen" with scenarios {
-  text = """
-        |10 May|11 May|
-    floor 1
-      7 |      |      |
-
-    """
-  stdout = """
-        | 10 May  | 11 May  |
-    floor 1
-      7 |    \{Surabaya}     |
-    > Surabaya fits, 10 May to 11 May, in room 7.
-    > Nobody has to move.
-
-    """
-  options = "--today 10May --group Surabaya --rooms 1 --arrive 10May --depart 11May"
-  with_tool(() => { expect ask(text, options) == CommandResult { stdout } })
-}
-
-test "margins are kept when one run's output is the next one's chart" with scenarios {
-  text = """
-          |10 May|11 May|12 May|
-    floor 1
-      101 |   [Ali##]   |      |
-      102 |   \{Java========}   |
-    > Java fits, 10 May to 12 May, in room 102.
-    > Nobody has to move.
-
-    """
-  stdout = """
-          |10 May|11 May|12 May|
-    floor 1
-      101 |   [Ali##]\{Kano=}   |
-      102 |   \{Java========}   |
-    > Kano fits, 11 May to 12 May, in room 101.
-    > Nobody has to move.
-
-    """
-  options = "--today 10May --group Kano --rooms 1 --arrive 11May --depart 12May"
-  with_tool(() => { expect ask(text, options) == CommandResult { stdout } })
-}
-
-test "margins keep their no-break spaces" with scenarios {
-  text = """
-    \u{a0}\u{a0}\u{a0}\u{a0}\u{a0}|10 May|11 May|12 May|
-    floor 1
-    \u{a0}101 |   [Ali##]   |      |
-    \u{a0}102 |      |   [Omar=]   |
-
-    """
-  stdout = """
-    \u{a0}\u{a0}\u{a0}\u{a0}\u{a0}|10 May|11 May|12 May|
-    floor 1
-    \u{a0}101 |   [Ali##][Omar=]   |
-    \u{a0}102 |   \{Java========}   |
-    > Java fits, 10 May to 12 May, in room 102.
-    > 1 move, the fewest possible:
-    >   102 -> 101  11 May to 12 May  Omar
-
-    """
-  options = "--today 10May --group Java --rooms 1 --arrive 10May --depart 12May"
-  with_tool(() => { expect ask(text, options) == CommandResult { stdout } })
-}
-
-test "a room is the same room however it's indented" with scenarios {
-  text = """
-          |10 May|11 May|12 May|
-    floor 1
-    101   |   [Ali##]   |      |
-      101 |      |   [Omar=]   |
-
-    """
-  options = "--today 10May --group Java --rooms 1 --arrive 10May --depart 12May"
-  with_tool(() => {
-    expect ask(text, options) == refusal("line 4: room 101 is on the chart twice")
-  })
-}
-
 test "a chart that gives a room to two stays on one night is refused" with scenarios {
   heading = "room|   10 May   |   11 May   |\nfloor 1\n"
   flaw = "two bars run off the same edge of the chart, so they share a night"
@@ -287,41 +137,6 @@ test "a chart that gives a room to two stays on one night is refused" with scena
       == refusal("line 3: room 101, 10 May: {flaw}")
     expect ask(heading + "101 |            |      [A][B]|", options)
       == refusal("line 3: room 101, 11 May: {flaw}")
-  })
-}
-
-test "a line that somebody has pointed at with > isn't dropped as an old report" with scenarios {
-  text = """
-    room |10 May|11 May|12 May|
-    floor 1
-    101  |   \{Fez==}   |      |
-    102  |   \{Fez=========}   |
-    floor 2
-    201  |      |   [Ali##]   |
-    one floor: \{Fez}
-
-    """
-  flaw = "only a report's lines begin with >, so remove it, or make the line a # comment"
-  options = "--today 10May --group Java --rooms 1 --arrive 10May --depart 12May"
-  with_tool(() => {
-    expect ask(text.replace("floor 2", "> floor 2"), options) == refusal("line 5: {flaw}")
-    expect ask(text.replace("one floor", "> one floor"), options) == refusal("line 7: {flaw}")
-    expect ask(text + "> 101 has no hot water", options) == refusal("line 8: {flaw}")
-  })
-}
-
-test "a row with bars isn't taken for a comment because it has a note after it" with scenarios {
-  text = """
-    room |10 May|11 May|12 May|
-    floor 1
-    101  |      |      |      |
-    #102 |   [Omar========]   | leak
-
-    """
-  options = "--today 10May --group Java --rooms 1 --arrive 10May --depart 12May"
-  with_tool(() => {
-    expect ask(text, options)
-      == refusal("line 4: a row with bars can't begin with #, which makes it a comment")
   })
 }
 
@@ -349,176 +164,6 @@ test "a month is the same month whatever its spacing or invisible marks" with sc
   with_tool(() => {
     expect ask(text, "--group Java --rooms 1 {options}").exit_code == 0
   })
-}
-
-test "an invisible mark doesn't reopen a room that was crossed out" with scenarios {
-  text = "room|10 May|11 May|12 May|\nfloor 1\n\u{200f}#101|      |      |      |"
-  options = "--today 10May --group Java --rooms 1 --arrive 10May --depart 12May"
-  with_tool(() => {
-    expect ask(text, options)
-      == refusal("line 3: `\\xe2\\x80\\x8f#101` isn't a room, so its line can't have cells")
-  })
-}
-
-test "a heading and a note aren't mistaken for each other" with scenarios {
-  above = "room |10 May|11 May|12 May|\nfloor 1\n101  |      |      |      |\n"
-  options = "--today 10May --group Java --rooms 2 --arrive 10May --depart 12May --one-floor"
-  with_tool(() => {
-    expect ask(above + "# floor 2\n201  |      |      |      |\n", options) == refusal(
-      "line 4: this comment looks like the heading of the rooms below it, "
-        + "so remove the #, or add a word to make it a note"
-    )
-    expect ask(above + "Floor 1 lift is broken\n102  |      |      |      |\n", options) == refusal(
-      "line 4: a heading is `floor` and one word, "
-        + "so write it like `floor 3-east`, or make the line a # comment"
-    )
-  })
-}
-
-test "a note about a floor is a comment, and so is a whole floor that's crossed out"
-    with scenarios {
-  text = """
-    # Floor plan
-    room |10 May|11 May|12 May|
-    floor 1
-    101  |      |      |      |
-    # floor 1 lift is broken
-    102  |      |      |      |
-    ## FLOOR 2
-    #201 |      |      |      |
-    floor 3-east
-    301  |      |      |      |
-
-    """
-  stdout = """
-    # Floor plan
-    room |10 May|11 May|12 May|
-    floor 1
-    101  |   \{Java========}   |
-    # floor 1 lift is broken
-    102  |   \{Java========}   |
-    ## FLOOR 2
-    #201 |      |      |      |
-    floor 3-east
-    301  |      |      |      |
-    one floor: \{Java}
-    > Java fits, 10 May to 12 May, in rooms 101, 102.
-    > Nobody has to move.
-
-    """
-  options = "--today 10May --group Java --rooms 2 --arrive 10May --depart 12May --one-floor"
-  with_tool(() => { expect ask(text, options) == CommandResult { stdout } })
-}
-
-test "weekdays, a ruler and a crossed-out room widen with the dates" with scenarios {
-  text = """
-    room |10 May|11 May|12 May|13 May|
-    #    | Mon  | Tue  | Wed  | Thu  |
-    -----+------+------+------+------+
-    floor 1
-    101  |      |      |      |      |
-    #102 |      |      |      |      | leak
-
-    """
-  stdout = """
-    room | 10 May  | 11 May  | 12 May  | 13 May  |
-    #    |  Mon    |  Tue    |  Wed    |  Thu    |
-    -----+---------+---------+---------+---------+
-    floor 1
-    101  |         |         |    \{Surabaya}     |
-    #102 |         |         |         |         | leak
-    > Surabaya fits, 12 May to 13 May, in room 101.
-    > Nobody has to move.
-
-    """
-  options = "--today 10May --group Surabaya --rooms 1 --arrive 12May --depart 13May"
-  with_tool(() => { expect ask(text, options) == CommandResult { stdout } })
-}
-
-test "a comment widens above the dates too, but only if it lines up with all of them"
-    with scenarios {
-  text = """
-    # AH |3 Hijj|4 Hijj|5 Hijj|
-    room |10 May|11 May|12 May|
-    ---------------------------
-    # bus | 9:00 | 9:30 | 9:00 |
-    #    | Mon  | Tue  |
-    floor 1
-    101  |      |      |      |
-
-    """
-  stdout = """
-    # AH | 3 Hijj | 4 Hijj | 5 Hijj |
-    room | 10 May | 11 May | 12 May |
-    ---------------------------
-    # bus | 9:00 | 9:30 | 9:00 |
-    #    | Mon  | Tue  |
-    floor 1
-    101  |    \{Bandung}    |        |
-    > Bandung fits, 10 May to 11 May, in room 101.
-    > Nobody has to move.
-
-    """
-  options = "--today 10May --group Bandung --rooms 1 --arrive 10May --depart 11May"
-  with_tool(() => { expect ask(text, options) == CommandResult { stdout } })
-}
-
-test "widening doesn't make a note look like a crossed-out row with bars" with scenarios {
-  // Surabaya needs cells of nine columns, which would be just as wide as the note's.
-  text = """
-    room |10 May|11 May|
-    floor 1
-    101  |      |      |
-    # bus | agent [Ali]       | 0555
-
-    """
-  stdout = """
-    room |  10 May  |  11 May  |
-    floor 1
-    101  |     \{Surabaya=}     |
-    # bus | agent [Ali]       | 0555
-    > Surabaya fits, 10 May to 11 May, in room 101.
-    > Nobody has to move.
-
-    """
-  options = "--today 10May --group Surabaya --rooms 1 --arrive 10May --depart 11May"
-  with_tool(() => { expect ask(text, options) == CommandResult { stdout } })
-}
-
-test "a note isn't dropped for having a few of a report's words" with scenarios {
-  text = "room |10 May|11 May|12 May|\nfloor 1\n101  |      |      |      |\n"
-  flaw = "only a report's lines begin with >, so remove it, or make the line a # comment"
-  options = "--today 10May --group Java --rooms 1 --arrive 10May --depart 12May"
-  with_tool(() => {
-    expect ask(text + "> airport -> hotel bus at 9\n", options) == refusal("line 4: {flaw}")
-    expect ask(text + "> Nobody has to move.\n> Nobody has to move before noon\n", options)
-      == refusal("line 5: {flaw}")
-  })
-}
-
-test "an old report is dropped even if its rooms and dates have left the chart" with scenarios {
-  text = """
-    room |10 May|11 May|12 May|
-    #    |Mon   |   Tue| Wed  |
-    floor 1
-    101  |      |      |      |
-    > Kano fits, 7 May to 9 May, in rooms 101, 305.
-    > 2 moves, the fewest that the search found:
-    >   101 -> 304  7 May to 8 May  Abu Bakr
-    >   305 -> 304  8 May to 9 May  \{Fez}
-
-    """
-  stdout = """
-    room |10 May|11 May|12 May|
-    #    |Mon   |   Tue| Wed  |
-    floor 1
-    101  |   \{Java========}   |
-    > Java fits, 10 May to 12 May, in room 101.
-    > Nobody has to move.
-
-    """
-  options = "--today 10May --group Java --rooms 1 --arrive 10May --depart 12May"
-  with_tool(() => { expect ask(text, options) == CommandResult { stdout } })
 }
 
 test "types have to be on every room and in the request, or in neither" with scenarios {
