@@ -92,3 +92,27 @@ test "a group that the rules keep out is shown the fullest nights" with scenario
       .starts_with("Java doesn't fit: no floor has 4 rooms.\n")
   })
 }
+
+test "a bar with no name can move, and the report says that it has none" with scenarios {
+  text = """
+    room |10 May|11 May|12 May|13 May|14 May|
+    floor 1
+    101  |[Ali#####]   |      |      |      |
+    102  |      |   [============]   |      |
+    103  |   [Huda######################]   |
+
+    """
+  stdout = """
+    room |10 May|11 May|12 May|13 May|14 May|
+    floor 1
+    101  |[Ali#####][============]   |      |
+    102  |   \{Java===============}   |      |
+    103  |   [Huda######################]   |
+    > Java fits, 10 May to 13 May, in room 102.
+    > 1 move, the fewest possible:
+    >   102 -> 101  11 May to 13 May  (no name)
+
+    """
+  options = "--today '10 May' --group Java --rooms 1 --arrive '10 May' --depart '13 May'"
+  with_tool(() => { expect ask(text, options) == CommandResult { stdout } })
+}

@@ -77,9 +77,53 @@ test "a stay that's over still ties its marked group to a floor" with scenarios 
     201  |      |      |   [Ali##]   |      |
 
     """
-  options = "--today 12May --group Java --rooms 1 --arrive 12May --depart 14May"
+  nights = """
+    night of  free  wanted
+    12 May       1       1
+    13 May       1       1
+    """
+  options = "--today '12 May' --group Java --rooms 1 --arrive '12 May' --depart '14 May'"
   with_tool(() => {
     expect ask(text, options).exit_code == 0
-    expect ask(text + `one floor: {Kano}`, options).exit_code == 1
+    expect ask(text + "one floor: \{Kano}\n", options) == blocked("Java", nights)
   })
+}
+
+test "two bars of one name that could both move may be parted" with scenarios {
+  text = """
+    room |10 May|11 May|12 May|13 May|14 May|15 May|
+    floor 1
+    101  |      |   [Ali==][Ali==]   |      |      |
+    102  |   [Sami########]   |   [Huda########]   |
+
+    """
+  stdout = """
+    room |10 May|11 May|12 May|13 May|14 May|15 May|
+    floor 1
+    101  |      |   [Ali==]\{Java===============}   |
+    102  |   [Sami########][Ali==][Huda########]   |
+    > Java fits, 12 May to 15 May, in room 101.
+    > 1 move, the fewest possible:
+    >   101 -> 102  12 May to 13 May  Ali
+
+    """
+  options = "--today '10 May' --group Java --rooms 1 --arrive '12 May' --depart '15 May'"
+  with_tool(() => { expect ask(text, options) == CommandResult { stdout } })
+}
+
+test "a stay that outlasts the chart keeps its room" with scenarios {
+  text = """
+    room |10 May|11 May|12 May|13 May|
+    floor 1
+    101  |   [Ali##]   |      |      |
+    102  |      |      |   [Omar====]|
+
+    """
+  nights = """
+    night of  free  wanted
+    10 May       1       1
+    12 May       1       1
+    """
+  options = "--today '10 May' --group Java --rooms 1 --arrive '10 May' --depart '13 May'"
+  with_tool(() => { expect ask(text, options) == blocked("Java", nights) })
 }

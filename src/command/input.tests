@@ -10,6 +10,54 @@ test "only the last of a repeated option counts" with scenarios {
   })
 }
 
+test "a repeated --rooms can make a group too large for any floor" with scenarios {
+  text = """
+    room |10 May|11 May|12 May|
+    floor 1
+    101  |      |      |      |
+    102  |      |      |      |
+    floor 2
+    201  |      |      |      |
+    202  |      |      |      |
+
+    """
+  stdout = """
+    Java doesn't fit: no floor has 3 rooms.
+    These nights are the most crowded.
+      night of  free  wanted
+      10 May       4       3
+      11 May       4       3
+
+    """
+  options = "--today '10 May' --group Java --rooms 1 --arrive '10 May' --depart '12 May'"
+  with_tool(() => {
+    expect ask(text, "{options} --one-floor --rooms 3") == CommandResult { exit_code: 1, stdout }
+  })
+}
+
+test "a month may end on its 29th, and a date may be typed in any case, with or without a space"
+    with scenarios {
+  text = """
+    room |29 Qada|1 Hijja|2 Hijja|
+    floor 1
+    101  |   [Ali###]    |       |
+    102  |       |   [Omar==]    |
+
+    """
+  stdout = """
+    room |29 Qada|1 Hijja|2 Hijja|
+    floor 1
+    101  |   [Ali###][Omar==]    |
+    102  |   \{Java==========}    |
+    > Java fits, 29 Qada to 2 Hijja, in room 102.
+    > 1 move, the fewest possible:
+    >   102 -> 101  1 Hijja to 2 Hijja  Omar
+
+    """
+  options = "--today 29Qada --group Java --rooms 1 --arrive '29 qada' --depart 2Hijja"
+  with_tool(() => { expect ask(text, options) == CommandResult { stdout } })
+}
+
 test "a month is the same month whatever its spacing or invisible marks" with scenarios {
   text =
     "room|8 Dhu\u{a0}Hijja\u{200f}|\u{200e}9 Dhu Hijja|\nfloor 1\n101 |           |           |"
@@ -63,5 +111,24 @@ test "a chart that gives a room to two stays on one night is refused" with scena
       == refusal("line 3: room 101, 10 May: {flaw}")
     expect ask(heading + "101 |            |      [A][B]|", options)
       == refusal("line 3: room 101, 11 May: {flaw}")
+  })
+}
+
+test "a group on two floors can't be marked, and still owns its name" with scenarios {
+  text = """
+    room |10 May|11 May|12 May|
+    floor 1
+    101  |   \{Kano========}   |
+    floor 2
+    201  |   \{Kano========}   |
+    202  |      |      |      |
+
+    """
+  options = "--today '10 May' --rooms 1 --arrive '10 May' --depart '12 May'"
+  with_tool(() => {
+    expect ask(text + "one floor: \{Kano}\n", "{options} --group Java")
+      == refusal("Kano is marked for one floor, but is on several")
+    expect ask(text, "{options} --group KANO")
+      == refusal("the chart already has a group named KANO")
   })
 }
