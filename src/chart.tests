@@ -1,11 +1,9 @@
 import random
-import ./samples
+import ./samples { season, types }
 
-const season: Str = embed "../examples/season.txt"
-
-// The line and the message with which the example is refused, after one replacement.
-fn refusal(before: Str, after: Str) -> (Int?, Text) {
-  _ = read(season.replace(before, after)) catch e { return (e.line_number, e.message) }
+// The line and the message with which a chart is refused, after one replacement.
+fn refusal(text: Str, before: Str, after: Str) -> (Int?, Text) {
+  _ = read(text.replace(before, after)) catch e { return (e.line_number, e.message) }
   panic("the chart was accepted")
 }
 
@@ -44,11 +42,12 @@ test "bars are one group only if they're in braces and have the same name" {
 
 test "mistakes in the dates are refused" {
   expect read("# empty") fails BadChart { message: "there's no row of dates", .. }
-  expect refusal("17 May|", "17 May") == (2, "the row of dates has to end with a |")
-  expect refusal("17 May", "Monday") == (2, "`Monday` isn't a date like `12 May`")
-  expect refusal("17 May", "17 May ") == (2, "the cell of 17 May isn't as wide as the first")
-  expect refusal("17 May", "18 May") == (2, "18 May isn't the day after 16 May")
-  expect refusal("17 May", "10 may") == (2, "10 may is on the chart twice")
+  expect refusal(season, "17 May|", "17 May") == (2, "the row of dates has to end with a |")
+  expect refusal(season, "17 May", "Monday") == (2, "`Monday` isn't a date like `12 May`")
+  expect refusal(season, "17 May", "17 May ")
+    == (2, "the cell of 17 May isn't as wide as the first")
+  expect refusal(season, "17 May", "18 May") == (2, "18 May isn't the day after 16 May")
+  expect refusal(season, "17 May", "10 may") == (2, "10 may is on the chart twice")
 }
 
 test "a cell that's too narrow to have two halves is refused" {
@@ -132,7 +131,7 @@ test "a move with no name is a report's only if a guest's name is invisible" {
 }
 
 test "a row with bars isn't taken for a comment" {
-  expect refusal(each("103 ", "201 "), each("#103", " # 3")).1
+  expect refusal(season, each("103 ", "201 "), each("#103", " # 3")).1
     == "a row with bars can't begin with #, which makes it a comment"
 }
 
@@ -150,9 +149,9 @@ test "a crossed-out row that's empty may have any note, and so may a table of no
 test "a heading or a ruler that has cells isn't taken for a room" {
   cells = "|" + "      |".repeat(8)
   label = each("floor 2", "FLOOR\u{a0}2", "\u{200f}floor 2", `one floor: {Izmir}`, "-----", "+ -")
-  expect refusal("floor 2", label + cells)
+  expect refusal(season, "floor 2", label + cells)
     == (7, "`{label}` isn't a room, so its line can't have cells")
-  expect refusal("floor 2", "\u{200f}" + cells) == (7, "the room has no name")
+  expect refusal(season, "floor 2", "\u{200f}" + cells) == (7, "the room has no name")
   expect read(season + each("Floor", "Floors", "-1") + cells).hotel.rooms.size == 7
 }
 
@@ -162,25 +161,26 @@ test "mistakes in the rooms and floors are refused" {
     ..,
   }
 
-  expect refusal("floor 1", "") == (4, "room 101 needs a line like `floor 1` above it")
-  expect refusal("floor 2", "Floor 1") == (7, "floor 1 is on the chart twice")
-  expect refusal("floor 2", "flor 2").0 == 7
-  expect refusal("102", "101") == (5, "room 101 is on the chart twice")
-  expect refusal("102", "") == (5, "the room has no name")
-  expect refusal("102", "102\t") == (5, "there's a tab or another control character")
-  expect refusal(" [Idris", "[Idris=")
+  expect refusal(season, "floor 1", "") == (4, "room 101 needs a line like `floor 1` above it")
+  expect refusal(season, "floor 2", "Floor 1") == (7, "floor 1 is on the chart twice")
+  expect refusal(season, "floor 2", "flor 2").0 == 7
+  expect refusal(season, "102", "101") == (5, "room 101 is on the chart twice")
+  expect refusal(season, "102", "") == (5, "the room has no name")
+  expect refusal(season, "102", "102\t") == (5, "there's a tab or another control character")
+  expect refusal(season, " [Idris", "[Idris=")
     == (8, "room 201, 13 May: a bar has to open in the right half of a cell, the afternoon")
 }
 
 test "mistakes in the one-floor groups are refused" {
-  expect refusal(`{Kano}`, `{Kanu}`) == (11, "no bar in braces is named Kanu")
-  expect refusal(`{Kano}`, each("Kano", `{Kano`))
+  expect refusal(season, `{Kano}`, `{Kanu}`) == (11, "no bar in braces is named Kanu")
+  expect refusal(season, `{Kano}`, each("Kano", `{Kano`))
     == (11, `expected names in braces, like {Kano} {Java}`)
-  expect refusal("102", "floor 3\n102") == (none, "Kano is marked for one floor, but is on several")
+  expect refusal(season, "102", "floor 3\n102")
+    == (none, "Kano is marked for one floor, but is on several")
 }
 
 test "rooms share a type however it's spelled, and it keeps its first spelling" {
-  text = samples.types.replace("102 (quad)", "102 (QU\u{200e}AD)").replace("103 (d", "103 ( D")
+  text = types.replace("102 (quad)", "102 (QU\u{200e}AD)").replace("103 (d", "103 ( D")
   found = read(text.replace("room ", each("room ", "room (type)", "room (,)"))).hotel
   expect found.rooms.map(room => room.name) == ["101", "102", "103", "104", "201"]
   expect found.rooms.map(room => room.room_type) == [0, 0, 1, 1, 2]
@@ -192,29 +192,24 @@ test "neither the corner nor a crossed-out room gives a chart types" {
   expect read(text).hotel == read(season).hotel
 }
 
-fn typed_refusal(before: Str, after: Str) -> (Int?, Text) {
-  _ = read(samples.types.replace(before, after)) catch e { return (e.line_number, e.message) }
-  panic("the chart was accepted")
-}
-
 test "if any room has a type, the first that has none is refused" {
   needs = "needs a type, since other rooms have one"
-  expect typed_refusal("(double)", "") == (5, "room 103 {needs}")
-  expect typed_refusal("(quad)", "") == (3, "room 101 {needs}")
-  expect typed_refusal("(Haram view)", "") == (8, "room 201 {needs}")
-  expect refusal("203 ", "203 (quad)") == (4, "room 101 {needs}")
+  expect refusal(types, "(double)", "") == (5, "room 103 {needs}")
+  expect refusal(types, "(quad)", "") == (3, "room 101 {needs}")
+  expect refusal(types, "(Haram view)", "") == (8, "room 201 {needs}")
+  expect refusal(season, "203 ", "203 (quad)") == (4, "room 101 {needs}")
 }
 
 test "mistakes in rooms with types are refused, and the rooms are named without them" {
   bad_type = "a room's type can't be blank, or have a comma or a parenthesis in it"
-  expect typed_refusal("double", each("", "a,b", "a(b)")) == (5, bad_type)
-  expect refusal("102 ", "102 ()") == (5, bad_type)
-  expect typed_refusal("103", "101") == (5, "room 101 is on the chart twice")
-  expect typed_refusal("103", "") == (5, "the room has no name")
-  expect typed_refusal("[Ali##]", "[Ali## ").1.starts_with("room 101, 10 May: ")
+  expect refusal(types, "double", each("", "a,b", "a(b)")) == (5, bad_type)
+  expect refusal(season, "102 ", "102 ()") == (5, bad_type)
+  expect refusal(types, "103", "101") == (5, "room 101 is on the chart twice")
+  expect refusal(types, "103", "") == (5, "the room has no name")
+  expect refusal(types, "[Ali##]", "[Ali## ").1.starts_with("room 101, 10 May: ")
 
   name = each("---", "floor 2", "floor")
-  expect typed_refusal("103", name) == (5, "`{name}` isn't a room, so its line can't have cells")
+  expect refusal(types, "103", name) == (5, "`{name}` isn't a room, so its line can't have cells")
 }
 
 type Meant = room | heading | crossed_out_heading | overlong_heading | note

@@ -83,7 +83,7 @@ test "a default share is enough for 200 rooms in which every pair of stays nearl
   var hotel = samples.empty_chart([100, 100], 4).hotel
   for room in 0..134 {
     span = Span { arrival: 1, departure: 2 }
-    hotel.stays.push(Stay { name: "", room, span, group: none, is_checked_in: false })
+    hotel.stays.push(samples.nameless_stay(room, span))
   }
 
   expect fewest(hotel, samples.request(67, 0, 3)) is none

@@ -12,6 +12,16 @@ fn moves_in(before: Hotel, found: Plan) -> Int {
   moves
 }
 
+// With plenty of steps, the search has to be sure of the model's fewest moves, or of its refusal.
+fn expect_exact_answer(hotel: Hotel, request: Request, fewest: Int?) {
+  outcome = fit(hotel, request, plenty)
+  if fewest is some(moves) {
+    expect outcome is :fits(found, true) and moves_in(hotel, found) == moves
+  } else {
+    expect outcome is :blocked
+  }
+}
+
 test "small hotels get the same answers as from trying everything" {
   set_time_limit(120s)
   has_types = each(false, true)
@@ -19,12 +29,7 @@ test "small hotels get the same answers as from trying everything" {
   for seed in 0..1500 {
     (hotel, request) = samples.puzzle(seed, has_types)
     expected = model.fewest_moves(hotel, request)
-    outcome = fit(hotel, request, plenty)
-    if expected is some(moves) {
-      expect outcome is :fits(found, true) and moves_in(hotel, found) == moves
-    } else {
-      expect outcome is :blocked
-    }
+    expect_exact_answer(hotel, request, expected)
 
     least = crowding.least_moves(hotel, request)
     expect (least is none) == crowding.lacks_open_rooms(hotel, request)
@@ -75,12 +80,7 @@ test "just the bars that continue a stay which can't move lose the right to move
     (plain, request) = samples.puzzle(seed, has_types: false)
     hotel = with_extensions(plain, edit rng)
     expected = model.fewest_moves(hotel, request)
-    outcome = fit(hotel, request, plenty)
-    if expected is some(moves) {
-      expect outcome is :fits(found, true) and moves_in(hotel, found) == moves
-    } else {
-      expect outcome is :blocked
-    }
+    expect_exact_answer(hotel, request, expected)
 
     nameless = Hotel { ..hotel, stays: hotel.stays.map(stay => Stay { ..stay, name: "" }) }
     changed += Int(expected != model.fewest_moves(nameless, request))
@@ -116,7 +116,7 @@ fn fragmented_hotel(seed: Int) -> Hotel {
     var day = 0
     while day < 21 {
       span = Span { arrival: day, departure: min(day + 2 + rng.below(6), 21) }
-      hotel.stays.push(Stay { name: "", room, span, group: none, is_checked_in: false })
+      hotel.stays.push(samples.nameless_stay(room, span))
       day = span.departure + Int(rng.below(3) == 0)
     }
   }
@@ -188,7 +188,7 @@ fn busy_puzzle(seed: Int) -> (Hotel, Request) {
       while day < 9 {
         span = Span { arrival: day, departure: min(day + 2 + rng.below(5), 9 + rng.below(2)) }
         is_checked_in = rng.below(20) < pins_in_20
-        hotel.stays.push(Stay { name: "", room, span, group: none, is_checked_in })
+        hotel.stays.push(samples.nameless_stay(room, span, is_checked_in))
         day = span.departure + [0, 0, 1, 2][rng.below(4)]
       }
     }
@@ -238,7 +238,7 @@ fn among_closed_rooms(small: Hotel, edit rng: random.Rng) -> Hotel {
   span = Span { arrival: -1, departure: small.dates.size }
   for room in 0..large.rooms.size {
     if not open.has(room) {
-      large.stays.push(Stay { name: "", room, span, group: none, is_checked_in: true })
+      large.stays.push(samples.nameless_stay(room, span, is_checked_in: true))
     }
   }
 
@@ -251,12 +251,7 @@ test "a small puzzle has the same answer when it's scattered over 1,000 rooms" {
     var rng = random.new(seed)
     (small, request) = samples.puzzle(seed, has_types: false)
     hotel = among_closed_rooms(small, edit rng)
-    outcome = fit(hotel, request, plenty)
-    if model.fewest_moves(small, request) is some(moves) {
-      expect outcome is :fits(found, true) and moves_in(hotel, found) == moves
-    } else {
-      expect outcome is :blocked
-    }
+    expect_exact_answer(hotel, request, model.fewest_moves(small, request))
   }
 }
 
@@ -387,12 +382,7 @@ test "plenty of empty rooms of another type don't keep the search from a final a
     hotel.rooms.grow_by(40, Room { name: "", floor: 0, room_type })
     request.wants.insert(0, Want { room_type, count: 20 })
 
-    outcome = fit(hotel, request, plenty)
-    if expected is some(moves) {
-      expect outcome is :fits(found, true) and moves_in(hotel, found) == moves
-    } else {
-      expect outcome is :blocked
-    }
+    expect_exact_answer(hotel, request, expected)
   }
 }
 
