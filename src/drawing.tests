@@ -1,6 +1,7 @@
 import random
 import unicode
 import ./hotel { Span, Stay }
+import ./puzzles
 import ./report
 import ./samples
 import ./search
@@ -28,7 +29,7 @@ test "the cells widen for a name that doesn't fit" {
 test "whatever is drawn reads back the same" (seed: u32) {
   var rng = random.new(seed)
   original = samples.empty_chart([2, 3], 1 + rng.below(9))
-  booked = samples.book_at_random(original.hotel, edit rng)
+  booked = puzzles.book_at_random(original.hotel, edit rng)
   expect chart.read(redraw(original, booked)).hotel == booked
 }
 
@@ -129,7 +130,7 @@ test "run after run, margins are as written and each bar is under its own dates"
   // Two rooms are left free, so that both groups fit.
   rooms = empty.hotel.rooms
   bookable = Hotel { ..empty.hotel, rooms: rooms[..rooms.size - 2] }
-  booked = Hotel { ..samples.book_at_random(bookable, edit rng), rooms }
+  booked = Hotel { ..puzzles.book_at_random(bookable, edit rng), rooms }
   var drawn = redraw(empty, booked)
   expect_lined_up(drawn, booked)
 

@@ -1,7 +1,7 @@
-import random
 import ./chart
-import ./hotel { Hotel, Request, Span, Stay }
+import ./hotel { Hotel, Request, Span }
 import ./plan
+import ./puzzles
 import ./quick_model
 import ./samples
 
@@ -22,23 +22,6 @@ fn fewest(hotel: Hotel, request: Request) -> Int? {
   }
 }
 
-// A half-empty hotel, and a request for one or two more rooms than are free for all of its nights.
-// So a stay that moves may take a room that the group was counting on.
-fn roomy_puzzle(seed: Int, has_types: Bool) -> (Hotel, Request) {
-  var rng = random.new(seed)
-  var (hotel, request) = samples.puzzle(seed, has_types)
-  hotel.stays.retain(_ => rng.below(3) > 0)
-  taken =
-    Set.of(hotel.stays.filter(stay => stay.span.overlaps(request.span)).map(stay => stay.room))
-  for edit want in request.wants {
-    rooms = hotel.rooms.count(room => room.room_type == want.room_type)
-    free = rooms - taken.count(room => hotel.rooms[room].room_type == want.room_type)
-    want.count = free + 1 + rng.below(2)
-  }
-
-  (hotel, request)
-}
-
 type Kind = small | roomy | larger
 
 test "a plan is found just if the model has one of up to two moves, and it's as short" {
@@ -48,9 +31,9 @@ test "a plan is found just if the model has one of up to two moves, and it's as 
   var answers = Set<Int?>()
   for seed in 0..2000 {
     (hotel, request) = match kind {
-      :small => samples.puzzle(seed, has_types)
-      :roomy => roomy_puzzle(seed, has_types)
-      :larger => samples.larger_puzzle(seed, has_types)
+      :small => puzzles.small(seed, has_types)
+      :roomy => puzzles.roomy(seed, has_types)
+      :larger => puzzles.larger(seed, has_types)
     }
 
     expected = [0, 1, 2].first_where(moves => quick_model.can_fit_within(hotel, request, moves))

@@ -1,7 +1,7 @@
 import ./crowding
 import ./plan
+import ./puzzles
 import ./quick_model
-import ./samples
 
 test "everyone is housed just if the model can house them, and no rule is broken" {
   set_time_limit(120s)
@@ -10,9 +10,9 @@ test "everyone is housed just if the model can house them, and no rule is broken
   var searched_refusals = 0, undecided = 0
   for seed in 0..500 {
     (hotel, request) = if is_larger {
-      samples.larger_puzzle(seed, has_types)
+      puzzles.larger(seed, has_types)
     } else {
-      samples.puzzle(seed, has_types)
+      puzzles.small(seed, has_types)
     }
 
     board = Board(hotel, request)
