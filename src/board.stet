@@ -45,9 +45,11 @@ type Change =
 
 pub type Board {
   pub readonly nights: Size,
+  pub readonly room_count: Size,
   pub readonly floor_count: Size,
-  pub readonly room_floors: List<Size>,
-  pub readonly room_types: List<Size>,
+  pub readonly type_count: Size,  // A hotel without types has one.
+  pub readonly floor_by_room: List<Size>,
+  pub readonly type_by_room: List<Size>,
   pub readonly rooms: List<List<List<Size>>>,  // By type and floor.
   pub readonly pieces: List<Piece> = [],       // The hotel's stays, and then the newcomers.
   pub readonly parties: List<Party>,           // The hotel's groups, and then the new one.
@@ -68,9 +70,11 @@ pub fn Board.new(hotel: Hotel, request: Request) -> Board {
   for at, room in hotel.rooms { rooms[room.room_type][room.floor].push(at) }
   var board = Board {
     nights,
+    room_count: hotel.rooms.size,
     floor_count: hotel.floors.size,
-    room_floors: hotel.rooms.map(room => room.floor),
-    room_types: hotel.rooms.map(room => room.room_type),
+    type_count,
+    floor_by_room: hotel.rooms.map(room => room.floor),
+    type_by_room: hotel.rooms.map(room => room.room_type),
     rooms,
     parties: List.filled(hotel.groups.size + 1, Party {}),
     first_newcomers: List.filled(type_count, none),
@@ -124,11 +128,15 @@ fn Board.add_at_home(edit self, piece: Piece, home: Size, is_held: Bool) {
   @set_room(id, home)
   if is_held { @set_fixed(id, true) }
   if piece.party is some(party) {
-    @parties[party].floor = @room_floors[home]
+    @parties[party].floor = @floor_by_room[home]
     if is_held { @parties[party].is_fixed = true }
-    @add_load(@room_floors[home], piece, 1)
+    @add_load(@floor_by_room[home], piece, 1)
   }
 }
+
+// The new group's pieces all have the same nights and party, so any of them can stand for the group
+// in those. Its type says nothing of the others'. They were added last, and there's at least one.
+pub fn Board.any_newcomer(self) -> Piece { @pieces[@pieces.size - 1] }
 
 pub fn Board.occupant(self, room: Size, night: Size) -> Size? { @occupants[room * @nights + night] }
 
@@ -278,7 +286,7 @@ fn Board.set_fixed(edit self, id: Size, is_fixed: Bool) {
   piece = @pieces[id]
   room = piece.room else panic("only a piece that has a room is fixed or freed")
   if piece.party is none {
-    @add_load(@room_floors[room], piece, if is_fixed { 1 } else { -1 })
+    @add_load(@floor_by_room[room], piece, if is_fixed { 1 } else { -1 })
   }
 }
 

@@ -8,10 +8,10 @@ import ./estimates { Estimates }
 
 // Lower is better, and the earlier fields count first.
 pub data Score {
-  overload: Int,               // The room-nights that other parties would have to give up.
-  breaks_sweep: Bool = false,  // See Guide.
-  trouble: Int,                // A guess at the moves that the choice leads to.
-  distance: Int,               // How far it is from where the piece or the party would like to be.
+  overload: Int,           // The room-nights that other parties would have to give up.
+  is_risky: Bool = false,  // Only a cautious pass sets this. See Guide.
+  trouble: Int,            // A guess at the moves that the choice leads to.
+  distance: Int,           // How far it is from where the piece or the party would like to be.
 }
 
 pub Score is Ordered
@@ -21,9 +21,10 @@ pub data Offer { choice: Choice, moves: Int, score: Score }
 
 pub type Goal = no_overload | nobody_waiting
 
-// A sweep prefers rooms that are free on a piece's first night, so it only bumps later arrivals.
-// If no night is short, it can't get stuck, unless a party or a held future stay is in the way.
-pub data Guide { goal: Goal, estimates: read Estimates, is_sweep: Bool }
+// A cautious pass prefers rooms that are free on a piece's first night, so it only bumps later
+// arrivals. If no night is short, it can't get stuck, unless a party or a held future stay is in
+// the way.
+pub data Guide { goal: Goal, estimates: read Estimates, is_cautious: Bool }
 
 // The answers to the board's most pressing question, or none if it has reached the goal. Rooms that
 // would take the moves to `bound` are left out.
@@ -109,9 +110,9 @@ fn share_of(board: Board, pieces: [Piece], edit budget: Budget) -> Share {
   }
 
   longest = pieces.max_by(piece => piece.nights()) else panic("a share has pieces")
-  room_count = board.rooms[longest.room_type].sum(rooms => rooms.size)
+  rooms_of_type = board.rooms[longest.room_type].sum(rooms => rooms.size)
   budget.spend(board.floor_count, board.nights)
-  budget.spend(room_count + pieces.size, longest.nights())
+  budget.spend(rooms_of_type + pieces.size, longest.nights())
   Share { room_type: longest.room_type, count: pieces.size, longest, needs }
 }
 
@@ -196,8 +197,8 @@ fn rooms_for(board: Board, guide: Guide, id: Size, bound: Int, edit budget: Budg
 
       if not is_open or moves >= bound { continue }
 
-      breaks_sweep = guide.is_sweep and board.occupant(room, piece.first) is not none
-      score = Score { overload, breaks_sweep, trouble, distance: distance(board, wished, room) }
+      is_risky = guide.is_cautious and board.occupant(room, piece.first) is not none
+      score = Score { overload, is_risky, trouble, distance: distance(board, wished, room) }
       offers.push(Offer { choice: :room(id, room), moves, score })
     }
   }
@@ -238,8 +239,8 @@ fn wished_room(board: Board, id: Size) -> Size? {
 // Any room on the same floor is nearer than one on another.
 pub fn distance(board: Board, wished: Size?, room: Size) -> Int {
   other = wished else return 0
-  is_same_floor = board.room_floors[other] == board.room_floors[room]
-  (other - room).abs() + if is_same_floor { 0 } else { board.room_floors.size }
+  is_same_floor = board.floor_by_room[other] == board.floor_by_room[room]
+  (other - room).abs() + if is_same_floor { 0 } else { board.room_count }
 }
 
 // Visits what a piece would bump out of a room. Returns false if something fixed is in the way.

@@ -12,7 +12,7 @@ const hopeless = 60
 pub type Estimates { moves: List<List<List<u8>>>, any_floor: Size, pub readonly steps_taken: Int }
 
 pub fn Estimates.new(board: Board) -> Estimates {
-  var longest: List<List<Size>> = List.filled(board.rooms.size, List.filled(board.nights, 0))
+  var longest: List<List<Size>> = List.filled(board.type_count, List.filled(board.nights, 0))
   for piece in board.pieces {
     if not piece.is_fixed {
       edit nights = longest[piece.room_type][piece.first]
@@ -26,12 +26,12 @@ pub fn Estimates.new(board: Board) -> Estimates {
   })
 
   size = moves.sum(rows => rows.sum(row => row.size))
-  steps_taken = size / 8 + board.room_floors.size * board.nights
+  steps_taken = size / 8 + board.room_count * board.nights
   var estimates = Estimates { moves, any_floor, steps_taken }
 
   // Each guess depends only on those for later nights.
   for first in reverse 0..board.nights {
-    for room, room_type in board.room_types {
+    for room, room_type in board.type_by_room {
       if board.occupant(room, first) is none {
         estimates.note_gap(board, room, first, longest[room_type][first])
       }
@@ -51,9 +51,9 @@ fn Estimates.note_gap(edit self, board: Board, room: Size, first: Size, longest:
     }
 
     if total >= hopeless { return }
-    for floor in [board.room_floors[room], @any_floor] {
+    for floor in [board.floor_by_room[room], @any_floor] {
       at = @position(night + 1 - first, floor)
-      edit guess = @moves[board.room_types[room]][first][at]
+      edit guess = @moves[board.type_by_room[room]][first][at]
       guess = min(guess, u8(total))
     }
   }

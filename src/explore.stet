@@ -39,9 +39,10 @@ pub fn explore(
 ) -> Findings {
   var findings = Findings { bound: brief.bound }, leeway: Size = 0
 
-  // The sweep is a single path, and the likeliest to reach the goal, so no allowance cuts it short.
-  sweep = Guide { goal: brief.goal, estimates, is_sweep: true }
-  run_pass(edit board, sweep, leeway, budget.steps, edit findings, edit budget)
+  // The cautious pass is a single path, and the likeliest to reach the goal, so no allowance cuts
+  // it short.
+  cautious = Guide { goal: brief.goal, estimates, is_cautious: true }
+  run_pass(edit board, cautious, leeway, budget.steps, edit findings, edit budget)
 
   steps_at_start = budget.steps
   while not findings.is_complete {
@@ -49,14 +50,8 @@ pub fn explore(
       * if brief.is_patient and findings.best is none { patience } else { 1 }
     steps = min(allowance - (steps_at_start - budget.steps), budget.steps)
     if steps <= 0 { break }
-    run_pass(
-      edit board,
-      Guide { ..sweep, is_sweep: false },
-      leeway,
-      steps,
-      edit findings,
-      edit budget,
-    )
+    guide = Guide { ..cautious, is_cautious: false }
+    run_pass(edit board, guide, leeway, steps, edit findings, edit budget)
     leeway += 1 + leeway / 2
   }
 

@@ -61,8 +61,8 @@ pub fn find(board: Board, bound: Int, edit budget: Budget) -> Answer {
 }
 
 fn Survey.new(board: Board) -> Survey {
-  var next_stays: List<Size?> = List.filled(board.room_types.size * board.nights, none)
-  for room in 0..board.room_types.size {
+  var next_stays: List<Size?> = List.filled(board.room_count * board.nights, none)
+  for room in 0..board.room_count {
     var next: Size? = none
     for night in reverse 0..board.nights {
       next = board.occupant(room, night) else next
@@ -70,7 +70,7 @@ fn Survey.new(board: Board) -> Survey {
     }
   }
 
-  Survey { board, newcomer: board.pieces[board.pieces.size - 1], next_stays }
+  Survey { board, newcomer: board.any_newcomer(), next_stays }
 }
 
 // The first stay in a room on the nights `first..end`.
@@ -106,13 +106,13 @@ fn Survey.is_free(self, piece: Piece, room: Size, leaving: [Size]) -> Bool {
 fn Survey.home_of(self, id: Size) -> Size { @board.pieces[id].home else panic("it's a stay") }
 
 fn Survey.site_floor(self, room: Size) -> Size? {
-  if @newcomer.party is none { none } else { @board.room_floors[room] }
+  if @newcomer.party is none { none } else { @board.floor_by_room[room] }
 }
 
 fn Survey.sites(self) -> List<Site> {
   var spare = Map<Size, Int>(), sites = Map<Size?, Site>()
   for id in @board.waiting { spare.get_or_insert(@board.pieces[id].room_type, 0) -= 1 }
-  for room, room_type in @board.room_types {
+  for room, room_type in @board.type_by_room {
     if not spare.has(room_type) { continue }
     floor = @site_floor(room)
     edit site = sites.get_or_insert_by(floor, () => Site { floor, spare })
@@ -129,7 +129,7 @@ fn Survey.sites(self) -> List<Site> {
 // The obstacles in each room that the group is short of, and that two moves could clear.
 fn Survey.blocked_rooms(self, site: Site) -> List<List<Size>> {
   site.rooms
-    .filter(room => site.short_types.has(@board.room_types[room]))
+    .filter(room => site.short_types.has(@board.type_by_room[room]))
     .filter_map(room => @obstacles(@newcomer, room))
 }
 
@@ -145,7 +145,7 @@ fn Survey.sets_to_move(
   [id] = in_the_way else return []
 
   piece = @board.pieces[id]
-  budget.spend(@board.room_types.size, 8)
+  budget.spend(@board.room_count, 8)
   in_its_way = @board.rooms[piece.room_type].flat_map(
     rooms => rooms.filter_map(room => @obstacles(piece, room))
   )
@@ -175,7 +175,7 @@ fn Survey.rehouse(edit self, site: Site, stays: [Size], edit budget: Budget) -> 
   }
 
   // The two are in one party, so they have to go to the same floor.
-  by_floor = options.map(rooms => rooms.group_by(room => @board.room_floors[room]))
+  by_floor = options.map(rooms => rooms.group_by(room => @board.floor_by_room[room]))
   for floor, firsts in by_floor[0] {
     seconds = by_floor[1].get(floor) else continue
     if @pick(site, stays, [firsts, seconds], edit budget) is some(moves) { return moves }
@@ -188,7 +188,7 @@ fn Survey.rehouse(edit self, site: Site, stays: [Size], edit budget: Budget) -> 
 fn Survey.options_for(edit self, id: Size, leaving: [Size], edit budget: Budget) -> List<Size> {
   piece = @board.pieces[id]
   if not @gaps.has(id) {
-    budget.steps -= 2 * @board.room_types.size
+    budget.steps -= 2 * @board.room_count
     free = @board.rooms[piece.room_type].flat_map(
       rooms => rooms.filter(room => @is_free(piece, room, []))
     )
@@ -199,7 +199,7 @@ fn Survey.options_for(edit self, id: Size, leaving: [Size], edit budget: Budget)
   budget.spend(rooms.size + 4, 0)
   for room in leaving.map(other => @home_of(other)) {
     if room != piece.home
-        and @board.room_types[room] == piece.room_type
+        and @board.type_by_room[room] == piece.room_type
         and @is_free(piece, room, leaving) {
       rooms.push_unique(room)
     }
@@ -208,7 +208,7 @@ fn Survey.options_for(edit self, id: Size, leaving: [Size], edit budget: Budget)
   // A party changes floors only if all of it moves.
   if piece.party is some(party)
       and not @board.parties[party].members.all(member => leaving.has(member)) {
-    rooms.retain(room => @board.room_floors[room] == @board.parties[party].floor)
+    rooms.retain(room => @board.floor_by_room[room] == @board.parties[party].floor)
   }
 
   rooms
@@ -268,9 +268,9 @@ fn Survey.leaves_enough(self, site: Site, moves: [Move]) -> Bool {
     touched.push_unique(move.room)
   }
 
-  (site.short_types + touched.map(room => @board.room_types[room])).all(room_type => {
+  (site.short_types + touched.map(room => @board.type_by_room[room])).all(room_type => {
     spare = site.spare.get(room_type) else return true
-    gain = touched.filter(room => @board.room_types[room] == room_type).sum(room => {
+    gain = touched.filter(room => @board.type_by_room[room] == room_type).sum(room => {
       Int(@is_available_after(site, room, moves)) - Int(@is_available(site, room, []))
     })
 
@@ -281,7 +281,8 @@ fn Survey.leaves_enough(self, site: Site, moves: [Move]) -> Bool {
 // A room for each piece. The group takes the first that are available.
 fn Survey.rooms_after(self, site: Site, moves: [Move]) -> List<Size> {
   available = site.rooms.filter(room => @is_available_after(site, room, moves))
-  var by_type = available.reversed().group_by(room => @board.room_types[room]), rooms = List<Size>()
+  var by_type = available.reversed().group_by(room => @board.type_by_room[room])
+  var rooms = List<Size>()
   for piece in @board.pieces {
     rooms.push(piece.home else by_type[piece.room_type].pop() else panic("they were counted"))
   }

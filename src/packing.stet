@@ -33,7 +33,7 @@ pub fn pack(board: Board, edit budget: Budget) -> Verdict {
 
 // Each of the group's nights, and then ever more nights around them.
 fn parts(board: Board) -> List<Part> {
-  group = board.pieces[board.pieces.size - 1]
+  group = board.any_newcomer()
   var spans = List.filled_by(group.nights(), at => (group.first + at, group.first + at + 1))
   var margin = 0
   while group.first - margin > 0 or group.end + margin < board.nights {
@@ -54,9 +54,8 @@ fn house(board: Board, part: Part, edit budget: Budget) -> Verdict {
     not piece.is_fixed and piece.first < part.end and part.first < piece.end
   })
 
-  room_count = board.room_types.size
   steps_to_begin =
-    board.pieces.size + 2 * room_count * ids.sum(id => board.pieces[id].nights() + 16)
+    board.pieces.size + 2 * board.room_count * ids.sum(id => board.pieces[id].nights() + 16)
   if steps_to_begin > budget.steps { return :out_of_steps }
   budget.steps -= steps_to_begin
 
@@ -68,7 +67,7 @@ fn house(board: Board, part: Part, edit budget: Budget) -> Verdict {
     for edit sweep in sweeps {
       if sweep.path.size == ids.size { return :housed(sweep.rooms()) }
 
-      budget.spend(room_count + sweep.ties.size + 16, 0)
+      budget.spend(board.room_count + sweep.ties.size + 16, 0)
       sweep.descend()
       while not sweep.advance() {
         if sweep.path.is_empty() { return :impossible }
@@ -126,9 +125,9 @@ fn Sweep.new(board: Board, take queue: List<Entry>, part: Part) -> Sweep {
   }
 
   ties.retain((_, tie) => tie.first < tie.last)
-  var sweep = Sweep { board, queue, ties, ready: List.filled(board.room_types.size, 0) }
+  var sweep = Sweep { board, queue, ties, ready: List.filled(board.room_count, 0) }
   var numbers = Map<(Size, Size?, u32), u32>()
-  for room, floor in board.room_floors {
+  for room, floor in board.floor_by_room {
     var outlook = List.filled(sweep.queue.size + 1, u32(0))
     for at, entry in reverse sweep.queue {
       outlook[at] = outlook[at + 1]
@@ -145,10 +144,10 @@ fn Sweep.new(board: Board, take queue: List<Entry>, part: Part) -> Sweep {
 
 // Whether a room would suit a piece if everything that can move were out of the way.
 fn could_take(board: Board, room: Size, piece: Piece) -> Bool {
-  if board.room_types[room] != piece.room_type { return false }
+  if board.type_by_room[room] != piece.room_type { return false }
   if piece.party is some(id)
       and board.parties[id].is_fixed
-      and board.parties[id].floor != board.room_floors[room] {
+      and board.parties[id].floor != board.floor_by_room[room] {
     return false
   }
 
@@ -163,7 +162,7 @@ fn Sweep.tie_of(self, entry: Entry) -> Tie? { @ties.get(try entry.piece.party) }
 
 fn Sweep.room_at(self, at: Size) -> Size { @path[at].room else panic("it has been given a room") }
 
-fn Sweep.floor_of(self, tie: Tie) -> Size { @board.room_floors[@room_at(tie.first)] }
+fn Sweep.floor_of(self, tie: Tie) -> Size { @board.floor_by_room[@room_at(tie.first)] }
 
 fn Sweep.rooms(self) -> Map<Size, Size> {
   Map.of_pairs(List.filled_by(@queue.size, at => (@queue[at].id, @room_at(at))))
@@ -195,7 +194,8 @@ fn Sweep.options(self) -> List<Size> {
   floor: Size? = if @tie_of(entry) is some(tie) and tie.first < at { @floor_of(tie) } else { none }
   var rooms = List<Size>()
   for room, outlook in reverse @outlooks {
-    suits = outlook[at] != outlook[at + 1] and (floor is none or floor == @board.room_floors[room])
+    suits =
+      outlook[at] != outlook[at + 1] and (floor is none or floor == @board.floor_by_room[room])
     if suits and @ready[room] <= at { rooms.push(room) }
   }
 

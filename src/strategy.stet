@@ -52,7 +52,7 @@ type Planner {
 pub fn propose(board: Board, steps: Int) -> Proposal {
   // The first round has to leave steps for the last newcomer too.
   fair_share = steps / (8 * board.waiting.size)
-  allowance = max(min(board.room_floors.size * first_allowance_per_room, fair_share), 1)
+  allowance = max(min(board.room_count * first_allowance_per_room, fair_share), 1)
   var planner = Planner {
     total_steps: steps,
     budget: Budget { steps, prepaid: steps / prepaid_fraction },
@@ -66,9 +66,7 @@ pub fn propose(board: Board, steps: Int) -> Proposal {
   var extra = Budget { steps: steps / exact_fraction }
   if not planner.best.is_final { planner.try_few_moves(board, edit extra) }
   is_open = planner.best.rooms is none and not planner.best.is_final
-  if is_open and board.room_types.size <= most_rooms_to_pack {
-    planner.try_packing(board, edit extra)
-  }
+  if is_open and board.room_count <= most_rooms_to_pack { planner.try_packing(board, edit extra) }
 
   planner.run_rounds(board, openings, 0)
   planner.best
@@ -103,7 +101,7 @@ fn Planner.try_packing(edit self, take board: Board, edit extra: Budget) {
     :housed(rooms) => {
       for id, room in rooms {
         if board.pieces[id].party is some(party) and not board.parties[party].is_fixed {
-          board.choose(:floor(party, board.room_floors[room]), edit @budget)
+          board.choose(:floor(party, board.floor_by_room[room]), edit @budget)
         }
 
         if board.pieces[id].room != room { board.choose(:room(id, room), edit @budget) }
@@ -120,7 +118,7 @@ fn Planner.try_packing(edit self, take board: Board, edit extra: Budget) {
 
 // A one-floor group starts by choosing a floor, and the likeliest come first.
 fn Planner.openings(edit self, board: Board) -> List<Choice?> {
-  party = board.pieces[board.pieces.size - 1].party else return [none]
+  party = board.any_newcomer().party else return [none]
   offers = choices.floors_for(board, party, edit @budget)
   offers.sorted_by(offer => offer.score).map(offer => some(offer.choice))
 }
