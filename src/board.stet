@@ -175,7 +175,7 @@ pub fn Board.choose(edit self, choice: Choice, edit budget: Budget) {
     :floor(party, floor) => @choose_floor(party, floor)
   }
 
-  budget.spend_on_board(@history[start..].sum(change => @steps_for(change)))
+  budget.spend(:upkeep(@history[start..].sum(change => @steps_for(change))))
 }
 
 // What it takes to make a change, and later to undo it.

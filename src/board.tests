@@ -7,7 +7,7 @@ fn example() -> Board {
 }
 
 fn Board.make(edit self, choice: Choice) {
-  var budget = Budget { steps: 0 }
+  var budget = Budget(0)
   @choose(choice, edit budget)
 }
 

@@ -32,7 +32,7 @@ pub fn next(board: Board, guide: Guide, bound: Int, edit budget: Budget) -> List
   if board.find_overload() is some(overload) { return relief(board, overload, edit budget) }
 
   if guide.goal is :no_overload { return none }
-  budget.spend(board.waiting.size, 0)
+  budget.spend(:scan(board.waiting.size, 0))
   id = try board.waiting.min_by(id => {
     piece = board.pieces[id]
     (board.is_unbegun(piece), piece.first, -piece.end, id)
@@ -67,7 +67,7 @@ fn ease(board: Board, piece: Piece, count: Size, edit budget: Budget) -> (Bool, 
   var free = 0, open = 0
   for floor, rooms in board.rooms[piece.room_type] {
     if board.required_floor(piece) is some(required) and floor != required { continue }
-    budget.spend(rooms.size, piece.nights())
+    budget.spend(:scan(rooms.size, piece.nights()))
     for room in rooms {
       var bumps = 0
       if not each_obstacle(board, piece, room, _ => { bumps += 1 }) { continue }
@@ -81,12 +81,12 @@ fn ease(board: Board, piece: Piece, count: Size, edit budget: Budget) -> (Bool, 
 
 // The ways to send a party away from a floor that's overloaded on some night.
 fn relief(board: Board, overload: Overload, edit budget: Budget) -> List<Offer> {
-  budget.spend(board.floor_count, board.nights)
-  budget.spend(1, board.parties.size)
+  budget.spend(:scan(board.floor_count, board.nights))
+  budget.spend(:scan(1, board.parties.size))
   var offers = List<Offer>()
   for id, party in board.parties {
     if party.is_fixed or party.floor != overload.floor { continue }
-    budget.spend_on_board(party.members.size)
+    budget.spend(:upkeep(party.members.size))
     if party.members.any(member => adds_to(overload, board.pieces[member])) {
       staying = Choice.floor(id, overload.floor)
       offers.append(floors_for(board, id, edit budget).filter(offer => offer.choice != staying))
@@ -111,8 +111,8 @@ fn share_of(board: Board, pieces: [Piece], edit budget: Budget) -> Share {
 
   longest = pieces.max_by(piece => piece.nights()) else panic("a share has pieces")
   rooms_of_type = board.rooms[longest.room_type].sum(rooms => rooms.size)
-  budget.spend(board.floor_count, board.nights)
-  budget.spend(rooms_of_type + pieces.size, longest.nights())
+  budget.spend(:scan(board.floor_count, board.nights))
+  budget.spend(:scan(rooms_of_type + pieces.size, longest.nights()))
   Share { room_type: longest.room_type, count: pieces.size, longest, needs }
 }
 
@@ -177,7 +177,7 @@ fn rooms_for(board: Board, guide: Guide, id: Size, bound: Int, edit budget: Budg
   for floor, rooms in board.rooms[piece.room_type] {
     if rooms.is_empty() { continue }
     if board.required_floor(piece) is some(required) and floor != required { continue }
-    budget.spend(rooms.size, piece.nights())
+    budget.spend(:scan(rooms.size, piece.nights()))
 
     var overload = 0
     if piece.party is none {

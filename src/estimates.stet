@@ -7,6 +7,9 @@ import ./board { Board, Piece }
 // The guess for a piece that has no such room, or only a very costly one.
 const hopeless = 60
 
+// A guess is one byte, so a step fills in several.
+const guesses_per_step = 8
+
 // `moves` is by type, first night, length and floor, with lengths up to the type's longest piece
 // that starts on that night. One more floor, `any_floor`, has the best of them all.
 pub type Estimates { moves: List<List<List<u8>>>, any_floor: Size, pub readonly steps_taken: Int }
@@ -26,7 +29,7 @@ pub fn Estimates.new(board: Board) -> Estimates {
   })
 
   size = moves.sum(rows => rows.sum(row => row.size))
-  steps_taken = size / 8 + board.room_count * board.nights
+  steps_taken = size / guesses_per_step + board.room_count * board.nights
   var estimates = Estimates { moves, any_floor, steps_taken }
 
   // Each guess depends only on those for later nights.

@@ -12,7 +12,12 @@ import ./choices
 
 pub const most_moves = 2
 
-const steps_per_pick = 200
+// The survey jumps from stay to stay, so none of these prices grows with a piece's nights.
+const steps_to_test_room = 2          // Whether a room is free takes one lookup.
+const steps_to_list_obstacles = 16    // A room's obstacles take up to three, and a new list.
+const steps_per_option = 8            // A free room is copied, and later ranked.
+const steps_per_list_of_options = 32  // The rooms that stays are leaving are tried as well.
+const steps_per_pick = 200            // Up to five ways to pick rooms are built and counted.
 
 pub type Answer =
   | plan(rooms: List<Size>, moves: Int)  // A room for each piece. No plan has fewer moves.
@@ -145,7 +150,7 @@ fn Survey.sets_to_move(
   [id] = in_the_way else return []
 
   piece = @board.pieces[id]
-  budget.spend(@board.room_count, 8)
+  budget.spend(:steps(@board.room_count * steps_to_list_obstacles))
   in_its_way = @board.rooms[piece.room_type].flat_map(
     rooms => rooms.filter_map(room => @obstacles(piece, room))
   )
@@ -188,7 +193,7 @@ fn Survey.rehouse(edit self, site: Site, stays: [Size], edit budget: Budget) -> 
 fn Survey.options_for(edit self, id: Size, leaving: [Size], edit budget: Budget) -> List<Size> {
   piece = @board.pieces[id]
   if not @gaps.has(id) {
-    budget.steps -= 2 * @board.room_count
+    budget.spend(:steps(@board.room_count * steps_to_test_room))
     free = @board.rooms[piece.room_type].flat_map(
       rooms => rooms.filter(room => @is_free(piece, room, []))
     )
@@ -196,7 +201,7 @@ fn Survey.options_for(edit self, id: Size, leaving: [Size], edit budget: Budget)
   }
 
   var rooms = copy @gaps[id]
-  budget.spend(rooms.size + 4, 0)
+  budget.spend(:steps(steps_per_list_of_options + rooms.size * steps_per_option))
   for room in leaving.map(other => @home_of(other)) {
     if room != piece.home
         and @board.type_by_room[room] == piece.room_type
@@ -224,7 +229,7 @@ fn Survey.pick(
   options: [List<Size>],
   edit budget: Budget,
 ) -> List<Move>? {
-  budget.steps -= steps_per_pick
+  budget.spend(:steps(steps_per_pick))
   ranked = options.map(rooms => rooms.sorted_by(room => @is_available(site, room, stays)))
   var picks = List<List<Size>>()
   if ranked is [firsts, seconds] {

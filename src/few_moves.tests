@@ -10,7 +10,7 @@ const default_share = 250_000_000
 
 // The moves of the plan that's found, which has to keep every rule.
 fn fewest(hotel: Hotel, request: Request) -> Int? {
-  var budget = Budget { steps: default_share }
+  var budget = Budget(default_share)
   match find(Board(hotel, request), Int.max_value(), edit budget) {
     :plan(rooms, moves) => {
       approved = plan.approve(hotel, request, rooms) else panic("the plan breaks a rule")

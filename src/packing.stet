@@ -11,6 +11,14 @@ import ./budget { Budget }
 // effort doesn't take ever more memory.
 const most_remembered = 10_000_000
 
+// A sweep begins by trying each piece in each room. Beyond a step for each night, that takes a
+// lookup in a Map, to number the room's outlook.
+const steps_per_outlook = 16
+
+// A position has a number for each room and tie. Remembering it, and adding to the path, takes as
+// long as this many more numbers would.
+const position_overhead = 16
+
 pub type Verdict =
   | housed(rooms: Map<Size, Size>)  // By piece, for those that can move.
   | impossible
@@ -54,20 +62,20 @@ fn house(board: Board, part: Part, edit budget: Budget) -> Verdict {
     not piece.is_fixed and piece.first < part.end and part.first < piece.end
   })
 
-  steps_to_begin =
-    board.pieces.size + 2 * board.room_count * ids.sum(id => board.pieces[id].nights() + 16)
-  if steps_to_begin > budget.steps { return :out_of_steps }
-  budget.steps -= steps_to_begin
-
   // Held stays tell rooms apart until a sweep has passed them, so one direction can be far quicker
   // than the other. They take turns.
-  var sweeps =
-    [false, true].map(is_backward => Sweep(board, queue_of(board, ids, is_backward), part))
+  directions = [false, true]
+  steps_per_room = ids.sum(id => board.pieces[id].nights() + steps_per_outlook)
+  steps_to_begin = board.pieces.size + directions.size * board.room_count * steps_per_room
+  if steps_to_begin > budget.steps { return :out_of_steps }
+  budget.spend(:steps(steps_to_begin))
+
+  var sweeps = directions.map(is_backward => Sweep(board, queue_of(board, ids, is_backward), part))
   while budget.steps > 0 {
     for edit sweep in sweeps {
       if sweep.path.size == ids.size { return :housed(sweep.rooms()) }
 
-      budget.spend(board.room_count + sweep.ties.size + 16, 0)
+      budget.spend(:scan(board.room_count + sweep.ties.size + position_overhead, 0))
       sweep.descend()
       while not sweep.advance() {
         if sweep.path.is_empty() { return :impossible }

@@ -16,7 +16,7 @@ test "everyone is housed just if the model can house them, and no rule is broken
     }
 
     board = Board(hotel, request)
-    var budget = Budget { steps: 10_000_000 }
+    var budget = Budget(10_000_000)
     match pack(board, edit budget) {
       :housed(moved) => {
         rooms = List.filled_by(board.pieces.size, id => moved.get(id) else hotel.stays[id].room)

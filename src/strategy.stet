@@ -55,7 +55,7 @@ pub fn propose(board: Board, steps: Int) -> Proposal {
   allowance = max(min(board.room_count * first_allowance_per_room, fair_share), 1)
   var planner = Planner {
     total_steps: steps,
-    budget: Budget { steps, prepaid: steps / prepaid_fraction },
+    budget: Budget(steps, prepaid: steps / prepaid_fraction),
     allowance,
   }
 
@@ -63,7 +63,7 @@ pub fn propose(board: Board, steps: Int) -> Proposal {
   planner.run_rounds(board, openings, steps - steps / early_fraction)
 
   // The exact searches have steps of their own, so they and the rounds can't starve each other.
-  var extra = Budget { steps: steps / exact_fraction }
+  var extra = Budget(steps / exact_fraction)
   if not planner.best.is_final { planner.try_few_moves(board, edit extra) }
   is_open = planner.best.rooms is none and not planner.best.is_final
   if is_open and board.room_count <= most_rooms_to_pack { planner.try_packing(board, edit extra) }
@@ -188,7 +188,7 @@ fn Planner.brief(self, goal: Goal) -> Brief {
 
 fn Planner.estimate(edit self, board: Board) -> Estimates {
   estimates = Estimates(board)
-  @budget.steps -= estimates.steps_taken
+  @budget.spend(:steps(estimates.steps_taken))
   estimates
 }
 
