@@ -37,6 +37,8 @@ pub data Overload { room_type: Size, floor: Size, night: Size }
 
 pub type Choice = room(piece: Size, room: Size) | floor(party: Size, floor: Size)
 
+pub data Placement { piece: Size, room: Size }
+
 type Change =
   | room(piece: Size, previous: Size?)
   | floor(party: Size, previous: Size?)
@@ -176,6 +178,21 @@ pub fn Board.choose(edit self, choice: Choice, edit budget: Budget) {
   }
 
   budget.spend(:upkeep(@history[start..].sum(change => @steps_for(change))))
+}
+
+// Carries out a whole plan, and settles the board. The placements' order decides who is bumped on
+// the way, and so what it costs.
+pub fn Board.rearrange(edit self, placements: [Placement], edit budget: Budget) {
+  for placement in placements {
+    Placement { piece, room } = placement
+    if @pieces[piece].party is some(party) and not @parties[party].is_fixed {
+      @choose(:floor(party, @floor_by_room[room]), edit budget)
+    }
+
+    if @pieces[piece].room != room { @choose(:room(piece, room), edit budget) }
+  }
+
+  @settle()
 }
 
 // What it takes to make a change, and later to undo it.

@@ -6,9 +6,10 @@
 //
 // In 200 rooms that's some 60,000 pairs of stays at most, and under 200 million steps, however long
 // the chart is.
-import ./board { Board, Piece }
+import ./board { Board, Piece, Placement }
 import ./budget { Budget }
 import ./choices
+import ./proposals { Answer }
 
 pub const most_moves = 2
 
@@ -19,11 +20,6 @@ const steps_per_option = 8            // A free room is copied, and later ranked
 const steps_per_list_of_options = 32  // The rooms that stays are leaving are tried as well.
 const steps_per_pick = 200            // Up to five ways to pick rooms are built and counted.
 
-pub type Answer =
-  | plan(rooms: List<Size>, moves: Int)  // A room for each piece. No plan has fewer moves.
-  | ruled_out
-  | out_of_steps
-
 // Where the group might go: a floor, or the whole hotel if it may be spread out.
 data Site {
   floor: Size?,
@@ -32,8 +28,6 @@ data Site {
   short_types: List<Size> = [],
 }
 
-data Move { piece: Size, room: Size }
-
 type Survey {
   board: read Board,
   newcomer: Piece,
@@ -41,7 +35,8 @@ type Survey {
   gaps: Map<Size, List<Size>> = Map(),  // By stay, the rooms that are free for it, nearest first.
 }
 
-// Looks for a plan with fewer than `bound` moves, on a board where no choice has been made.
+// Finds the shortest plan that has fewer than `bound` moves, and at most two. No choice may have
+// been made on the board.
 pub fn find(board: Board, bound: Int, edit budget: Budget) -> Answer {
   var survey = Survey(board)
   sites = survey.sites()
@@ -49,14 +44,14 @@ pub fn find(board: Board, bound: Int, edit budget: Budget) -> Answer {
     for site in sites {
       // Each move frees one room at most.
       if site.short_types.sum(room_type => -site.spare[room_type]) > count { continue }
-      if count == 0 { return :plan(survey.rooms_after(site, []), 0) }
+      if count == 0 { return :plan(survey.with_newcomers(site, [])) }
 
       blocked = survey.blocked_rooms(site)
       for at, in_the_way in blocked {
         for stays in survey.sets_to_move(in_the_way, blocked[at + 1..], count, edit budget) {
           if budget.steps <= 0 { return :out_of_steps }
           moves = survey.rehouse(site, stays, edit budget) else continue
-          return :plan(survey.rooms_after(site, moves), count)
+          return :plan(survey.with_newcomers(site, moves))
         }
       }
     }
@@ -166,7 +161,7 @@ fn Survey.sets_to_move(
 }
 
 // New rooms for one or two stays, which leave enough for the group.
-fn Survey.rehouse(edit self, site: Site, stays: [Size], edit budget: Budget) -> List<Move>? {
+fn Survey.rehouse(edit self, site: Site, stays: [Size], edit budget: Budget) -> List<Placement>? {
   var options = List<List<Size>>()
   for id in stays {
     rooms = @options_for(id, stays, edit budget)
@@ -228,7 +223,7 @@ fn Survey.pick(
   stays: [Size],
   options: [List<Size>],
   edit budget: Budget,
-) -> List<Move>? {
+) -> List<Placement>? {
   budget.spend(:steps(steps_per_pick))
   ranked = options.map(rooms => rooms.sorted_by(room => @is_available(site, room, stays)))
   var picks = List<List<Size>>()
@@ -248,7 +243,7 @@ fn Survey.pick(
   }
 
   for rooms in picks {
-    moves = List.filled_by(stays.size, at => Move { piece: stays[at], room: rooms[at] })
+    moves = List.filled_by(stays.size, at => Placement { piece: stays[at], room: rooms[at] })
     if @leaves_enough(site, moves) { return moves }
   }
 
@@ -261,12 +256,12 @@ fn Survey.is_available(self, site: Site, room: Size, leaving: [Size]) -> Bool {
   @site_floor(room) == site.floor and @is_free(@newcomer, room, leaving)
 }
 
-fn Survey.is_available_after(self, site: Site, room: Size, moves: [Move]) -> Bool {
+fn Survey.is_available_after(self, site: Site, room: Size, moves: [Placement]) -> Bool {
   @is_available(site, room, moves.map(move => move.piece))
     and not moves.any(move => move.room == room and @board.pieces[move.piece].overlaps(@newcomer))
 }
 
-fn Survey.leaves_enough(self, site: Site, moves: [Move]) -> Bool {
+fn Survey.leaves_enough(self, site: Site, moves: [Placement]) -> Bool {
   var touched = List<Size>()
   for move in moves {
     touched.push_unique(@home_of(move.piece))
@@ -283,15 +278,15 @@ fn Survey.leaves_enough(self, site: Site, moves: [Move]) -> Bool {
   })
 }
 
-// A room for each piece. The group takes the first that are available.
-fn Survey.rooms_after(self, site: Site, moves: [Move]) -> List<Size> {
+// The whole plan. The group takes the first rooms that are available.
+fn Survey.with_newcomers(self, site: Site, moves: [Placement]) -> List<Placement> {
   available = site.rooms.filter(room => @is_available_after(site, room, moves))
   var by_type = available.reversed().group_by(room => @board.type_by_room[room])
-  var rooms = List<Size>()
-  for piece in @board.pieces {
-    rooms.push(piece.home else by_type[piece.room_type].pop() else panic("they were counted"))
+  var placements = copy moves
+  for piece in @board.waiting {
+    room = by_type[@board.pieces[piece].room_type].pop() else panic("they were counted")
+    placements.push(Placement { piece, room })
   }
 
-  for move in moves { rooms[move.piece] = move.room }
-  rooms
+  placements
 }

@@ -1,6 +1,7 @@
 import ./chart
 import ./hotel { Hotel, Request, Span }
 import ./plan
+import ./proposals { Proposal }
 import ./puzzles
 import ./quick_model
 import ./samples
@@ -10,12 +11,14 @@ const default_share = 250_000_000
 
 // The moves of the plan that's found, which has to keep every rule.
 fn fewest(hotel: Hotel, request: Request) -> Int? {
+  board = Board(hotel, request)
   var budget = Budget(default_share)
-  match find(Board(hotel, request), Int.max_value(), edit budget) {
-    :plan(rooms, moves) => {
-      approved = plan.approve(hotel, request, rooms) else panic("the plan breaks a rule")
-      if plan.moved_stays(hotel, approved.hotel).size != moves { panic("the count is wrong") }
-      moves
+  match find(board, Int.max_value(), edit budget) {
+    :plan(placements) => {
+      found = Proposal(board, placements)
+      approved = plan.approve(hotel, request, found.rooms) else panic("the plan breaks a rule")
+      if plan.moved_stays(hotel, approved.hotel).size != found.moves { panic("the count is wrong") }
+      found.moves
     }
     :ruled_out => none
     :out_of_steps => panic("the steps ran out")

@@ -4,8 +4,9 @@
 // trying every way to shuffle them. A sweep hands out rooms in order of arrival, and tells them
 // apart only by which of the remaining pieces they could take. In a small hotel that leaves few
 // enough positions to remember, so none is tried twice.
-import ./board { Board, Piece }
+import ./board { Board, Piece, Placement }
 import ./budget { Budget }
+import ./proposals { Answer }
 
 // A sweep forgets its positions when they add up to about this many numbers, so that a higher
 // effort doesn't take ever more memory.
@@ -19,21 +20,16 @@ const steps_per_outlook = 16
 // long as this many more numbers would.
 const position_overhead = 16
 
-pub type Verdict =
-  | housed(rooms: Map<Size, Size>)  // By piece, for those that can move.
-  | impossible
-  | out_of_steps
-
 // Some of the problem: the pieces that stay on any of the nights `first..end`, and perhaps not even
 // the rule that a party which can change floors keeps to one.
 data Part { first: Int, end: Int, keeps_parties: Bool }
 
-// No choice may have been made on the board.
-pub fn pack(board: Board, edit budget: Budget) -> Verdict {
+// Finds any plan, however long. No choice may have been made on the board.
+pub fn pack(board: Board, edit budget: Budget) -> Answer {
   // If a part can't be housed, nor can the whole, and that's much quicker to find out.
   for part in parts(board) {
-    verdict = house(board, part, edit budget)
-    if verdict is not :housed(_) { return verdict }
+    answer = house(board, part, edit budget)
+    if answer is not :plan(_) { return answer }
   }
 
   house(board, Part { first: 0, end: board.nights, keeps_parties: true }, edit budget)
@@ -56,7 +52,7 @@ fn parts(board: Board) -> List<Part> {
   }))
 }
 
-fn house(board: Board, part: Part, edit budget: Budget) -> Verdict {
+fn house(board: Board, part: Part, edit budget: Budget) -> Answer {
   ids = List.filled_by(board.pieces.size, id => Size(id)).filter(id => {
     piece = board.pieces[id]
     not piece.is_fixed and piece.first < part.end and part.first < piece.end
@@ -73,12 +69,12 @@ fn house(board: Board, part: Part, edit budget: Budget) -> Verdict {
   var sweeps = directions.map(is_backward => Sweep(board, queue_of(board, ids, is_backward), part))
   while budget.steps > 0 {
     for edit sweep in sweeps {
-      if sweep.path.size == ids.size { return :housed(sweep.rooms()) }
+      if sweep.path.size == ids.size { return :plan(sweep.placements()) }
 
       budget.spend(:scan(board.room_count + sweep.ties.size + position_overhead, 0))
       sweep.descend()
       while not sweep.advance() {
-        if sweep.path.is_empty() { return :impossible }
+        if sweep.path.is_empty() { return :ruled_out }
       }
     }
   }
@@ -172,8 +168,8 @@ fn Sweep.room_at(self, at: Size) -> Size { @path[at].room else panic("it has bee
 
 fn Sweep.floor_of(self, tie: Tie) -> Size { @board.floor_by_room[@room_at(tie.first)] }
 
-fn Sweep.rooms(self) -> Map<Size, Size> {
-  Map.of_pairs(List.filled_by(@queue.size, at => (@queue[at].id, @room_at(at))))
+fn Sweep.placements(self) -> List<Placement> {
+  List.filled_by(@queue.size, at => Placement { piece: @queue[at].id, room: @room_at(at) })
 }
 
 // All that the entries which are left can tell about those which have rooms.

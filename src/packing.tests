@@ -1,5 +1,6 @@
 import ./crowding
 import ./plan
+import ./proposals { Proposal }
 import ./puzzles
 import ./quick_model
 
@@ -18,11 +19,15 @@ test "everyone is housed just if the model can house them, and no rule is broken
     board = Board(hotel, request)
     var budget = Budget(10_000_000)
     match pack(board, edit budget) {
-      :housed(moved) => {
-        rooms = List.filled_by(board.pieces.size, id => moved.get(id) else hotel.stays[id].room)
-        expect plan.approve(hotel, request, rooms) is not none
+      :plan(placements) => {
+        proposal = Proposal(board, placements)
+        expect plan.approve(hotel, request, proposal.rooms) is not none
+
+        var rearranged = copy board
+        rearranged.rearrange(placements, edit budget)
+        expect Proposal(rearranged) == proposal
       }
-      :impossible => {
+      :ruled_out => {
         expect not quick_model.can_fit(hotel, request)
         searched_refusals += Int(not crowding.lacks_open_rooms(hotel, request))
       }

@@ -14,6 +14,7 @@ import ./estimates { Estimates }
 import ./explore { Brief }
 import ./few_moves
 import ./packing
+import ./proposals
 
 // These were tuned on generated charts of 40 to 10,000 rooms.
 const first_allowance_per_room = 200
@@ -87,7 +88,10 @@ fn Planner.run_rounds(edit self, board: Board, openings: [Choice?], reserve: Int
 
 fn Planner.try_few_moves(edit self, board: Board, edit extra: Budget) {
   match few_moves.find(board, @best.moves, edit extra) {
-    :plan(rooms, moves) => @best = Proposal { rooms, moves, is_final: true }
+    :plan(placements) => {
+      found = proposals.Proposal(board, placements)
+      @best = Proposal { rooms: found.rooms, moves: found.moves, is_final: true }
+    }
     :ruled_out => {
       @least_moves = min(@best.moves, few_moves.most_moves + 1)
       @best.is_final = @best.moves == @least_moves
@@ -98,20 +102,12 @@ fn Planner.try_few_moves(edit self, board: Board, edit extra: Budget) {
 
 fn Planner.try_packing(edit self, take board: Board, edit extra: Budget) {
   match packing.pack(board, edit extra) {
-    :housed(rooms) => {
-      for id, room in rooms {
-        if board.pieces[id].party is some(party) and not board.parties[party].is_fixed {
-          board.choose(:floor(party, board.floor_by_room[room]), edit @budget)
-        }
-
-        if board.pieces[id].room != room { board.choose(:room(id, room), edit @budget) }
-      }
-
-      board.settle()
+    :plan(placements) => {
+      board.rearrange(placements, edit @budget)
       @send_home(edit board)
       @best = proposal_of(board)
     }
-    :impossible => @best.is_final = true
+    :ruled_out => @best.is_final = true
     :out_of_steps => {}
   }
 }
