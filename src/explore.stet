@@ -7,8 +7,6 @@ import ./budget { Budget }
 import ./choices { Goal, Guide, Offer }
 import ./estimates { Estimates }
 
-pub const no_bound = Int.max_value()
-
 // Any plan matters more than a better one, so until a patient search has one, its allowance is
 // multiplied by this.
 const patience = 16

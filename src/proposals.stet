@@ -1,8 +1,7 @@
 // What the searches hand back. Nothing is trusted until plan.stet has approved it.
 import ./board { Board, Placement }
 
-// An exact search's answer. A plan places the newcomers and the stays that move, and perhaps
-// others.
+// An exact search's answer. A plan places at least the newcomers and the stays that move.
 pub type Answer = plan(List<Placement>) | ruled_out | out_of_steps
 
 // A room for each piece, and how many pieces that takes from their homes.

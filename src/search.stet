@@ -43,17 +43,17 @@ pub fn fit(hotel: Hotel, request: Request, steps: Int) -> Outcome {
   if not nights.is_empty() { return :short(nights) }
   if crowding.lacks_open_rooms(hotel, request) { return :blocked }
 
-  proposal = strategy.propose(Board(hotel, request), steps)
-  rooms = proposal.rooms else return if proposal.is_final { :blocked } else { :undecided }
+  known = strategy.propose(Board(hotel, request), steps)
+  rooms = known.best?.rooms else return if known.is_final { :blocked } else { :undecided }
   approved = plan.approve(hotel, request, rooms) else panic("the search broke one of the rules")
   moves = plan.moved_stays(hotel, approved.hotel).size
   if request.max_moves is some(cap) and moves > cap {
-    if proposal.is_final { return :over_cap(cap, moves, moves) }
+    if known.is_final { return :over_cap(cap, moves, moves) }
 
     // In a large hotel the search is seldom final, but counting can still rule out a low cap.
     least = crowding.least_moves(hotel, request) else panic("a plan has enough open rooms")
     return if least > cap { :over_cap(cap, least, moves) } else { :maybe_over_cap(cap, moves) }
   }
 
-  :fits(approved, proposal.is_final)
+  :fits(approved, known.is_final)
 }

@@ -13,71 +13,68 @@ import ./choices { Goal }
 import ./estimates { Estimates }
 import ./explore { Brief }
 import ./few_moves
+import ./knowledge { Knowledge }
 import ./packing
-import ./proposals
+import ./proposals { Proposal }
 
 // These were tuned on generated charts of 40 to 10,000 rooms.
 const first_allowance_per_room = 200
 const allowance_growth = 4
 const floors_to_compare = 4
 
-// The price of a step allows for the changes to the board that an ordinary season needs, so only
-// those beyond this fraction of the steps are charged on top.
-const prepaid_fraction = 2
+// The first round has to leave steps for the last newcomer too, so at first a search gets no more
+// than an eighth of each newcomer's share.
+const first_share_divisor = 8
 
-// The rounds go first, with this fraction of the steps, since they choose among equal plans better.
-const early_fraction = 64
+// Every piece that has moved gets a search for a way home, so each has an eighth of an allowance.
+const send_home_divisor = 8
 
-// At the default effort, this fraction of the steps lets few_moves finish in a hotel of 200 rooms.
-const exact_fraction = 4
+// The price of a step allows for the upkeep of the board that an ordinary season needs, so upkeep
+// is only charged on top once it has come to half of the steps.
+const prepaid_divisor = 2
+
+// The rounds go first, with a 64th of the steps, since they choose among equal plans better.
+const early_divisor = 64
+
+// At the default effort, a quarter of the steps lets few_moves finish in a hotel of 200 rooms.
+const exact_divisor = 4
 
 // In a larger hotel, packing would seldom finish, and would only add to the wait.
 const most_rooms_to_pack = 200
-
-// A room for each piece. It's final if more steps couldn't have found anything better.
-pub data Proposal {
-  rooms: List<Size>? = none,
-  moves: Int = explore.no_bound,
-  is_final: Bool = false,
-}
 
 type Planner {
   total_steps: Int,
   budget: Budget,
   allowance: Int,  // The steps that each small search gets in this round.
-  best: Proposal = Proposal {},
-  has_good_plan: Bool = false,  // Packing's doesn't count, since it may be far too long.
-  least_moves: Int = 0,         // No plan has fewer.
+  known: Knowledge,
 }
 
-pub fn propose(board: Board, steps: Int) -> Proposal {
-  // The first round has to leave steps for the last newcomer too.
-  fair_share = steps / (8 * board.waiting.size)
-  allowance = max(min(board.room_count * first_allowance_per_room, fair_share), 1)
+pub fn propose(board: Board, steps: Int) -> Knowledge {
+  fair_share = steps / (first_share_divisor * board.waiting.size)
   var planner = Planner {
     total_steps: steps,
-    budget: Budget(steps, prepaid: steps / prepaid_fraction),
-    allowance,
+    budget: Budget(steps, prepaid: steps / prepaid_divisor),
+    allowance: max(min(board.room_count * first_allowance_per_room, fair_share), 1),
+    known: Knowledge(),
   }
 
   openings = planner.openings(board)
-  planner.run_rounds(board, openings, steps - steps / early_fraction)
+  planner.run_rounds(board, openings, steps - steps / early_divisor)
 
   // The exact searches have steps of their own, so they and the rounds can't starve each other.
-  var extra = Budget(steps / exact_fraction)
-  if not planner.best.is_final { planner.try_few_moves(board, edit extra) }
-  is_open = planner.best.rooms is none and not planner.best.is_final
-  if is_open and board.room_count <= most_rooms_to_pack { planner.try_packing(board, edit extra) }
+  var extra = Budget(steps / exact_divisor)
+  planner.try_few_moves(board, edit extra)
+  planner.try_packing(board, edit extra)
 
   planner.run_rounds(board, openings, 0)
-  planner.best
+  planner.known
 }
 
 // Begins no round once the budget is down to `reserve`.
 fn Planner.run_rounds(edit self, board: Board, openings: [Choice?], reserve: Int) {
-  while @budget.steps > reserve and not @best.is_final {
+  while @budget.steps > reserve and not @known.is_final {
     for rank, opening in openings {
-      if @budget.steps <= 0 or (rank >= floors_to_compare and @has_good_plan) { break }
+      if @budget.steps <= 0 or (rank >= floors_to_compare and @known.has_good_plan) { break }
       @one_at_a_time(board, opening)
     }
 
@@ -87,27 +84,29 @@ fn Planner.run_rounds(edit self, board: Board, openings: [Choice?], reserve: Int
 }
 
 fn Planner.try_few_moves(edit self, board: Board, edit extra: Budget) {
-  match few_moves.find(board, @best.moves, edit extra) {
+  if @known.is_final { return }
+
+  match few_moves.find(board, @known.bound(), edit extra) {
     :plan(placements) => {
-      found = proposals.Proposal(board, placements)
-      @best = Proposal { rooms: found.rooms, moves: found.moves, is_final: true }
+      @known.add_good_plan(Proposal(board, placements))
+      @known.rule_out_below(@known.bound())
     }
-    :ruled_out => {
-      @least_moves = min(@best.moves, few_moves.most_moves + 1)
-      @best.is_final = @best.moves == @least_moves
-    }
+    :ruled_out => @known.rule_out_below(min(@known.bound(), few_moves.most_moves + 1))
     :out_of_steps => {}
   }
 }
 
-fn Planner.try_packing(edit self, take board: Board, edit extra: Budget) {
+fn Planner.try_packing(edit self, board: Board, edit extra: Budget) {
+  if @known.is_final or @known.best is not none or board.room_count > most_rooms_to_pack { return }
+
   match packing.pack(board, edit extra) {
     :plan(placements) => {
-      board.rearrange(placements, edit @budget)
-      @send_home(edit board)
-      @best = proposal_of(board)
+      var packed = copy board
+      packed.rearrange(placements, edit @budget)
+      @send_home(edit packed)
+      @known.add_rough_plan(Proposal(packed))
     }
-    :ruled_out => @best.is_final = true
+    :ruled_out => @known.rule_out_below(@known.bound())
     :out_of_steps => {}
   }
 }
@@ -131,7 +130,7 @@ fn Planner.one_at_a_time(edit self, take board: Board, opening: Choice?) {
     // New estimates are costly, and a piece that has a free room to go to doesn't need them.
     at_no_cost = Brief {
       goal: :nobody_waiting,
-      bound: min(board.moves + 1, @best.moves),
+      bound: min(board.moves + 1, @known.bound()),
       allowance: 0,
     }
 
@@ -142,7 +141,7 @@ fn Planner.one_at_a_time(edit self, take board: Board, opening: Choice?) {
   }
 
   @send_home(edit board)
-  @record(board)
+  @known.add_good_plan(Proposal(board))
 }
 
 // Takes back the moves that later ones have made needless.
@@ -154,7 +153,8 @@ fn Planner.send_home(edit self, edit board: Board) {
 
     start = board.checkpoint()
     board.lift(id)
-    fewer_moves = Brief { goal: :nobody_waiting, bound: board.moves, allowance: @allowance / 8 }
+    allowance = @allowance / send_home_divisor
+    fewer_moves = Brief { goal: :nobody_waiting, bound: board.moves, allowance }
     if not @reach(edit board, fewer_moves, estimates) { board.undo_to(start) }
   }
 }
@@ -172,28 +172,18 @@ fn Planner.all_at_once(edit self, take board: Board) {
   findings = explore.explore(edit board, @brief(:nobody_waiting), estimates, edit @budget)
   if findings.best is some(best) {
     for choice in best { board.choose(choice, edit @budget) }
-    @record(board)
+    @known.add_good_plan(Proposal(board))
   }
 
-  @best.is_final = findings.is_complete or @best.moves == @least_moves
+  @known.rule_out_below(if findings.is_complete { findings.bound } else { 0 })
 }
 
 fn Planner.brief(self, goal: Goal) -> Brief {
-  Brief { goal, bound: @best.moves, allowance: @allowance, is_patient: not @has_good_plan }
+  Brief { goal, bound: @known.bound(), allowance: @allowance, is_patient: not @known.has_good_plan }
 }
 
 fn Planner.estimate(edit self, board: Board) -> Estimates {
   estimates = Estimates(board)
   @budget.spend(:steps(estimates.steps_taken))
   estimates
-}
-
-fn Planner.record(edit self, board: Board) {
-  @best = proposal_of(board)
-  @has_good_plan = true
-}
-
-fn proposal_of(board: Board) -> Proposal {
-  rooms = board.pieces.map(piece => piece.room else panic("nobody waits on a finished board"))
-  Proposal { rooms, moves: board.moves }
 }
