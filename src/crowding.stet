@@ -69,16 +69,13 @@ pub fn outgrows_every_floor(hotel: Hotel, request: Request) -> Bool {
     sizes.increment((room.floor, room.room_type))
   }
 
-  request.group.is_one_floor and hotel.rooms.all(room => falls_short(sizes, room.floor, request))
+  request.group.is_one_floor and hotel.rooms.all(room => {
+    request.wants.any(want => (sizes.get((room.floor, want.room_type)) else 0) < want.count)
+  })
 }
 
 spec fn floor_size(rooms: [Room], floor: Size, room_type: Size) -> Int {
   rooms.count(room => room.floor == floor and room.room_type == room_type)
-}
-
-// The counts are of rooms, by floor and type.
-fn falls_short(counts: Map<(Size, Size), Int>, floor: Size, request: Request) -> Bool {
-  request.wants.any(want => (counts.get((floor, want.room_type)) else 0) < want.count)
 }
 
 // A room is open to the group if no stay that has to keep it is there on any of the group's nights.
@@ -115,9 +112,25 @@ pub spec fn has_enough_open_rooms(hotel: Hotel, request: Request) -> Bool {
   }
 }
 
-// Counting answers this at once, where the search would try every way to pick the rooms.
-pub fn lacks_open_rooms(hotel: Hotel, request: Request) -> Bool {
-  claim result == not has_enough_open_rooms(hotel, request)
+// Where the group would look for all of its rooms if it had one on this floor. None is the whole
+// hotel, for a group that may be spread out.
+fn site_of(request: Request, floor: Size) -> Size? {
+  if request.group.is_one_floor { floor } else { none }
+}
+
+// Rooms by their site and type.
+type RoomsBySite = Map<(Size?, Size), List<Size>>
+
+fn count_at(rooms: RoomsBySite, site: Size?, room_type: Size) -> Int {
+  rooms.get((site, room_type))?.size else 0
+}
+
+fn has_mix(rooms: RoomsBySite, site: Size?, request: Request) -> Bool {
+  request.wants.all(want => count_at(rooms, site, want.room_type) >= want.count)
+}
+
+fn find_closed_rooms(hotel: Hotel, request: Request) -> Set<Size> {
+  claim every room: Size { result.has(room) == not is_open(hotel, request, room) }
 
   held = safety.find_held(hotel, request.today)
   var closed = Set<Size>()
@@ -133,82 +146,48 @@ pub fn lacks_open_rooms(hotel: Hotel, request: Request) -> Bool {
     if held[at] and stay.span.overlaps(request.span) { _ = closed.add(stay.room) }
   }
 
-  // To a group that may be spread out, the whole hotel is one floor.
-  var counts = Map<(Size, Size), Int>()
+  closed
+}
+
+fn find_open_rooms(hotel: Hotel, request: Request) -> RoomsBySite {
+  claim counts_open_rooms(hotel, request, result, hotel.rooms.size)
+
+  closed = find_closed_rooms(hotel, request)
+  var open = RoomsBySite()
   for at, room in hotel.rooms {
-    invariant every floor: Size {
-      every room_type: Size {
-        (counts.get((if request.group.is_one_floor { floor } else { 0 }, room_type)) else 0)
-          == open_rooms(hotel, request, floor, room_type, at).size
-      }
-    }
+    invariant counts_open_rooms(hotel, request, open, at)
 
-    invariant request.group.is_one_floor or every place, _ in counts { place.0 == 0 }
-
-    prove closed.has(at) == not is_open(hotel, request, at)
-    prove every floor: Size {
-      every room_type: Size {
-        open_rooms(hotel, request, floor, room_type, at + 1).size
-          == open_rooms(hotel, request, floor, room_type, at).size + Int(
-            not closed.has(at)
-              and room.room_type == room_type
-              and (not request.group.is_one_floor or room.floor == floor)
-          )
-      }
-    } by {
-      one_more_room(hotel, request, floor, room_type, at)
-    }
-
+    proof one_more_room(hotel, request, at)
     if closed.has(at) { continue }
-    counts.increment((if request.group.is_one_floor { room.floor } else { 0 }, room.room_type))
+    open.get_or_insert((site_of(request, room.floor), room.room_type), []).push(at)
   }
 
-  lacks = counts.all((place, _) => falls_short(counts, place.0, request))
-  prove every floor: Size {
-    if lacks {
-      any want in request.wants {
-        open_rooms(hotel, request, floor, want.room_type, hotel.rooms.size).size < want.count
-      }
-    }
-  } by {
-    level = if request.group.is_one_floor { floor } else { 0 }
-    cases counts.has((level, request.wants[0].room_type))
-  }
+  open
+}
 
-  lacks
+// Counting answers this at once, where the search would try every way to pick the rooms.
+pub fn lacks_open_rooms(hotel: Hotel, request: Request) -> Bool {
+  claim result == not has_enough_open_rooms(hotel, request)
+
+  open = find_open_rooms(hotel, request)
+  proof some_site_has_the_mix(hotel, request, open)
+  not open.any((place, _) => has_mix(open, place.0, request))
 }
 
 // Every stay in the group's rooms on its nights has to move, so no plan has fewer moves than there
 // are such stays in the emptiest open rooms. None if too few rooms are open.
 pub fn least_moves(hotel: Hotel, request: Request) -> Int? {
-  held = safety.find_held(hotel, request.today)
-  var in_the_way = List.filled(hotel.rooms.size, 0), closed = Set<Size>()
-  for at, stay in hotel.stays {
-    if not stay.span.overlaps(request.span) { continue }
-    in_the_way[stay.room] += 1
-    if held[at] { _ = closed.add(stay.room) }
+  var in_the_way = List.filled(hotel.rooms.size, 0)
+  for stay in hotel.stays {
+    in_the_way[stay.room] += Int(stay.span.overlaps(request.span))
   }
 
-  // To a group that may be spread out, the whole hotel is one floor.
-  var costs = Map<(Size, Size), List<Int>>()
-  for at, room in hotel.rooms {
-    if closed.has(at) { continue }
-    floor = if request.group.is_one_floor { room.floor } else { 0 }
-    costs.get_or_insert((floor, room.room_type), []).push(in_the_way[at])
-  }
+  open = find_open_rooms(hotel, request)
+  sites = Set.of(open.map((place, _) => place.0)).filter(site => has_mix(open, site, request))
+  totals = sites.map(site => request.wants.sum(want => {
+    costs = open[(site, want.room_type)].map(room => in_the_way[room])
+    costs.sorted()[..want.count].sum()
+  }))
 
-  totals = List.filled_by(hotel.floors.size, floor => cheapest_mix(costs, floor, request))
-  totals.filter_map(total => total).min()
-}
-
-// The costs are of open rooms, by floor and type.
-fn cheapest_mix(costs: Map<(Size, Size), List<Int>>, floor: Size, request: Request) -> Int? {
-  var total = 0
-  for want in request.wants {
-    open = try costs.get((floor, want.room_type))
-    if open.size < want.count { return none }
-    total += open.sorted()[..want.count].sum()
-  }
-
-  total
+  totals.min()
 }

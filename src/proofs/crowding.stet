@@ -66,14 +66,46 @@ pub proof fn every_plan_needs_open_rooms(hotel: Hotel, request: Request, after: 
   }
 }
 
-proof fn one_more_room(hotel: Hotel, request: Request, floor: Size, room_type: Size, at: Int) {
+// The lists are as long as `open_rooms` says for the first `end` rooms. Their sites are floors
+// just if the group keeps to one.
+spec fn counts_open_rooms(hotel: Hotel, request: Request, open: RoomsBySite, end: Int) -> Bool {
+  require 0 <= end <= hotel.rooms.size
+
+  (every place, _ in open { (place.0 is not none) == request.group.is_one_floor })
+    and every floor: Size {
+      every room_type: Size {
+        count_at(open, site_of(request, floor), room_type)
+          == open_rooms(hotel, request, floor, room_type, end).size
+      }
+    }
+}
+
+proof fn one_more_room(hotel: Hotel, request: Request, at: Int) {
   require 0 <= at < hotel.rooms.size
-  claim open_rooms(hotel, request, floor, room_type, at + 1).size
-    == open_rooms(hotel, request, floor, room_type, at).size + Int(
-      is_open(hotel, request, at)
-        and hotel.rooms[at].room_type == room_type
-        and (not request.group.is_one_floor or hotel.rooms[at].floor == floor)
-    )
+  claim every floor: Size {
+    every room_type: Size {
+      open_rooms(hotel, request, floor, room_type, at + 1).size
+        == open_rooms(hotel, request, floor, room_type, at).size + Int(
+          is_open(hotel, request, at)
+            and hotel.rooms[at].room_type == room_type
+            and (not request.group.is_one_floor or hotel.rooms[at].floor == floor)
+        )
+    }
+  }
+}
+
+proof fn some_site_has_the_mix(hotel: Hotel, request: Request, open: RoomsBySite) {
+  require counts_open_rooms(hotel, request, open, hotel.rooms.size)
+  claim has_enough_open_rooms(hotel, request)
+    == any place, _ in open { has_mix(open, place.0, request) }
+
+  prove every floor: Size {
+    if has_mix(open, site_of(request, floor), request) {
+      open.has((site_of(request, floor), request.wants[0].room_type))
+    }
+  }
+
+  prove every place, _ in open { place.0 == site_of(request, place.0 else 0) }
 }
 
 proof fn lists_open_room(hotel: Hotel, request: Request, floor: Size, room: Int, end: Int) {
