@@ -87,7 +87,6 @@ pub spec fn is_solution(before: Hotel, request: Request, after: Hotel) -> Bool {
 
 pub spec fn is_faithful(before: Hotel, request: Request, after: Hotel) -> Bool {
   keeps_bookings(before, after)
-    and leaves_guests_in_house(before, after, request.today)
     and leaves_held_stays(before, after, request.today)
     and keeps_types(before, after)
     and grants(request, before, after)
@@ -105,14 +104,7 @@ spec fn keeps_bookings(before: Hotel, after: Hotel) -> Bool {
     }
 }
 
-spec fn leaves_guests_in_house(before: Hotel, after: Hotel, today: Int) -> Bool {
-  every at, stay in before.stays {
-    if stay.is_checked_in or stay.span.arrival < today or stay.span.departure >= before.dates.size {
-      after.stays.get(at)?.room == stay.room
-    }
-  }
-}
-
+// Held stays include all that have checked in, arrived before today or run off the chart.
 spec fn leaves_held_stays(before: Hotel, after: Hotel, today: Size) -> Bool {
   every at, stay in before.stays {
     if safety.is_held(before, stay, today) { after.stays.get(at)?.room == stay.room }
