@@ -6,16 +6,11 @@ import ./bars { Bar, Grid }
 import ./dates { Date }
 import ./hotel { Group, Hotel, Room, RoomType, Stay }
 import ./labels { Label }
+import ./line_kinds
 import ./names
 import ./notation
 import ./old_report
 import ./safety
-
-const floor_word = "floor"
-pub const marks_prefix = "one floor:"
-
-// A report's lines begin with this, and are skipped, so that one run's output is the next's input.
-pub const report_prefix = ">"
 
 // What's needed to draw a line again. A row's margin is the part before its first `|`.
 pub type Line =
@@ -96,72 +91,54 @@ fn Reader.read_line(edit self, written: Str) {
   @line_number += 1
   line = written.trim_end()
   content = unicode.trim(written)
+  kind = line_kinds.kind_of(content)
 
-  // No report has a `|`, so a line with one is a room that somebody has pointed at.
-  if content.starts_with(report_prefix) and not content.has('|') {
-    if old_report.has_line(content[report_prefix.size..], @hotel.stays) { return }
-    fail @mistake("only a report's lines begin with >, so remove it, or make the line a # comment")
-  }
-
-  if not line.char_list().all(c => names.is_printable(c)) {
+  // A quoted line is never printed again, so it may have any character.
+  if kind is not :quoted(_) and not line.char_list().all(c => names.is_printable(c)) {
     fail @mistake("there's a tab or another control character")
   }
 
-  if floor_named(content) is some(name) {
-    @start_floor(name)
-    @lines.push(:heading(line))
-  } else if is_ruler(content) {
-    @lines.push(:ruler(line))
-  } else if content.starts_with("#") {
-    // This may be a room named like #101, whose stays would be lost if it passed for a comment.
-    if @grid is some(grid) and has_booked_cells(content, grid) {
-      fail @mistake("a row with bars can't begin with #, which makes it a comment")
+  match kind {
+    :quoted(words) => @skip_old_report(words)
+    :heading(floor) => @read_heading(line, floor)
+    :ruler => @lines.push(:ruler(line))
+    :comment => @read_comment(line, content)
+    :row(cells) => {
+      // The spaces that begin a margin are what keeps its row in line with the others.
+      (margin, _) = written.cut('|')
+      if @grid is some(grid) { @read_room(margin, cells, grid) } else { @read_dates(margin, cells) }
     }
-
-    if floor_named(uncommented(content)) is not none { @crossed_out_heading = @line_number }
-    @lines.push(:comment(line))
-  } else if content.cut('|') is (_, some(cells)) {
-    // The spaces that begin a margin are what keeps its row in line with the others.
-    (margin, _) = written.cut('|')
-    if @grid is some(grid) { @read_room(margin, cells, grid) } else { @read_dates(margin, cells) }
-  } else if content.lower_ascii().starts_with(marks_prefix) {
-    @read_marks(content[marks_prefix.size..])
-  } else if begins_like_heading(names.key(content)) {
-    fail @mistake(
+    :marks(list) => @read_marks(list)
+    :overlong_heading => fail @mistake(
       "a heading is `floor` and one word, "
         + "so write it like `floor 3-east`, or make the line a # comment"
     )
-  } else {
-    fail @mistake("expected a row of cells, `floor NAME`, `one floor:` or a # comment")
+    :unknown => fail @mistake("expected a row of cells, `floor NAME`, `one floor:` or a # comment")
   }
 }
 
-// Returns the floor's name if this is a heading.
-fn floor_named(content: Str) -> Text? {
-  if content.has('|') { return none }
-  [first, name] = names.words(content) else return none
-  if first.lower_ascii() == floor_word { name } else { none }
+fn Reader.skip_old_report(self, words: Str) {
+  if not old_report.has_line(words, @hotel.stays) {
+    fail @mistake("only a report's lines begin with >, so remove it, or make the line a # comment")
+  }
 }
 
-fn uncommented(comment: Str) -> Text {
-  unicode.split_prefix_where(names.visible(comment), c => c == '#' or c.is_space()).1
+fn Reader.read_heading(edit self, line: Str, floor: Str) {
+  if not @floor_keys.add(names.key(floor)) { fail @mistake("floor {floor} is on the chart twice") }
+  @hotel.floors.push(floor)
+  @crossed_out_heading = none
+  @lines.push(:heading(line))
 }
 
-fn begins_like_heading(key: Str) -> Bool { key.starts_with("{floor_word} ") }
+fn Reader.read_comment(edit self, line: Str, content: Str) {
+  // This may be a room named like #101, whose stays would be lost if it passed for a comment.
+  if @grid is some(grid) and line_kinds.has_booked_cells(content, grid) {
+    fail @mistake("a row with bars can't begin with #, which makes it a comment")
+  }
 
-pub fn begins_like_heading_or_marks(key: Str) -> Bool {
-  begins_like_heading(key) or key.starts_with(marks_prefix)
+  if line_kinds.is_crossed_out_heading(content) { @crossed_out_heading = @line_number }
+  @lines.push(:comment(line))
 }
-
-fn is_ruler(content: Str) -> Bool { content.bytes.all(b => b is '-' | '+' | ' ') }
-
-// The cells may have a note after them.
-pub fn has_booked_cells(comment: Str, grid: Grid) -> Bool {
-  (_, some(rest)) = unicode.trim(comment).cut('|') else return false
-  is_booked_row(rest) or is_booked_row(grid.under_dates(rest))
-}
-
-fn is_booked_row(cells: Str) -> Bool { cells.ends_with("|") and (cells.has('[') or cells.has('{')) }
 
 fn Reader.read_dates(edit self, margin: Str, row: Str) {
   // The only guards in `parse` are on the value of two digits.
@@ -199,12 +176,6 @@ fn Reader.add_date(edit self, take date: Date) {
   @hotel.dates.push(date)
 }
 
-fn Reader.start_floor(edit self, name: Str) {
-  if not @floor_keys.add(names.key(name)) { fail @mistake("floor {name} is on the chart twice") }
-  @hotel.floors.push(name)
-  @crossed_out_heading = none
-}
-
 fn Reader.read_room(edit self, margin: Str, row: Str, grid: Grid) {
   claim if succeeds {
     adds_room(old @hotel, @hotel)
@@ -216,7 +187,7 @@ fn Reader.read_room(edit self, margin: Str, row: Str, grid: Grid) {
   name = label.name
   key = names.key(name)
   if key.is_empty() { fail @mistake("the room has no name") }
-  if is_ruler(key) or begins_like_heading_or_marks(names.key(margin)) or key.starts_with("#") {
+  if line_kinds.is_other_than_room(margin, key) {
     fail @mistake("`{name}` isn't a room, so its line can't have cells")
   }
 

@@ -123,6 +123,11 @@ test "a report's line is dropped, and is refused if any one part isn't as a repo
   }
 }
 
+test "only a report's line may have a tab, since it's dropped" {
+  expect read(season + ">\tNobody has to move.").lines == read(season).lines
+  expect refusal(season, "# Dar", "#\tDar") == (1, "there's a tab or another control character")
+}
+
 test "a move with no name is a report's only if a guest's name is invisible" {
   move = ">   201 -> 102  13 May to 16 May"
   invisible = season.replace("Idris", each("\u{200e}=====", "\u{200b}====="))

@@ -3,6 +3,7 @@ import unicode
 import ./bars { Bar, Grid }
 import ./chart { Chart }
 import ./hotel { Hotel }
+import ./line_kinds
 import ./names
 
 // The hotel has the chart's own rooms and dates.
@@ -70,7 +71,7 @@ fn has_unreadable_comment(original: Chart, grid: Grid) -> Bool {
     if line is :dates(_) { is_under_dates = true }
     if is_under_dates
         and line is :comment(comment)
-        and chart.has_booked_cells(widen_comment(comment, dividers, gain), grid) {
+        and line_kinds.has_booked_cells(widen_comment(comment, dividers, gain), grid) {
       return true
     }
   }
@@ -115,5 +116,5 @@ fn pad_cells(line: Str, mark: Char, dividers: [Size], left: Str, right: Str) -> 
 
 fn draw_marks(hotel: Hotel) -> Text? {
   marked = hotel.groups.filter(group => group.is_one_floor).map(group => " \{{group.name}}")
-  if marked.is_empty() { none } else { chart.marks_prefix + marked.join("") }
+  if marked.is_empty() { none } else { line_kinds.marks_prefix + marked.join("") }
 }

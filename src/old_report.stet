@@ -4,9 +4,9 @@
 // A room or a month may have any words in it, even a report's own. So each fixed part is found at
 // its first chance, which leaves the most text for the parts after it.
 import unicode
-import ./chart
 import ./dates
 import ./hotel { Stay }
+import ./line_kinds
 import ./names
 
 // A move's columns are at least this far apart, which a note's words seldom are.
@@ -47,7 +47,7 @@ fn is_count(words: Str) -> Bool {
 // Returns `may  omar` for a move like `102 -> 101  11 may to 12 may  omar`.
 fn from_departure(line: Str) -> Str? {
   (old_room, rest) = line.cut_text(" -> ")
-  if chart.begins_like_heading_or_marks(names.key(old_room)) { return none }
+  if line_kinds.begins_like_heading_or_marks(names.key(old_room)) { return none }
   (try cut_at_dates(unicode.trim(try rest), gap)).1
 }
 

@@ -1,6 +1,7 @@
 // Reads the output back before it's printed, since the desk acts on the text and not on the plan.
 import ./chart { Chart }
 import ./hotel { Hotel, Request, Span, Stay }
+import ./line_kinds
 import ./names
 import ./plan
 import ./safety
@@ -132,7 +133,7 @@ spec fn has_each_move(lines: [Text], before: Hotel, planned: Hotel, end: Int) ->
 fn report_lines(printed: Str) -> List<Text> {
   printed.lines()
     .filter(line => not line.has('|'))
-    .filter_map(line => line.strip_prefix(chart.report_prefix).map(words => names.key(words)))
+    .filter_map(line => line.strip_prefix(line_kinds.report_prefix).map(words => names.key(words)))
 }
 
 fn headline(before: Hotel, request: Request, planned: Hotel) -> Text {

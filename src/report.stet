@@ -4,6 +4,7 @@ import ./chart { Chart }
 import ./crowding { Need }
 import ./drawing
 import ./hotel { Hotel, Request, Room, Span }
+import ./line_kinds
 import ./plan
 import ./readback
 import ./search { Outcome }
@@ -59,7 +60,7 @@ fn show_plan(original: Chart, request: Request, planned: Hotel, is_fewest: Bool)
 }
 
 fn quoted(text: Str) -> Text {
-  text.lines().map(line => "{chart.report_prefix} {line}\n").join("")
+  text.lines().map(line => "{line_kinds.report_prefix} {line}\n").join("")
 }
 
 fn success(before: Hotel, after: Hotel, request: Request, is_fewest: Bool) -> Text {
