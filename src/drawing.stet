@@ -1,32 +1,28 @@
 // Draws a chart again, with other stays in its rooms.
 import unicode
 import ./bars { Bar, Grid }
-import ./chart { Chart }
+import ./chart { Chart, Line }
 import ./hotel { Hotel }
 import ./line_kinds
 import ./names
 
+// How the cells grow. The dividers are the columns where the row of dates had a `|`, counted from
+// the start of its line.
+type Widening { dividers: List<Size>, old_width: Size, grid: Grid }
+
 // The hotel has the chart's own rooms and dates.
 pub fn redraw(original: Chart, hotel: Hotel) -> Text {
   rows = bars_by_room(hotel)
-  var grid = original.grid
-  for row in rows {
-    for bar in row { grid.widen_for(bar) }
-  }
-
-  while has_unreadable_comment(original, grid) { grid.cell_width += 1 }
-
-  dividers = divider_columns(original)
-  gain = grid.cell_width - original.grid.cell_width
+  widening = Widening(original, rows)
   marks = draw_marks(hotel)
   var text = ""
   for line in original.lines {
     text.add(match line {
       :heading(heading) => heading
-      :comment(comment) => widen_comment(comment, dividers, gain)
-      :ruler(ruler) => widen_ruler(ruler, dividers, gain)
-      :dates(margin) => "{margin}|{draw_dates(hotel, grid)}"
-      :room(margin, room) => "{margin}|{grid.draw_row(rows[room])}"
+      :comment(comment) => widening.comment(comment)
+      :ruler(ruler) => widening.ruler(ruler)
+      :dates(margin) => "{margin}|{draw_dates(hotel, widening.grid)}"
+      :room(margin, room) => "{margin}|{widening.grid.draw_row(rows[room])}"
       :marks => marks else ""
     })
 
@@ -62,16 +58,30 @@ fn draw_dates(hotel: Hotel, grid: Grid) -> Text {
   row
 }
 
+// The least that lets every bar be drawn, and the chart be read again.
+fn Widening.new(original: Chart, rows: [List<Bar>]) -> Widening {
+  var widening = Widening {
+    dividers: divider_columns(original),
+    old_width: original.grid.cell_width,
+    grid: original.grid,
+  }
+
+  for row in rows {
+    for bar in row { widening.grid.widen_for(bar) }
+  }
+
+  while widening.has_unreadable_comment(original.lines) { widening.grid.cell_width += 1 }
+  widening
+}
+
 // A comment with a [ in it is refused if it's just as wide as a row, which widening can make it.
-fn has_unreadable_comment(original: Chart, grid: Grid) -> Bool {
-  dividers = divider_columns(original)
-  gain = grid.cell_width - original.grid.cell_width
+fn Widening.has_unreadable_comment(self, lines: [Line]) -> Bool {
   var is_under_dates = false
-  for line in original.lines {
+  for line in lines {
     if line is :dates(_) { is_under_dates = true }
     if is_under_dates
         and line is :comment(comment)
-        and line_kinds.has_booked_cells(widen_comment(comment, dividers, gain), grid) {
+        and line_kinds.has_booked_cells(@comment(comment), @grid) {
       return true
     }
   }
@@ -79,7 +89,6 @@ fn has_unreadable_comment(original: Chart, grid: Grid) -> Bool {
   false
 }
 
-// The columns where the row of dates had a `|`, counted from the start of its line.
 fn divider_columns(original: Chart) -> List<Size> {
   some(:dates(margin)) =
     original.lines.first_where(line => line is :dates(_)) else panic("a chart has a row of dates")
@@ -87,12 +96,15 @@ fn divider_columns(original: Chart) -> List<Size> {
   List.filled_by(original.grid.days + 1, day => first + day * (original.grid.cell_width + 1))
 }
 
-fn widen_comment(comment: Str, dividers: [Size], gain: Size) -> Text {
-  pad_cells(comment, '|', dividers, " ".repeat(gain / 2), " ".repeat(gain - gain / 2))
+fn Widening.gain(self) -> Size { @grid.cell_width - @old_width }
+
+fn Widening.comment(self, comment: Str) -> Text {
+  left = @gain() / 2
+  pad_cells(comment, '|', @dividers, " ".repeat(left), " ".repeat(@gain() - left))
 }
 
-fn widen_ruler(ruler: Str, dividers: [Size], gain: Size) -> Text {
-  pad_cells(ruler, '+', dividers, "", "-".repeat(gain))
+fn Widening.ruler(self, ruler: Str) -> Text {
+  pad_cells(ruler, '+', @dividers, "", "-".repeat(@gain()))
 }
 
 // A line has cells only if it has the mark at every divider. Any other is returned as it is.

@@ -58,7 +58,8 @@ fn mistake(hotel: Hotel, flaw: Str) -> BadWants {
   BadWants { message: "--rooms {flaw}. The chart's types are: {known}" }
 }
 
-// A mistake is worded as it is for any other option that takes a number.
+// Mistakes are worded as cli words them for `--effort`. It can't read `--rooms` itself, since only
+// the chart says whether that's a number or a list.
 fn read_count(typed: Str) -> RoomCount {
   number = typed.to_int() else {
     digits = typed.trim_prefix("-")
