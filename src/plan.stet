@@ -21,10 +21,6 @@ pub fn approve(before: Hotel, request: Request, rooms: [Size]) -> Plan? {
       safety.type_of(before, before.stays[i]) == before.rooms[rooms[i]].room_type
     }
 
-    invariant every i in 0..at {
-      if held[i] { rooms[i] == before.stays[i].room }
-    }
-
     if held[at] and rooms[at] != stay.room { return none }
     if before.rooms[rooms[at]].room_type != before.type_of(stay) { return none }
   }

@@ -75,8 +75,11 @@ proof fn new_room_has_the_new_bars(before: Hotel, after: Hotel) {
     notation.bars_in(after.stays, room) == notation.bars_in(before.stays, room)
   }
 
-  // Without these steps, the proof takes a long search.
   added = after.stays[before.stays.size..]
+
+  // The stays are the old ones and then the new, which spares the proof a long search.
   prove after.stays == before.stays + added
+
+  // The new ones are all in the new room.
   prove added.filter(stay => stay.room == before.rooms.size) == added
 }
